@@ -1,0 +1,31 @@
+// A wave: the store's products, and the orders that compete for them.
+
+// Products are named by their position in the wave.
+pub type ProductId = Size
+
+pub type PackSize = u32 where it > 0, "must be more than 0"
+
+// Category, brand, variety, unit and labels are all in the form that `unicode.name_key` gives.
+pub data Product {
+  sku: Text,
+  category: Text,
+  brand: Text,
+  variety: Text,
+  size: PackSize,
+  unit: Text,
+  price: u32,
+  stock: Size,
+  labels: Set<Text>,  // Every word that a shopper can exclude this product by.
+}
+
+// One pack that a shopper ordered. An order's line for three packs is three items.
+pub data Item {
+  product: ProductId,
+  allows_substitutes: Bool = true,
+  tie: Text? = none,  // An order's items with the same tie are wanted only together.
+}
+
+pub data Order { id: Text, exclusions: List<Text>, items: List<Item> }
+
+// The orders are in arrival order.
+pub data Wave { products: List<Product>, orders: List<Order> }

@@ -1,0 +1,58 @@
+const sample = `
+  {"products": [
+    {"sku": "Y1", "category": "Yogurt", "brand": "Dale", "variety": "Hazelnut", "size": 500,
+     "unit": "G", "price": 200, "stock": 3, "contains": ["Milk", " NUTS "]},
+    {"sku": "B1", "category": "bread", "size": 1, "unit": "loaf", "price": 90, "stock": 0,
+     "contains": []}],
+   "orders": [
+    {"id": "ann", "exclude": ["Nuts"], "lines": [
+      {"sku": "B1", "quantity": 2, "tie": "Lunch"}, {"sku": "Y1", "substitutes": false}]},
+    {"id": "bo", "lines": []}]}
+  `
+
+fn refusal(from: Str, to: Str) -> Text {
+  _ = read_wave(sample.replace(from, to)) catch e { return e.message }
+  "accepted"
+}
+
+test "a line becomes an item for each pack" {
+  bread = Item { product: 1, tie: "lunch" }
+  yogurt = Item { product: 0, allows_substitutes: false }
+  expect read_wave(sample).orders == [
+    Order { id: "ann", exclusions: ["nuts"], items: [bread, bread, yogurt] },
+    Order { id: "bo", exclusions: [], items: [] },
+  ]
+}
+
+test "a product can be excluded by any word about it, whatever its case" {
+  expect read_wave(sample).products[0] == Product {
+    sku: "Y1",
+    category: "yogurt",
+    brand: "dale",
+    variety: "hazelnut",
+    size: 500,
+    unit: "g",
+    price: 200,
+    stock: 3,
+    labels: Set.of(["y1", "yogurt", "dale", "hazelnut", "milk", "nuts"]),
+  }
+}
+
+test "names have to be unique and known" {
+  expect refusal(`"sku": "B1", "c`, `"sku": "Y1", "c`) == `the product "Y1" is listed twice`
+  expect refusal(`"bo"`, `"ann"`) == `the order "ann" is listed twice`
+  expect refusal(`"B1", "q`, `"B2", "q`) == `the order "ann" has an unknown product, "B2"`
+}
+
+test "a slip that could hide an allergen is refused" {
+  expect refusal(`"exclude"`, `"excludes"`).contains("excludes isn't allowed here")
+  expect refusal(`, "contains": ["Milk", " NUTS "]`, "").contains("products[0].contains")
+  expect refusal(`"Nuts"`, `" "`).contains("can't be blank")
+}
+
+test "numbers have to be in range" {
+  expect refusal(`"size": 500`, `"size": 0`).contains("products[0].size")
+  expect refusal(`"stock": 3`, `"stock": -1`).contains("products[0].stock")
+  expect refusal(`"quantity": 2`, each(`"quantity": 0`, `"quantity": 65536`))
+    .contains("orders[0].lines[0].quantity")
+}
