@@ -29,3 +29,8 @@ pub data Order { id: Text, exclusions: List<Text>, items: List<Item> }
 
 // The orders are in arrival order.
 pub data Wave { products: List<Product>, orders: List<Order> }
+
+pub type Score = Int where 0 <= it <= 100
+
+// For each product that was ordered, the substitutes that the old module accepts, and their scores.
+pub type Ratings = Map<ProductId, Map<ProductId, Score>>

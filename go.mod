@@ -1,0 +1,3 @@
+module substitutes
+
+go 1.23
