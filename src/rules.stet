@@ -1,0 +1,144 @@
+// The rules of NOTES.md. Each is stated plainly in a spec function, and has a check that's proved
+// to accept exactly the allocations that keep it.
+import ./allocation { Allocation, Basket, Bundle }
+import ./wave { Item, Order, Product, ProductId, Ratings, Wave }
+
+// Rule 1: no product is promised beyond its stock.
+
+spec fn packs_in(bundle: Bundle, product: Int) -> Int {
+  bundle.sum(pick => if pick.product == product { Int(pick.count) } else { 0 })
+}
+
+spec fn packs_in_basket(basket: [Bundle], product: Int) -> Int {
+  basket.sum(bundle => packs_in(bundle, product))
+}
+
+pub spec fn promised(allocation: [Basket], product: Int) -> Int {
+  allocation.sum(basket => packs_in_basket(basket, product))
+}
+
+pub spec fn is_within_stock(wave: Wave, allocation: Allocation) -> Bool {
+  every id, product in wave.products { promised(allocation, id) <= product.stock }
+}
+
+pub fn check_stock(wave: Wave, allocation: Allocation) -> Bool {
+  claim result == is_within_stock(wave, allocation)
+
+  var totals = List.filled(wave.products.size, 0)
+  for done, basket in allocation {
+    invariant totals.size == wave.products.size
+    invariant every id, total in totals { total == promised(allocation[..done], id) }
+
+    add_basket(edit totals, basket)
+  }
+
+  every id, product in wave.products { totals[id] <= product.stock }
+}
+
+fn add_basket(edit totals: [Int], basket: Basket) {
+  claim every id, total in totals { total == (old totals)[id] + packs_in_basket(basket, id) }
+
+  for done, bundle in basket {
+    invariant every id, total in totals {
+      total == (old totals)[id] + packs_in_basket(basket[..done], id)
+    }
+
+    add_bundle(edit totals, bundle)
+  }
+}
+
+fn add_bundle(edit totals: [Int], bundle: Bundle) {
+  claim every id, total in totals { total == (old totals)[id] + packs_in(bundle, id) }
+
+  for done, pick in bundle {
+    invariant every id, total in totals { total == (old totals)[id] + packs_in(bundle[..done], id) }
+
+    // A product that doesn't exist has no stock to count against. `check_items` refuses it.
+    if pick.product < totals.size { totals[pick.product] += pick.count }
+  }
+}
+
+// Rules 2 and 5: each pack is the product that was ordered or a substitute that its shopper can
+// accept, and an item's packs come to at least the amount ordered.
+
+pub spec fn is_acceptable(
+  wave: Wave,
+  ratings: Ratings,
+  order: Order,
+  item: Item,
+  id: ProductId,
+) -> Bool {
+  wave.products.get(item.product) is some(wanted)
+    and wave.products.get(id) is some(given)
+    and (id == item.product
+      or (item.allows_substitutes
+        and given.unit == wanted.unit
+        and (every word in order.exclusions { not given.labels.has(word) })
+        and ratings.get(item.product) is some(scores)
+        and scores.has(id)))
+}
+
+spec fn size_of(products: [Product], id: ProductId) -> Int {
+  if id < products.size { Int(products[id].size) } else { 0 }
+}
+
+spec fn amount_in(products: [Product], bundle: Bundle) -> Int {
+  bundle.sum(pick => Int(pick.count) * size_of(products, pick.product))
+}
+
+pub spec fn suits(wave: Wave, ratings: Ratings, order: Order, item: Item, bundle: Bundle) -> Bool {
+  (every pick in bundle { is_acceptable(wave, ratings, order, item, pick.product) })
+    and (bundle.size == 0
+      or amount_in(wave.products, bundle) >= size_of(wave.products, item.product))
+}
+
+pub spec fn suits_order(wave: Wave, ratings: Ratings, order: Order, basket: Basket) -> Bool {
+  basket.size == order.items.size
+    and every at, item in order.items { suits(wave, ratings, order, item, basket[at]) }
+}
+
+pub spec fn suits_shoppers(wave: Wave, ratings: Ratings, allocation: Allocation) -> Bool {
+  allocation.size == wave.orders.size
+    and every at, order in wave.orders { suits_order(wave, ratings, order, allocation[at]) }
+}
+
+pub fn may_pick(wave: Wave, ratings: Ratings, order: Order, item: Item, id: ProductId) -> Bool {
+  claim result == is_acceptable(wave, ratings, order, item, id)
+
+  wanted = wave.products.get(item.product) else return false
+  given = wave.products.get(id) else return false
+  if id == item.product { return true }
+  if not item.allows_substitutes or given.unit != wanted.unit { return false }
+  if order.exclusions.any(word => given.labels.has(word)) { return false }
+  ratings.get(item.product) is some(scores) and scores.has(id)
+}
+
+fn check_bundle(wave: Wave, ratings: Ratings, order: Order, item: Item, bundle: Bundle) -> Bool {
+  claim result == suits(wave, ratings, order, item, bundle)
+
+  if bundle.is_empty() { return true }
+  if not bundle.all(pick => may_pick(wave, ratings, order, item, pick.product)) { return false }
+
+  var amount: i128 = 0
+  for done, pick in bundle {
+    invariant amount == amount_in(wave.products, bundle[..done])
+
+    amount += i128(pick.count) * wave.products[pick.product].size
+  }
+
+  amount >= wave.products[item.product].size
+}
+
+fn check_basket(wave: Wave, ratings: Ratings, order: Order, basket: Basket) -> Bool {
+  claim result == suits_order(wave, ratings, order, basket)
+
+  basket.size == order.items.size
+    and every at, item in order.items { check_bundle(wave, ratings, order, item, basket[at]) }
+}
+
+pub fn check_items(wave: Wave, ratings: Ratings, allocation: Allocation) -> Bool {
+  claim result == suits_shoppers(wave, ratings, allocation)
+
+  allocation.size == wave.orders.size
+    and every at, order in wave.orders { check_basket(wave, ratings, order, allocation[at]) }
+}
