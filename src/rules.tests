@@ -1,5 +1,5 @@
 import ./allocation { Pick, one_pack }
-import ./samples { order, yogurt }
+import ./samples { order, order_of, yogurt }
 
 const wanted = 0
 const small = 1
@@ -45,7 +45,7 @@ test "exclusions apply to substitutes, and not to what was ordered" {
 }
 
 test "a shopper can refuse all substitutes for an item" {
-  strict = Order { ..order([]), items: [Item { product: wanted, allows_substitutes: false }] }
+  strict = order_of([Item { product: wanted, allows_substitutes: false }])
   expect accepts(strict, one_pack(wanted)) and accepts(strict, [])
   expect not accepts(strict, one_pack(nutty))
 }

@@ -19,3 +19,7 @@ pub fn yogurt(size: PackSize, stock: Size, contains: [Text] = []) -> Product {
 pub fn order(wanted: [ProductId], excludes: [Text] = []) -> Order {
   Order { id: "order", exclusions: copy excludes, items: wanted.map(product => Item { product }) }
 }
+
+pub fn tied(product: ProductId, tie: Str = "set") -> Item { Item { product, tie } }
+
+pub fn order_of(items: [Item]) -> Order { Order { id: "order", exclusions: [], items: copy items } }
