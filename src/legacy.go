@@ -23,3 +23,25 @@ func Rate(products []LegacyProduct, wanted []Int) map[Int]map[Int]Int {
 	}
 	return ratings
 }
+
+// Allocate gives the one pack, if any, that serves each item of each order.
+func Allocate(products []LegacyProduct, orders []LegacyOrder) [][]*Int {
+	converted := make([]legacy.Order, len(orders))
+	for at, order := range orders {
+		converted[at].Exclusions = order.Exclusions
+		for _, item := range order.Items {
+			converted[at].Items = append(converted[at].Items, legacy.Item(item))
+		}
+	}
+
+	baskets := make([][]*Int, len(orders))
+	for at, basket := range catalog(products).Allocate(converted) {
+		baskets[at] = make([]*Int, len(basket))
+		for i, id := range basket {
+			if id != legacy.Missing {
+				baskets[at][i] = &basket[i]
+			}
+		}
+	}
+	return baskets
+}
