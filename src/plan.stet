@@ -1,0 +1,79 @@
+// A new allocation beside the old one. Only a Plan can be reported, and no Plan breaks a rule.
+import ./allocation { Allocation, complete_baskets }
+import ./legacy { old_allocation, old_ratings }
+import ./rules { check_items, check_stock, is_within_stock, suits_shoppers }
+import ./ties { check_ties, keeps_all_ties, without_partial_sets }
+import ./wave { Ratings, Wave }
+
+pub type Plan {
+  pub readonly wave: Wave,
+  pub readonly ratings: Ratings,
+  pub readonly before: Allocation,
+  pub readonly after: Allocation,
+}
+  claim keeps_rules(@wave, @ratings, @before, @after)
+
+spec fn keeps_rules(wave: Wave, ratings: Ratings, before: Allocation, after: Allocation) -> Bool {
+  is_within_stock(wave, after)
+    and suits_shoppers(wave, ratings, after)
+    and keeps_all_ties(wave, after)
+    and complete_baskets(after) >= complete_baskets(before)
+}
+
+// The harm behind rule 2, said without the rule's own terms: whatever the old module's ratings say,
+// a shopper is never handed something that they excluded, unless they ordered that very product.
+pub proof fn nobody_gets_what_they_excluded(plan: Plan, order: Size, item: Size, word: Text) {
+  require order < plan.wave.orders.size and item < plan.wave.orders[order].items.size
+  require plan.wave.orders[order].exclusions.has(word)
+  claim every pick in plan.after[order][item] {
+    pick.product == plan.wave.orders[order].items[item].product
+      or not plan.wave.products[pick.product].labels.has(word)
+  }
+}
+
+// The harm behind rule 1: nobody is sent to an empty shelf.
+pub proof fn nothing_is_picked_from_an_empty_shelf(plan: Plan, order: Size, item: Size) {
+  require order < plan.wave.orders.size and item < plan.wave.orders[order].items.size
+  claim every pick in plan.after[order][item] { plan.wave.products[pick.product].stock > 0 }
+}
+
+fn Plan.checked(
+  take wave: Wave,
+  take ratings: Ratings,
+  take before: Allocation,
+  take after: Allocation,
+) -> Plan? {
+  claim (result is not none) == old keeps_rules(wave, ratings, before, after)
+  claim if result is some(plan) {
+    identical(plan.wave, old wave)
+      and identical(plan.ratings, old ratings)
+      and plan.before == old before
+      and plan.after == old after
+  }
+
+  if not check_stock(wave, after) { return none }
+  if not check_items(wave, ratings, after) { return none }
+  if not check_ties(wave, after) { return none }
+  if complete_baskets(after) < complete_baskets(before) { return none }
+  Plan { wave, ratings, before, after }
+}
+
+// The old module's allocation overdraws the stock or doesn't suit a shopper, so its count of
+// complete baskets may be impossible to match.
+pub data UnsoundOldAllocation {}
+
+pub fn plan_wave(take wave: Wave) -> Plan {
+  claim if succeeds { identical(result.wave, old wave) }
+  claim if succeeds {
+    old_ratings returned result.ratings and old_allocation returned result.before
+  }
+
+  ratings = old_ratings(wave)
+  before = old_allocation(wave)
+  if not check_stock(wave, before) or not check_items(wave, ratings, before) {
+    fail UnsoundOldAllocation {}
+  }
+
+  after = without_partial_sets(wave, before)
+  Plan.checked(wave, ratings, before, after) else panic("the new allocation breaks a rule")
+}

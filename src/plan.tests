@@ -1,0 +1,38 @@
+import ./allocation { one_pack }
+import ./legacy { Legacy }
+import ./samples { order, order_of, tied, yogurt }
+
+// The first shopper wants two tubs or none, and the second can't have the nutty substitute.
+fn one_tub_each() -> Wave {
+  Wave {
+    products: [yogurt(500, 1), yogurt(500, 1, contains: ["nuts"])],
+    orders: [order_of([tied(0), tied(0)]), order([0], excludes: ["nuts"])],
+  }
+}
+
+test "a proposal that breaks any one rule isn't a plan" {
+  wave = one_tub_each()
+  ratings = old_ratings(wave)
+  before = old_allocation(wave)
+  plain = one_pack(0)
+  nutty = one_pack(1)
+  expect Plan.checked(wave, ratings, before, [[[], []], [plain]]) is not none
+  expect Plan.checked(wave, ratings, before, [[plain, nutty], [plain]]) is none
+  expect Plan.checked(wave, ratings, before, [[[], []], [nutty]]) is none
+  expect Plan.checked(wave, ratings, before, [[nutty, []], [plain]]) is none
+  expect Plan.checked(wave, ratings, before, [[[], []], [[]]]) is none
+}
+
+test "half of a tied set is put back" {
+  plan = plan_wave(Wave { products: [yogurt(500, 1)], orders: [order_of([tied(0), tied(0)])] })
+  expect plan.before == [[one_pack(0), []]] and plan.after == [[[], []]]
+}
+
+test "an unsound answer from the old module is refused" {
+  overdrawn: List<List<Size?>> = [[0, 0], [none]]
+  excluded: List<List<Size?>> = [[none, none], [1]]
+  unknown: List<List<Size?>> = [[7, none], [none]]
+  too_short: List<List<Size?>> = [[0], [none]]
+  Legacy.allocate.answer_next(each(overdrawn, excluded, unknown, too_short))
+  expect plan_wave(one_tub_each()) fails UnsoundOldAllocation {}
+}
