@@ -1,0 +1,72 @@
+// These tests run the real main, and the real Go module, on a simulated machine.
+import server/scenarios { CommandResult, run_command }
+
+const breakfast = `
+  {"products": [
+    {"sku": "oats", "category": "cereal", "size": 1, "unit": "box", "price": 1, "stock": 9,
+     "contains": []},
+    {"sku": "milk", "category": "milk", "size": 1, "unit": "l", "price": 1, "stock": 0,
+     "contains": []}],
+   "orders": [
+    {"id": "ann", "lines": [{"sku": "oats", "tie": "porridge"}, {"sku": "milk", "tie": "porridge"}]},
+    {"id": "bo", "lines": [{"sku": "oats"}, {"sku": "milk"}, {"sku": "milk", "quantity": 2}]}]}
+  `
+
+fn with_tool(scene: fn()) {
+  scenarios.run(main, autostart: false, files: [("breakfast.json", breakfast)], scene)
+}
+
+test "the report lists what isn't picked as ordered, and compares the totals" with scenarios {
+  expected = """
+    Picking changes (pick everything else as ordered)
+    Order  Ordered   Pick                       Old allocation
+    ann    1 x oats  1 missing (tie: porridge)  1 x oats
+    ann    1 x milk  1 missing (tie: porridge)  1 missing
+    bo     3 x milk  3 missing                  3 missing
+
+                      Old  New
+    Complete baskets    0    0
+    Missing items       4    5
+
+    """
+
+  with_tool(() => {
+    expect run_command("breakfast.json") == CommandResult { stdout: expected }
+    expect run_command("-", input: breakfast) == CommandResult { stdout: expected }
+  })
+}
+
+test "a wave with no shortage has no changes" with scenarios {
+  expected = """
+    No picking changes: pick everything as ordered.
+
+                      Old  New
+    Complete baskets    2    2
+    Missing items       0    0
+
+    """
+
+  with_tool(() => {
+    expect run_command("-", input: breakfast.replace(`"stock": 0`, `"stock": 4`))
+      == CommandResult { stdout: expected }
+    expect run_command("-", input: `{"products": [], "orders": []}`)
+      == CommandResult { stdout: expected.replace("2", "0") }
+  })
+}
+
+test "a name can't put control characters in the report" with scenarios {
+  with_tool(() => {
+    result = run_command("-", input: breakfast.replace("ann", `a\u001b[2J`))
+    expect result.stdout.contains("a\u{fffd}[2J") and not result.stdout.contains("\x1b")
+  })
+}
+
+test "a wave that's invalid or can't be read prints no plan" with scenarios {
+  with_tool(() => {
+    expect run_command("-", input: breakfast.replace(`"bo"`, `"ann"`))
+      == CommandResult { exit_code: 1, stderr: "substitutes: the order \"ann\" is listed twice\n" }
+    expect run_command("x")
+      == CommandResult { exit_code: 2, stderr: "substitutes: \"x\": no such file or folder\n" }
+    expect run_command("").exit_code == 2
+  })
+}
