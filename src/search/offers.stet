@@ -1,0 +1,64 @@
+// What an item could be supplied with, and how smaller packs combine to make it up.
+import ../allocation { Bundle, Pick, one_pack }
+import ../rules { may_pick }
+import ../wave { Item, Order, ProductId, Ratings, Wave }
+
+// The penalty is 0 for the product that was ordered, and grows as the old module's score falls.
+pub data Offer { product: ProductId, size: Int, penalty: Int }
+
+// Lists the stocked products that this shopper could be given for the item, best first.
+pub fn offers_for(wave: Wave, ratings: Ratings, order: Order, item: Item) -> List<Offer> {
+  var penalties = Map<ProductId, Int>()
+  if ratings.get(item.product) is some(scores) {
+    for product, score in scores { penalties[product] = 101 - score }
+  }
+
+  penalties[item.product] = 0
+
+  var offers = List<Offer>()
+  for product, penalty in penalties {
+    if may_pick(wave, ratings, order, item, product) and wave.products[product].stock > 0 {
+      offers.push(Offer { product, size: wave.products[product].size, penalty })
+    }
+  }
+
+  offers.sorted_by(offer => (offer.penalty, -offer.size, offer.product))
+}
+
+// A bundle is only as good as its worst pack.
+pub fn penalty_of(bundle: Bundle, offers: [Offer]) -> Int {
+  if bundle.is_empty() { return 0 }
+  worst = offers.last_where(offer => bundle.any(pick => pick.product == offer.product))
+  worst?.penalty else panic("a bundle is made from its item's offers")
+}
+
+// Makes up the wanted amount from the packs that are left, using the earliest offers that can do
+// it. That's either one pack that's large enough, or several smaller ones with none to spare.
+pub fn make_bundle(wanted: Int, offers: [Offer], left: [Int]) -> Bundle? {
+  var gathered = List<(Offer, Int)>(), amount = 0
+  for offer in offers {
+    if left[offer.product] == 0 { continue }
+    if offer.size >= wanted { return one_pack(offer.product) }
+
+    count = min(left[offer.product], (wanted - amount).ceil_div(offer.size))
+    gathered.push((offer, count))
+    amount += count * offer.size
+    if amount >= wanted { return without_spare_packs(gathered, amount - wanted) }
+  }
+
+  none
+}
+
+// The last pack may have overshot by enough to make some earlier, smaller ones needless.
+fn without_spare_packs(gathered: [(Offer, Int)], surplus: Int) -> Bundle {
+  var bundle = List<Pick>(), spare = surplus
+  for (offer, count) in gathered {
+    returned = min(count, spare / offer.size)
+    spare -= returned * offer.size
+    if returned < count {
+      bundle.push(Pick { product: offer.product, count: u32(count - returned) })
+    }
+  }
+
+  bundle
+}
