@@ -2,7 +2,8 @@
 import ./allocation { Allocation, complete_baskets }
 import ./legacy { old_allocation, old_ratings }
 import ./rules { check_items, check_stock, is_within_stock, suits_shoppers }
-import ./ties { check_ties, keeps_all_ties, without_partial_sets }
+import ./search/search { reallocate }
+import ./ties { check_ties, keeps_all_ties }
 import ./wave { Ratings, Wave }
 
 pub type Plan {
@@ -74,6 +75,6 @@ pub fn plan_wave(take wave: Wave) -> Plan {
     fail UnsoundOldAllocation {}
   }
 
-  after = without_partial_sets(wave, before)
+  after = reallocate(wave, ratings, before)
   Plan.checked(wave, ratings, before, after) else panic("the new allocation breaks a rule")
 }

@@ -1,0 +1,85 @@
+// Who holds which packs while the search runs. Changes are tentative until they're kept.
+import ../allocation { Allocation, Bundle }
+import ../wave { ProductId, Wave }
+import ./needs { Need, NeedId }
+import ./offers { penalty_of }
+
+// What's wrong with an allocation, most important first.
+pub data Cost {
+  incomplete_baskets: Int = 0,
+  missing_items: Int = 0,
+  penalty: Int = 0,
+  changed_items: Int = 0,  // Those that differ from the old allocation.
+}
+
+pub type Board {
+  pub readonly bundles: List<Bundle>,       // By need.
+  pub readonly left: List<Int>,             // By product.
+  pub readonly holders: List<Set<NeedId>>,  // By product.
+  pub readonly missing: List<Int>,          // By order.
+  pub readonly cost: Cost,
+  undo_log: List<(NeedId, Bundle)> = [],
+}
+
+pub fn Board.new(wave: Wave, needs: [Need], start: Allocation) -> Board {
+  var board = Board {
+    bundles: List.filled(needs.size, Bundle()),
+    left: wave.products.map(product => Int(product.stock)),
+    holders: List.filled(wave.products.size, Set<NeedId>()),
+    missing: wave.orders.map(order => Int(order.items.size)),
+    cost: Cost {
+      incomplete_baskets: wave.orders.count(order => not order.items.is_empty()),
+      missing_items: needs.size,
+      changed_items: needs.count(need => not need.old_bundle.is_empty()),
+    },
+  }
+
+  for id, bundle in start.flat_map(basket => basket) { _ = board.exchange(needs[id], id, bundle) }
+
+  board
+}
+
+pub fn Board.is_supplied(self, id: NeedId) -> Bool { not @bundles[id].is_empty() }
+
+// Puts the item's packs back on the shelves, and takes these in their place.
+pub fn Board.give(edit self, needs: [Need], id: NeedId, take bundle: Bundle) {
+  previous = @exchange(needs[id], id, bundle)
+  @undo_log.push((id, previous))
+}
+
+pub fn Board.keep(edit self) { @undo_log.clear() }
+
+pub fn Board.undo(edit self, needs: [Need]) {
+  while @undo_log.pop() is some((id, bundle)) { _ = @exchange(needs[id], id, bundle) }
+}
+
+fn Board.exchange(edit self, need: Need, id: NeedId, take bundle: Bundle) -> Bundle {
+  @account_for(need, id, -1)
+  previous = replace(edit @bundles[id], bundle)
+  @account_for(need, id, 1)
+  previous
+}
+
+// Adds the item's bundle to all the running totals if `sign` is 1, or removes it if that's -1.
+fn Board.account_for(edit self, need: Need, id: NeedId, sign: Int) {
+  if @bundles[id] != need.old_bundle { @cost.changed_items += sign }
+  if @bundles[id].is_empty() { return }
+
+  for pick in @bundles[id] {
+    @left[pick.product] -= sign * pick.count
+    if sign > 0 { @holders[pick.product].add(id) } else { @holders[pick.product].swap_remove(id) }
+  }
+
+  if @missing[need.order] == 0 { @cost.incomplete_baskets += 1 }
+  @missing[need.order] -= sign
+  if @missing[need.order] == 0 { @cost.incomplete_baskets -= 1 }
+
+  @cost.missing_items -= sign
+  @cost.penalty += sign * penalty_of(@bundles[id], need.offers)
+}
+
+pub fn Board.allocation(self, wave: Wave, needs: [Need]) -> Allocation {
+  var baskets = List.filled(wave.orders.size, List<Bundle>())
+  for id, need in needs { baskets[need.order].push(@bundles[id]) }
+  baskets
+}

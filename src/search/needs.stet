@@ -1,0 +1,69 @@
+// A wave as the search sees it: one flat list of items, each with what it could be given.
+import ../allocation { Allocation, Bundle }
+import ../wave { ProductId, Ratings, Wave }
+import ./offers { Offer, offers_for }
+
+pub type NeedId = Int
+pub type GroupId = Int
+
+pub data Need {
+  order: Int,
+  group: GroupId,
+  size: Int,
+  offers: Frozen<List<Offer>>,
+  old_bundle: Bundle,
+}
+
+// Items that are supplied or left out as one: a tied set, or a single item with no tie.
+pub data Group {
+  needs: List<NeedId> = [],
+  is_hopeless: Bool = false,  // The whole store's stock couldn't supply one of its items.
+}
+
+pub data Needs { all: List<Need>, groups: List<Group>, groups_by_order: List<List<GroupId>> }
+
+pub fn Needs.of(wave: Wave, ratings: Ratings, before: Allocation) -> Needs {
+  var needs = Needs { all: [], groups: [], groups_by_order: [] }
+
+  // Most items have the same offers as many others, so those are worked out once and shared.
+  var known_offers = Map<(ProductId, Bool, List<Text>), Frozen<List<Offer>>>()
+  for at, order in wave.orders {
+    needs.groups_by_order.push([])
+    var ties = Map<Text, GroupId>()
+    for position, item in order.items {
+      offers = known_offers.get_or_insert_by(
+        (item.product, item.allows_substitutes, order.exclusions),
+        () => Frozen.of(offers_for(wave, ratings, order, item)),
+      )
+
+      group = match item.tie {
+        some(tie) => ties.get_or_insert_by(tie, () => needs.add_group(at))
+        none => needs.add_group(at)
+      }
+
+      size = wave.products[item.product].size
+      needs.groups[group].needs.push(needs.all.size)
+      if not could_cover(wave, offers, size) { needs.groups[group].is_hopeless = true }
+      needs.all.push(Need { order: at, group, size, offers, old_bundle: before[at][position] })
+    }
+  }
+
+  needs
+}
+
+fn Needs.add_group(edit self, order: Int) -> GroupId {
+  group = @groups.size
+  @groups.push(Group {})
+  @groups_by_order[order].push(group)
+  group
+}
+
+fn could_cover(wave: Wave, offers: [Offer], size: Int) -> Bool {
+  var amount: i128 = 0
+  for offer in offers {
+    amount += i128(offer.size) * wave.products[offer.product].stock
+    if amount >= size { return true }
+  }
+
+  false
+}
