@@ -1,32 +1,118 @@
-// Looks for a better allocation. Nothing here is trusted, since plan.stet checks the answer.
-import ../allocation { Allocation }
+// Looks for a better allocation, by trying random moves and keeping those that are no worse.
+// Finding the best one is NP-hard, so this may miss it. Nothing here is trusted, since plan.stet
+// checks the answer.
+import ../allocation { Allocation, Bundle }
 import ../ties { without_partial_sets }
-import ../wave { Ratings, Wave }
-import ./board { Board }
-import ./needs { Needs }
-import ./offers { make_bundle }
+import ../wave { ProductId, Ratings, Wave }
+import ./board { Board, Cost }
+import ./moves { Mover }
+import ./needs { GroupId, Need, NeedId, Needs }
+
+// Each stage ignores the lesser costs, so that they can't block a move that leads on to a gain.
+type Stage = baskets | items | ratings
+
+fn Stage.rank(self, cost: Cost) -> (Int, Int, Int, Int) {
+  match self {
+    :baskets => (cost.incomplete_baskets, 0, 0, 0)
+    :items => (cost.incomplete_baskets, cost.missing_items, 0, 0)
+    :ratings => (cost.incomplete_baskets, cost.missing_items, cost.penalty, cost.changed_items)
+  }
+}
+
+const rounds_per_stage = 20
+
+// A large wave gets fewer steps for each thing that could improve, so that it still ends in
+// seconds.
+fn steps_per_round(problems: Int) -> Int { max(min(400 * problems, 300_000), 20 * problems) }
+
+// What a move sets out to improve.
+type Target = basket(order: Int) | group(GroupId) | upgrade(NeedId)
 
 pub fn reallocate(wave: Wave, ratings: Ratings, before: Allocation) -> Allocation {
   needs = Needs.of(wave, ratings, before)
-  var board = Board.new(wave, needs.all, without_partial_sets(wave, before))
-  hand_out_leftovers(needs, edit board)
-  board.allocation(wave, needs.all)
+  var mover = Mover.new(Board.new(wave, needs.all, without_partial_sets(wave, before)))
+  hand_out_leftovers(needs, edit mover)
+  start = copy mover.board
+  for stage in Stage.all {
+    for _ in 0..rounds_per_stage { run_round(needs, edit mover, stage) }
+  }
+
+  hand_out_leftovers(needs, edit mover)
+
+  // The early stages may have given up more than the later ones won back.
+  is_better = Stage.ratings.rank(mover.board.cost) < Stage.ratings.rank(start.cost)
+  (if is_better { mover.board } else { start }).allocation(wave, needs.all)
 }
 
 // Supplies what's missing from the packs that nobody holds, in arrival order.
-fn hand_out_leftovers(needs: Needs, edit board: Board) {
-  for group in needs.groups {
-    if board.is_supplied(group.needs[0]) { continue }
-    for id in group.needs {
-      need = needs.all[id]
-      bundle = make_bundle(need.size, need.offers, board.left) else {
-        board.undo(needs.all)
-        break
-      }
+fn hand_out_leftovers(needs: Needs, edit mover: Mover) {
+  for group in 0..needs.groups.size { mover.supply_from_shelves(needs, group) }
+  mover.board.keep()
+}
 
-      board.give(needs.all, id, bundle)
+fn run_round(needs: Needs, edit mover: Mover, stage: Stage) {
+  missing = missing_groups(needs, mover.board)
+  waiting = waiting_lists(needs, missing)
+  targets = find_targets(needs, mover.board, stage, missing)
+  if targets.is_empty() { return }
+
+  limit = mover.work + steps_per_round(max(targets.size, missing.size))
+  while mover.work < limit {
+    rank = stage.rank(mover.board.cost)
+    match targets[mover.rng.below(targets.size)] {
+      :basket(order) => mover.supply(needs, needs.groups_by_order[order])
+      :group(group) => mover.supply(needs, [group])
+      :upgrade(id) => mover.upgrade(needs, id)
     }
 
-    board.keep()
+    mover.pass_on_freed(needs, waiting)
+    if stage.rank(mover.board.cost) > rank { mover.board.undo(needs.all) }
+    mover.board.keep()
   }
+}
+
+// Returns the groups that are missing but needn't be.
+fn missing_groups(needs: Needs, board: Board) -> List<GroupId> {
+  var missing = List<GroupId>()
+  for id, group in needs.groups {
+    if not group.is_hopeless and not board.is_supplied(group.needs[0]) { missing.push(id) }
+  }
+
+  missing
+}
+
+fn waiting_lists(needs: Needs, missing: [GroupId]) -> Map<ProductId, List<GroupId>> {
+  var waiting = Map<ProductId, List<GroupId>>()
+  for group in missing {
+    for id in needs.groups[group].needs {
+      for offer in needs.all[id].offers { waiting.get_or_insert(offer.product, []).push(group) }
+    }
+  }
+
+  waiting
+}
+
+fn find_targets(needs: Needs, board: Board, stage: Stage, missing: [GroupId]) -> List<Target> {
+  var targets = List<Target>()
+  for order, groups in needs.groups_by_order {
+    if board.missing[order] > 0 and not groups.any(group => needs.groups[group].is_hopeless) {
+      targets.push(:basket(order))
+    }
+  }
+
+  if stage is :baskets { return targets }
+  for group in missing { targets.push(:group(group)) }
+  if stage is :items { return targets }
+  for id, need in needs.all {
+    if board.is_supplied(id) and not is_ideal(need, board.bundles[id]) {
+      targets.push(:upgrade(id))
+    }
+  }
+
+  targets
+}
+
+// An item can't do better than its best offer, if that's also what the old allocation gave it.
+fn is_ideal(need: Need, bundle: Bundle) -> Bool {
+  bundle == need.old_bundle and bundle[0].product == need.offers[0].product
 }

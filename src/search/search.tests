@@ -1,7 +1,7 @@
 import ../allocation { Pick, one_pack }
 import ../plan { plan_wave }
 import ../samples { order, order_of, tied, yogurt }
-import ../wave { Order, Product }
+import ../wave { Item, Order, Product }
 
 fn allocate(products: [Product], orders: [Order]) -> Allocation {
   plan_wave(Wave { products: copy products, orders: copy orders }).after
@@ -15,4 +15,61 @@ test "smaller packs of different sizes make up an item" {
 test "what a partial set gives up goes to another shopper" {
   expect allocate([yogurt(500, 1)], [order_of([tied(0), tied(0)]), order([0])])
     == [[[], []], [one_pack(0)]]
+}
+
+test "the last tub that a careful shopper can have isn't given to the first comer" {
+  products = [yogurt(500, 0), yogurt(500, 1), yogurt(600, 1, contains: ["nuts"])]
+  expect allocate(products, [order([0]), order([0], excludes: ["nuts"])])
+    == [[one_pack(2)], [one_pack(1)]]
+}
+
+test "the first comer takes two small tubs, which a later shopper can't have" {
+  products = [yogurt(500, 0), yogurt(500, 1), yogurt(250, 2, contains: ["nuts"])]
+  expect allocate(products, [order([0]), order([0], excludes: ["nuts"])])
+    == [[[Pick { product: 2, count: 2 }]], [one_pack(1)]]
+}
+
+test "one complete basket gives way to two" {
+  expect allocate([yogurt(500, 2)], [order([0, 0]), order([0]), order([0])])
+    == [[[], []], [one_pack(0)], [one_pack(0)]]
+}
+
+test "a tied set gives way to a larger one" {
+  products = [yogurt(500, 3), yogurt(9, 0)]
+  orders = [
+    order_of([tied(0), tied(0), tied(1, "other")]),
+    order_of([tied(0), tied(0), tied(0), tied(1, "other")]),
+  ]
+  expect allocate(products, orders) == [[[], [], []], [one_pack(0), one_pack(0), one_pack(0), []]]
+}
+
+test "where nothing can be gained, the earlier shoppers keep what they had" {
+  tub = one_pack(0)
+  expect allocate([yogurt(500, 3)], List.filled(6, order([0])))
+    == [[tub], [tub], [tub], [[]], [[]], [[]]]
+}
+
+test "shoppers get the better-rated substitutes where the totals allow" {
+  lemon = Product { ..yogurt(500, 1), variety: "lemon" }
+  products = [Product { ..yogurt(500, 0), variety: "mango" }, yogurt(500, 1), lemon]
+  expect allocate(products, [order([0]), order([1])]) == [[one_pack(2)], [one_pack(1)]]
+}
+
+test "a long chain of shoppers each moves along by one" {
+  // Shopper n ordered product n, and can only have n + 1 in its place. The last wants product 0.
+  length = 12
+  products = List.filled_by(length + 1, n => yogurt(500, 1, contains: ["{n}"]))
+  var orders = List.filled_by(length, n => {
+    order(
+      [n],
+      excludes: List
+        .filled_by(length + 1, other => other)
+        .filter(other => other != n + 1)
+        .map(other => "{other}"),
+    )
+  })
+
+  orders.push(order_of([Item { product: 0, allows_substitutes: false }]))
+  expect allocate(products, orders).map(basket => basket[0])
+    == List.filled_by(length + 1, n => one_pack((n + 1) % (length + 1)))
 }

@@ -1,0 +1,152 @@
+// One move of the search. It takes packs from the shoppers who hold them, and those shoppers look
+// for others in turn, until each is supplied again or left out. A move always ends within the
+// stock and with every tied set whole, but it may make things worse, and its caller then undoes it.
+import random { Rng }
+import ../wave { ProductId }
+import ./board { Board }
+import ./needs { GroupId, NeedId, Needs }
+import ./offers { Offer, make_bundle, penalty_of }
+
+// A move has at most this many tries to find a holder who'd lose little.
+const max_holder_samples = 12
+
+// A move offers each freed product to at most this many of the groups that wait for it.
+const max_waiting_samples = 4
+
+pub type Mover {
+  pub board: Board,
+  pub rng: Rng,
+  pub readonly work: Int = 0,  // Steps so far. The search counts these and not time, so it repeats.
+  moved: Set<NeedId> = Set(),
+  displaced: List<NeedId> = [],
+  left_out: Set<GroupId> = Set(),
+  freed: Set<ProductId> = Set(),
+}
+
+pub fn Mover.new(take board: Board) -> Mover { Mover { board, rng: random.new(1) } }
+
+// Supplies these groups' missing items, at other shoppers' expense if need be.
+pub fn Mover.supply(edit self, needs: Needs, groups: [GroupId]) {
+  @begin()
+  var ids =
+    groups.flat_map(group => needs.groups[group].needs).filter(id => not @board.is_supplied(id))
+  @rng.shuffle(edit ids)
+  for id in ids {
+    if not @seize(needs, id, needs.all[id].offers) { @displaced.push(id) }
+  }
+
+  @settle(needs)
+}
+
+// Gives a supplied item something that's rated at least as well as what it has.
+pub fn Mover.upgrade(edit self, needs: Needs, id: NeedId) {
+  @begin()
+  if not @board.is_supplied(id) { return }  // It lost its packs after it was chosen as a target.
+
+  need = needs.all[id]
+  penalty = penalty_of(@board.bundles[id], need.offers)
+  as_good = need.offers.partition_point(offer => offer.penalty <= penalty)
+
+  // Trying one offer by itself reaches those that the earlier offers would always hide.
+  from = @rng.below(as_good)
+  to = if @rng.chance(0.5) { from + 1 } else { as_good }
+  @release(needs, id)
+  if not @seize(needs, id, need.offers[from..to]) { @displaced.push(id) }
+  @settle(needs)
+}
+
+// Offers what the move has freed to some of the groups that could use it.
+pub fn Mover.pass_on_freed(edit self, needs: Needs, waiting: Map<ProductId, List<GroupId>>) {
+  for product in @freed.keys() {
+    groups = waiting.get(product) else continue
+    for _ in 0..max_waiting_samples {
+      if @board.left[product] == 0 { break }
+      @supply_from_shelves(needs, groups[@rng.below(groups.size)])
+    }
+  }
+}
+
+// Supplies a missing group if the packs that nobody holds are enough for all of it.
+pub fn Mover.supply_from_shelves(edit self, needs: Needs, group: GroupId) {
+  ids = needs.groups[group].needs
+  if @board.is_supplied(ids[0]) { return }
+  for at, id in ids {
+    if not @take_from_shelves(needs, id, needs.all[id].offers) {
+      for supplied in ids[..at] { @board.give(needs.all, supplied, []) }
+      return
+    }
+  }
+}
+
+fn Mover.begin(edit self) {
+  @work += 1
+  @moved.clear()
+  @left_out.clear()
+  @freed.clear()
+}
+
+// Finds something else for each displaced item. Short chains are the likeliest to help, but any
+// length can come up.
+fn Mover.settle(edit self, needs: Needs) {
+  var seizures = 0
+  while @rng.chance(0.7) { seizures += 1 }
+
+  while @displaced.pop() is some(id) {
+    need = needs.all[id]
+    if @left_out.has(need.group) or @take_from_shelves(needs, id, need.offers) { continue }
+    seizures -= 1
+    if seizures >= 0 and @seize(needs, id, need.offers) { continue }
+
+    @left_out.add(need.group)
+    for member in needs.groups[need.group].needs { @release(needs, member) }
+  }
+}
+
+fn Mover.take_from_shelves(edit self, needs: Needs, id: NeedId, offers: [Offer]) -> Bool {
+  @work += 1
+  bundle = make_bundle(needs.all[id].size, offers, @board.left) else return false
+  @board.give(needs.all, id, bundle)
+  @moved.add(id)
+  true
+}
+
+// Displaces holders of the offered products until the item can be made up from them.
+fn Mover.seize(edit self, needs: Needs, id: NeedId, offers: [Offer]) -> Bool {
+  while not @take_from_shelves(needs, id, offers) {
+    holder = @choose_holder(needs, offers) else return false
+    @release(needs, holder)
+    @displaced.push(holder)
+  }
+
+  true
+}
+
+fn Mover.release(edit self, needs: Needs, id: NeedId) {
+  @work += 1
+  for pick in @board.bundles[id] { @freed.add(pick.product) }
+  @board.give(needs.all, id, [])
+}
+
+// Samples the holders of the offered products, and returns the one who'd lose least.
+fn Mover.choose_holder(edit self, needs: Needs, offers: [Offer]) -> NeedId? {
+  held = offers.filter(offer => not @board.holders[offer.product].is_empty())
+  if held.is_empty() { return none }
+
+  samples = List.filled_by(1 + @rng.below(max_holder_samples), _ => {
+    holders = @board.holders[held[@rng.below(held.size)].product]
+    holders.key_at(@rng.below(holders.size))
+  })
+
+  samples.min_by(holder => Int(@likely_loss(needs, holder)))
+}
+
+// From least to most.
+type Loss = substitution | item | tied_set | basket | this_move
+
+fn Mover.likely_loss(self, needs: Needs, holder: NeedId) -> Loss {
+  need = needs.all[holder]
+  if @moved.has(holder) { return :this_move }
+  if make_bundle(need.size, need.offers, @board.left) is not none { return :substitution }
+  if @board.missing[need.order] == 0 { return :basket }
+  if needs.groups[need.group].needs.size > 1 { :tied_set } else { :item }
+}
