@@ -13,6 +13,9 @@ const max_holder_samples = 12
 // A move offers each freed product to at most this many of the groups that wait for it.
 const max_waiting_samples = 4
 
+// Looking through this many offers counts as a step.
+const offers_per_step = 32
+
 pub type Mover {
   pub board: Board,
   pub rng: Rng,
@@ -103,7 +106,7 @@ fn Mover.settle(edit self, needs: Needs) {
 }
 
 fn Mover.take_from_shelves(edit self, needs: Needs, id: NeedId, offers: [Offer]) -> Bool {
-  @work += 1
+  @work += 1 + offers.size / offers_per_step
   bundle = make_bundle(needs.all[id].size, offers, @board.left) else return false
   @board.give(needs.all, id, bundle)
   @moved.add(id)
@@ -137,6 +140,7 @@ fn Mover.choose_holder(edit self, needs: Needs, offers: [Offer]) -> NeedId? {
     holders.key_at(@rng.below(holders.size))
   })
 
+  for holder in samples { @work += needs.all[holder].offers.size / offers_per_step }
   samples.min_by(holder => Int(@likely_loss(needs, holder)))
 }
 

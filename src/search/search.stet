@@ -23,7 +23,7 @@ const rounds_per_stage = 20
 
 // A large wave gets fewer steps for each thing that could improve, so that it still ends in
 // seconds.
-fn steps_per_round(problems: Int) -> Int { max(min(400 * problems, 300_000), 20 * problems) }
+fn steps_per_round(problems: Int) -> Int { min(400 * problems, 400_000) }
 
 // What a move sets out to improve.
 type Target = basket(order: Int) | group(GroupId) | upgrade(NeedId)
