@@ -138,6 +138,10 @@ test "a plan keeps the rules, and wastes nothing that a shopper is waiting for" 
       if plan.after[at][position].is_empty() and item.tie is none {
         expect ways(plan.wave, plan.ratings, order, item, left).is_empty()
       }
+
+      if plan.after[at][position].any(pick => pick.product != item.product) {
+        expect left[item.product] == 0
+      }
     }
   }
 }

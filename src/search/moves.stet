@@ -81,6 +81,18 @@ pub fn Mover.supply_from_shelves(edit self, needs: Needs, group: GroupId) {
   }
 }
 
+// Gives a supplied item something better, if its own packs and those that nobody holds allow it.
+pub fn Mover.upgrade_from_shelves(edit self, needs: Needs, id: NeedId) {
+  need = needs.all[id]
+  bundle = @board.bundles[id]
+  penalty = penalty_of(bundle, need.offers)
+  better = need.offers.partition_point(offer => offer.penalty < penalty)
+  if better == 0 { return }
+
+  @board.give(needs.all, id, [])
+  if not @take_from_shelves(needs, id, need.offers[..better]) { @board.give(needs.all, id, bundle) }
+}
+
 fn Mover.begin(edit self) {
   @work += 1
   @moved.clear()
@@ -145,12 +157,16 @@ fn Mover.choose_holder(edit self, needs: Needs, offers: [Offer]) -> NeedId? {
 }
 
 // From least to most.
-type Loss = substitution | item | tied_set | basket | this_move
+type Loss = nothing | substitution | item | tied_set | basket | this_move
 
 fn Mover.likely_loss(self, needs: Needs, holder: NeedId) -> Loss {
   need = needs.all[holder]
   if @moved.has(holder) { return :this_move }
-  if make_bundle(need.size, need.offers, @board.left) is not none { return :substitution }
+  if make_bundle(need.size, need.offers, @board.left) is some(other) {
+    is_worse = penalty_of(other, need.offers) > penalty_of(@board.bundles[holder], need.offers)
+    return if is_worse { :substitution } else { :nothing }
+  }
+
   if @board.missing[need.order] == 0 { return :basket }
   if needs.groups[need.group].needs.size > 1 { :tied_set } else { :item }
 }

@@ -31,23 +31,29 @@ type Target = basket(order: Int) | group(GroupId) | upgrade(NeedId)
 pub fn reallocate(wave: Wave, ratings: Ratings, before: Allocation) -> Allocation {
   needs = Needs.of(wave, ratings, before)
   var mover = Mover.new(Board.new(wave, needs.all, without_partial_sets(wave, before)))
-  hand_out_leftovers(needs, edit mover)
+  use_leftovers(needs, edit mover)
   start = copy mover.board
   for stage in Stage.all {
     for _ in 0..rounds_per_stage { run_round(needs, edit mover, stage) }
   }
 
-  hand_out_leftovers(needs, edit mover)
+  use_leftovers(needs, edit mover)
 
   // The early stages may have given up more than the later ones won back.
   is_better = Stage.ratings.rank(mover.board.cost) < Stage.ratings.rank(start.cost)
   (if is_better { mover.board } else { start }).allocation(wave, needs.all)
 }
 
-// Supplies what's missing from the packs that nobody holds, in arrival order.
-fn hand_out_leftovers(needs: Needs, edit mover: Mover) {
-  for group in 0..needs.groups.size { mover.supply_from_shelves(needs, group) }
-  mover.board.keep()
+// Makes every gain that costs nobody anything, since random moves can overlook some in a large
+// wave. Each gain may free packs for another, so this repeats until there are none.
+fn use_leftovers(needs: Needs, edit mover: Mover) {
+  loop {
+    cost = mover.board.cost
+    for group in 0..needs.groups.size { mover.supply_from_shelves(needs, group) }
+    for id in 0..needs.all.size { mover.upgrade_from_shelves(needs, id) }
+    mover.board.keep()
+    if mover.board.cost == cost { return }
+  }
 }
 
 fn run_round(needs: Needs, edit mover: Mover, stage: Stage) {

@@ -1,4 +1,5 @@
 import ../allocation { Pick, one_pack }
+import ../legacy { old_ratings }
 import ../plan { plan_wave }
 import ../samples { order, order_of, tied, yogurt }
 import ../wave { Item, Order, Product }
@@ -72,4 +73,16 @@ test "a long chain of shoppers each moves along by one" {
   orders.push(order_of([Item { product: 0, allows_substitutes: false }]))
   expect allocate(products, orders).map(basket => basket[0])
     == List.filled_by(length + 1, n => one_pack((n + 1) % (length + 1)))
+}
+
+test "leftovers are used until nobody can gain from them" {
+  // Each of the first two holds a substitute. The second's own product is free, and it holds the
+  // first's, who holds the last one's.
+  last = order_of([Item { product: 2, allows_substitutes: false }])
+  wave = Wave { products: List.filled(3, yogurt(500, 1)), orders: [order([0]), order([1]), last] }
+  start: Allocation = [[one_pack(2)], [one_pack(0)], [[]]]
+  needs = Needs.of(wave, old_ratings(wave), start)
+  var mover = Mover.new(Board.new(wave, needs.all, start))
+  use_leftovers(needs, edit mover)
+  expect mover.board.allocation(wave, needs.all) == [[one_pack(0)], [one_pack(1)], [one_pack(2)]]
 }
