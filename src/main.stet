@@ -24,6 +24,10 @@ fn run(options: Options) {
 
   wave = read_wave(source) catch e { fail Failure { exit_code: 1, message: e.message } }
 
+  for word in wave.unmatched_exclusions() {
+    Log.line("substitutes: warning: no product matches the exclusion {word}")
+  }
+
   plan = plan_wave(wave) catch _ {
     fail Failure { exit_code: 4, message: "the old module's allocation breaks the rules" }
   }

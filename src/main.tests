@@ -70,3 +70,13 @@ test "a wave that's invalid or can't be read prints no plan" with scenarios {
     expect run_command("").exit_code == 2
   })
 }
+
+test "an exclusion that matches no product gets a warning" with scenarios {
+  with_tool(() => {
+    input = breakfast.replace(`"id": "bo"`, `"id": "bo", "exclude": ["Cereal", "oat"]`)
+    expect run_command("-", input: input) == CommandResult {
+      ..run_command("breakfast.json"),
+      stderr: "substitutes: warning: no product matches the exclusion oat\n",
+    }
+  })
+}

@@ -34,3 +34,11 @@ pub type Score = Int where 0 <= it <= 100
 
 // For each product that was ordered, the substitutes that the old module accepts, and their scores.
 pub type Ratings = Map<ProductId, Map<ProductId, Score>>
+
+// Returns the exclusions that rule out no product at all. One may be a slip, such as "nut" for
+// "nuts", which would leave its shopper unprotected.
+pub fn Wave.unmatched_exclusions(self) -> List<Text> {
+  var labels = Set<Text>()
+  for product in @products { labels.add_all(product.labels) }
+  Set.of(@orders.flat_map(order => order.exclusions)).difference(labels).into_list()
+}
