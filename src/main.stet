@@ -18,6 +18,15 @@ Options is cli.Cli { wave as "WAVE" }
 type Failure { exit_code: u8, message: Text }
 
 fn run(options: Options) {
+  // What's printed is the report of a checked plan, for the wave that was read.
+  claim before io.write_stdout(printed) {
+    any read_wave(_) returned given {
+      any report(reported) returned text {
+        identical(reported.wave, given) and printed == text.bytes
+      }
+    }
+  }
+
   source = io.reader_or_stdin(options.wave.path()).read_all() catch e {
     fail Failure { exit_code: 2, message: "{e}" }
   }
