@@ -18,3 +18,17 @@
    in it is one that the old module rates as acceptable.
 
 ## Other rules
+- An item is one pack ordered, and is replaced by itself: one large pack never stands for two items.
+  A line for three can be partly supplied, unless it has a tie.
+- A replacement is one pack that's large enough, or several smaller ones with none to spare. These
+  may be different products, and the worst of them sets the rating.
+- The old module accepts a substitute that it rates 60 or more, and none over twice the size.
+- Exclusions don't apply to the product that the shopper ordered.
+- Exclusions, categories, brands, varieties, units and ties match as whole names, ignoring case and
+  spaces at either end. A line's sku and an order's id have to match exactly.
+- An exclusion that matches no product gets a warning on standard error, and the run goes on.
+- No untied item is missing while the leftover stock could supply it, and nobody has a substitute
+  while the product that they ordered is left over.
+- An order with no lines counts as a complete basket.
+- The report has one row for each product of an order that either allocation doesn't supply as
+  ordered. Units aren't converted, and no price is charged or changed.

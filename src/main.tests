@@ -1,5 +1,8 @@
 // These tests run the real main, and the real Go module, on a simulated machine.
 import server/scenarios { CommandResult, run_command }
+import ./legacy { Legacy }
+
+const example: [u8] = embed "../examples/yogurt.json"
 
 const breakfast = `
   {"products": [
@@ -77,6 +80,68 @@ test "an exclusion that matches no product gets a warning" with scenarios {
     expect run_command("-", input: input) == CommandResult {
       ..run_command("breakfast.json"),
       stderr: "substitutes: warning: no product matches the exclusion oat\n",
+    }
+  })
+}
+
+test "the README's example" with scenarios {
+  expected = """
+    Picking changes (pick everything else as ordered)
+    Order  Ordered          Pick                          Old allocation
+    ann    1 x greek-500    1 x hazelnut-500              1 x plain-500
+    bo     2 x greek-500    1 x plain-500, 2 x greek-250  2 missing
+    cy     1 x taco-shells  1 missing (tie: tacos)        1 x taco-shells
+    cy     1 x salsa        1 missing (tie: tacos)        1 missing
+    di     1 x taco-shells  1 x taco-shells               1 missing
+
+                      Old  New
+    Complete baskets    1    3
+    Missing items       4    2
+
+    """
+
+  with_tool(() => {
+    expect run_command("-", input: example.utf8_lossy()) == CommandResult { stdout: expected }
+  })
+}
+
+test "a shopper who loses a complete basket is named" with scenarios {
+  input = `
+    {"products": [
+      {"sku": "egg", "category": "egg", "size": 1, "unit": "each", "price": 1, "stock": 2,
+       "contains": []}],
+     "orders": [
+      {"id": "ann", "lines": [{"sku": "egg", "quantity": 2}]},
+      {"id": "bo", "lines": [{"sku": "egg"}]},
+      {"id": "cy", "lines": [{"sku": "egg"}]}]}
+    `
+
+  expected = """
+    Picking changes (pick everything else as ordered)
+    Order  Ordered  Pick       Old allocation
+    ann    2 x egg  2 missing  2 x egg
+    bo     1 x egg  1 x egg    1 missing
+    cy     1 x egg  1 x egg    1 missing
+
+                      Old  New
+    Complete baskets    1    2
+    Missing items       2    2
+
+    No longer complete: ann
+
+    """
+
+  with_tool(() => {
+    expect run_command("-", input: input) == CommandResult { stdout: expected }
+  })
+}
+
+test "nothing is printed if the old module's answer is unsound" with scenarios {
+  with_tool(() => {
+    Legacy.allocate.answer_next([])
+    expect run_command("breakfast.json") == CommandResult {
+      exit_code: 4,
+      stderr: "substitutes: the old module's allocation breaks the rules\n",
     }
   })
 }
