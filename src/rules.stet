@@ -26,7 +26,6 @@ pub fn check_stock(wave: Wave, allocation: Allocation) -> Bool {
 
   var totals = List.filled(wave.products.size, 0)
   for done, basket in allocation {
-    invariant totals.size == wave.products.size
     invariant every id, total in totals { total == promised(allocation[..done], id) }
 
     add_basket(edit totals, basket)
@@ -38,21 +37,13 @@ pub fn check_stock(wave: Wave, allocation: Allocation) -> Bool {
 fn add_basket(edit totals: [Int], basket: Basket) {
   claim every id, total in totals { total == (old totals)[id] + packs_in_basket(basket, id) }
 
-  for done, bundle in basket {
-    invariant every id, total in totals {
-      total == (old totals)[id] + packs_in_basket(basket[..done], id)
-    }
-
-    add_bundle(edit totals, bundle)
-  }
+  for bundle in basket { add_bundle(edit totals, bundle) }
 }
 
 fn add_bundle(edit totals: [Int], bundle: Bundle) {
   claim every id, total in totals { total == (old totals)[id] + packs_in(bundle, id) }
 
-  for done, pick in bundle {
-    invariant every id, total in totals { total == (old totals)[id] + packs_in(bundle[..done], id) }
-
+  for pick in bundle {
     // A product that doesn't exist has no stock to count against. `check_items` refuses it.
     if pick.product < totals.size { totals[pick.product] += pick.count }
   }

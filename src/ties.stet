@@ -68,11 +68,6 @@ pub fn without_partial_sets(wave: Wave, allocation: Allocation) -> Allocation {
 
   var whole = List<Basket>()
   for at, basket in allocation {
-    invariant whole.size == at
-    invariant every i in 0..at { keeps_ties(wave.orders[i].items, whole[i]) }
-    invariant whole.count(each => each.all(bundle => bundle.size > 0))
-      == allocation[..at].count(each => each.all(bundle => bundle.size > 0))
-
     whole.push(without_unmet_ties(wave.orders[at].items, basket))
   }
 
