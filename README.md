@@ -26,7 +26,7 @@ Missing items       4    2
 
 It looks for the most complete baskets, then the fewest missing items, then the best-rated
 substitutes, and then the fewest changes from the old allocation. The same wave always gets the same
-answer. A wave of 1,000 orders takes about 5 seconds, and one of 5,000 about 12.
+answer. A wave of 1,000 orders takes 3 to 5 seconds, and one of 5,000 about 12.
 
 It exits with 1 for an invalid wave, 2 for a wrong argument or an unreadable file, 3 if output was
 lost, and 4 if the old module's own allocation overdraws the stock or doesn't suit a shopper.
