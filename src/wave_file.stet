@@ -1,6 +1,7 @@
 // Reads a wave from JSON.
 import json { Json }
 import unicode
+import ./plan { Plan }
 import ./wave { Item, Order, PackSize, Product, ProductId, Wave }
 
 type Name = Text where not unicode.trim(it).is_empty(), "can't be blank"
@@ -26,12 +27,129 @@ data LineEntry { sku: Name, quantity: Quantity = 1, substitutes: Bool = true, ti
 
 pub data InvalidWave { message: Text }
 
+// The rules are about a Wave, so they only protect a shopper if it has all that the file says.
+// These spec functions say what that means.
+
+spec fn is_wave_for(entry: WaveEntry, wave: Wave) -> Bool {
+  wave.products.size == entry.products.size
+    and wave.orders.size == entry.orders.size
+    and (every id, product in entry.products { is_product_for(product, wave.products[id]) })
+    and every at, order in entry.orders { is_order_for(order, entry.products, wave.orders[at]) }
+}
+
+spec fn is_product_for(entry: ProductEntry, product: Product) -> Bool {
+  product.sku == entry.sku
+    and product.category == unicode.name_key(entry.category)
+    and product.brand == unicode.name_key(entry.brand)
+    and product.variety == unicode.name_key(entry.variety)
+    and product.size == entry.size
+    and product.unit == unicode.name_key(entry.unit)
+    and product.price == entry.price
+    and product.stock == entry.stock
+    and every key: Text { product.labels.has(key) == is_described_by(entry, key) }
+}
+
+spec fn is_described_by(product: ProductEntry, key: Text) -> Bool {
+  (any word in product.contains { unicode.name_key(word) == key })
+    or unicode.name_key(product.sku) == key
+    or unicode.name_key(product.category) == key
+    or unicode.name_key(product.brand) == key
+    or unicode.name_key(product.variety) == key
+}
+
+spec fn is_order_for(entry: OrderEntry, products: [ProductEntry], order: Order) -> Bool {
+  order.id == entry.id
+    and order.exclusions.size == entry.exclude.size
+    and (every at, word in entry.exclude { order.exclusions[at] == unicode.name_key(word) })
+    and are_items_for(entry.lines, products, order.items)
+}
+
+// Each line, once for every pack that it asks for.
+spec fn line_of_each_pack(lines: [LineEntry]) -> [LineEntry] {
+  lines.flat_map(line => range_list(0, line.quantity).map(_ => line))
+}
+
+spec fn are_items_for(lines: [LineEntry], products: [ProductEntry], items: [Item]) -> Bool {
+  items.size == line_of_each_pack(lines).size
+    and every at, line in line_of_each_pack(lines) { is_item_for(line, products, items[at]) }
+}
+
+spec fn is_item_for(line: LineEntry, products: [ProductEntry], item: Item) -> Bool {
+  products.get(item.product) is some(product)
+    and product.sku == line.sku
+    and item.allows_substitutes == line.substitutes
+    and item.tie == line.tie.map(name => unicode.name_key(name))
+}
+
+spec fn has_valid_names(entry: WaveEntry) -> Bool {
+  entry.products.all_distinct(product => product.sku)
+    and entry.orders.all_distinct(order => order.id)
+    and every order in entry.orders {
+      every line in order.lines {
+        any product in entry.products { product.sku == line.sku }
+      }
+    }
+}
+
+// The harm behind rule 2, in the file's own words: nothing that a substitute `contains` is in its
+// shopper's `exclude`, however long those lists are.
+pub proof fn no_substitute_contains_an_excluded_word(
+  entry: WaveEntry,
+  plan: Plan,
+  order: Size,
+  item: Size,
+) {
+  require is_wave_for(entry, plan.wave)
+  require order < plan.wave.orders.size and item < plan.wave.orders[order].items.size
+
+  spec shopper = entry.orders[order]
+  claim every pick in plan.after[order][item] {
+    entry.products[pick.product].sku == line_of_each_pack(shopper.lines)[item].sku
+      or every excluded in shopper.exclude {
+        every word in entry.products[pick.product].contains {
+          unicode.name_key(word) != unicode.name_key(excluded)
+        }
+      }
+  }
+}
+
 pub fn read_wave(source: [u8]) -> Wave {
+  claim if succeeds {
+    json.decode_strict<WaveEntry>(source) returns entry and is_wave_for(entry, result)
+  }
+
+  claim succeeds == (json.decode_strict<WaveEntry>(source) returns entry and has_valid_names(entry))
+
   // Strict, so that a misspelled "exclude" is refused and not skipped.
   entry = json.decode_strict<WaveEntry>(source) catch e { fail InvalidWave { message: "{e}" } }
+  entry.to_wave()
+}
+
+fn WaveEntry.to_wave(self) -> Wave {
+  claim succeeds == has_valid_names(self)
+  claim if succeeds { is_wave_for(self, result) }
+
+  product_ids = index_by_sku(@products)
+  check_order_ids(@orders)
+  Wave {
+    products: @products.map(product => product.to_product()),
+    orders: @orders.map(order => order.to_order(product_ids)),
+  }
+}
+
+spec fn is_index_of(products: [ProductEntry], ids: Map<Text, ProductId>) -> Bool {
+  (every sku, id in ids { id < products.size and products[id].sku == sku })
+    and every id, product in products { ids.get(product.sku) == id }
+}
+
+fn index_by_sku(products: [ProductEntry]) -> Map<Text, ProductId> {
+  claim succeeds == products.all_distinct(product => product.sku)
+  claim if succeeds { is_index_of(products, result) }
 
   var product_ids = Map<Text, ProductId>()
-  for id, product in entry.products {
+  for id, product in products {
+    invariant is_index_of(products[..id], product_ids)
+
     if product_ids.has(product.sku) {
       fail InvalidWave { message: "the product {json.quote(product.sku)} is listed twice" }
     }
@@ -39,20 +157,28 @@ pub fn read_wave(source: [u8]) -> Wave {
     product_ids[product.sku] = id
   }
 
+  product_ids
+}
+
+fn check_order_ids(orders: [OrderEntry]) {
+  claim succeeds == orders.all_distinct(order => order.id)
+
   var order_ids = Set<Text>()
-  for order in entry.orders {
+  for done, order in orders {
+    invariant orders[..done].all_distinct(earlier => earlier.id)
+    invariant every id: Text {
+      order_ids.has(id) == any earlier in orders[..done] { earlier.id == id }
+    }
+
     if not order_ids.add(order.id) {
       fail InvalidWave { message: "the order {json.quote(order.id)} is listed twice" }
     }
   }
-
-  Wave {
-    products: entry.products.map(product => product.to_product()),
-    orders: entry.orders.map(order => order.to_order(product_ids)),
-  }
 }
 
 fn ProductEntry.to_product(self) -> Product {
+  claim is_product_for(self, result)
+
   var labels = Set.of(@contains.map(word => unicode.name_key(word)))
   for word in [@sku, @category, @brand, @variety] { labels.add(unicode.name_key(word)) }
 
@@ -70,8 +196,17 @@ fn ProductEntry.to_product(self) -> Product {
 }
 
 fn OrderEntry.to_order(self, product_ids: Map<Text, ProductId>) -> Order {
+  claim succeeds == every line in @lines { product_ids.has(line.sku) }
+  claim every products: List<ProductEntry> {
+    if succeeds and is_index_of(products, product_ids) { is_order_for(self, products, result) }
+  }
+
   var items = List<Item>()
-  for line in @lines {
+  for done, line in @lines {
+    invariant every products: List<ProductEntry> {
+      if is_index_of(products, product_ids) { are_items_for(@lines[..done], products, items) }
+    }
+
     product = product_ids.get(line.sku) else fail InvalidWave {
       message: "the order {json.quote(@id)} has an unknown product, {json.quote(line.sku)}",
     }

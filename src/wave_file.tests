@@ -56,3 +56,45 @@ test "numbers have to be in range" {
   expect refusal(`"quantity": 2`, each(`"quantity": 0`, `"quantity": 65536`))
     .contains("orders[0].lines[0].quantity")
 }
+
+test "a second list can't replace the first" {
+  expect refusal(`"exclude": ["Nuts"]`, `"exclude": ["Nuts"], "exclude": []`).contains("exclude")
+  expect refusal(`"contains": []`, `"contains": ["egg"], "contains": []`).contains("contains")
+  expect refusal(`"contains": []`, `"contains": null`).contains("products[1].contains")
+}
+
+test "every word of a long list is kept" {
+  keys = List.filled_by(each(3, 300), n => "word {n}")
+  words = json.encode(keys.map(key => " {key.upper_ascii()}"))
+  wave = read_wave(sample.replace(`["Nuts"]`, words).replace(`["Milk", " NUTS "]`, words))
+  expect wave.orders[0].exclusions == keys
+  expect wave.products[0].labels == Set.of(keys + ["y1", "yogurt", "dale", "hazelnut"])
+}
+
+// The proofs take `unicode.name_key` as it is, so these say what it has to do.
+fn rules_out(excluded: Str, contained: Str) -> Bool {
+  source = sample.replace(`"Nuts"`, json.quote(excluded)).replace(`" NUTS "`, json.quote(contained))
+  wave = read_wave(source)
+  wave.products[0].labels.has(wave.orders[0].exclusions[0])
+}
+
+test rules_out {
+  "Tree Nuts", "tree nuts"       => true
+  "\tsoy\u{a0}", "soy"           => true
+  "ŒUF", "œuf"                   => true
+  "s\u{e9}same", "Se\u{301}same" => true
+  "nut", "nuts"                  => false
+  "nuts", "tree nuts"            => false
+}
+
+test "the largest numbers are read as they are" {
+  source = sample
+    .replace(`"size": 500`, `"size": 4294967295`)
+    .replace(`"price": 200`, `"price": 4294967294`)
+    .replace(`"stock": 3`, `"stock": 4294967293`)
+    .replace(`"quantity": 2`, `"quantity": 65535`)
+  wave = read_wave(source)
+  product = wave.products[0]
+  expect product.size == 4294967295 and product.price == 4294967294 and product.stock == 4294967293
+  expect wave.orders[0].items.count(item => item == Item { product: 1, tie: "lunch" }) == 65535
+}
