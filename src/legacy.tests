@@ -1,6 +1,7 @@
 // These tests call the real Go module.
+import random
 import ./samples { order, order_of, tied, yogurt }
-import ./wave { Item, Product }
+import ./wave { Item }
 
 fn score(other: Product, wanted: Product = yogurt(500, 0)) -> Int? {
   try old_ratings(Wave { products: [wanted, other], orders: [order([0])] })[0].get(1)
@@ -53,4 +54,90 @@ test "the old allocation keeps to exclusions, but not to ties" {
   }
 
   expect old_allocation(wave) == [[[]], [[]], [one_pack(1), []]]
+}
+
+test "a large stock is handed out to its last pack" {
+  stock = each(21, 300, 70_000)
+  wave = Wave {
+    products: [yogurt(500, stock), yogurt(500, stock)],
+    orders: [order(List.filled(2 * stock + 1, 0))],
+  }
+
+  supplied = List.filled(stock, one_pack(0)) + List.filled(stock, one_pack(1))
+  expect old_allocation(wave) == [supplied + [[]]]
+}
+
+test "the largest stock doesn't wrap around" {
+  wave = Wave {
+    products: [yogurt(500, each(1 << 16, 1 << 31, (1 << 32) - 1))],
+    orders: [order([0])],
+  }
+
+  expect old_allocation(wave) == [[one_pack(0)]]
+}
+
+// Stocks and lists are long enough here to show a limit on any of them, and many shelves run out.
+fn busy_wave(seed: Int) -> Wave {
+  var rng = random.new(seed)
+  sizes: List<u32> = [250, 500, 500, 600, 1100]
+  products = List.filled_by(1 + rng.below(30), _ => Product {
+    ..yogurt(
+      sizes[rng.below(5)],
+      0,
+      contains: List.filled_by(rng.below(8), _ => "tag{rng.below(40)}"),
+    ),
+    category: "category{rng.below(2)}",
+    variety: "variety{rng.below(2)}",
+    brand: "brand{rng.below(2)}",
+    price: u32(300 + rng.below(300)),
+    stock: rng.below(60),
+  })
+
+  orders = List.filled_by(rng.below(60), _ => Order {
+    id: "order",
+    exclusions: List.filled_by(rng.below(8), _ => "tag{rng.below(40)}"),
+    items: List.filled_by(rng.below(2 * products.size), _ => Item {
+      product: rng.below(products.size),
+      allows_substitutes: rng.chance(0.9),
+    }),
+  })
+
+  Wave { products, orders }
+}
+
+// What the old module should give one item. Of equal substitutes, it takes the first listed.
+fn first_choice(wave: Wave, ratings: Ratings, order: Order, item: Item, left: [Int]) -> ProductId? {
+  if left[item.product] > 0 { return item.product }
+  if not item.allows_substitutes { return none }
+
+  scores = ratings[item.product]
+  usable = scores.keys().filter(id => {
+    left[id] > 0
+      and wave.products[id].size >= wave.products[item.product].size
+      and not order.exclusions.any(word => wave.products[id].labels.has(word))
+  })
+
+  try usable.min_by(id => (-scores[id], id))
+}
+
+test "the old allocation is the same as serving each item in turn" (seed: Int) {
+  wave = busy_wave(seed)
+  ratings = old_ratings(wave)
+  var left = wave.products.map(product => Int(product.stock))
+  expected = wave.orders.map(order => order.items.map(item => {
+    id = first_choice(wave, ratings, order, item, left) else return Bundle()
+    left[id] -= 1
+    one_pack(id)
+  }))
+
+  expect old_allocation(wave) == expected
+}
+
+test "a product is rated in a large catalog as it is by itself" (seed: Int) {
+  products = busy_wave(seed).products
+  ratings = old_ratings(Wave { products, orders: [order(List.filled_by(products.size, id => id))] })
+  wanted = products.size - 1
+  for id, other in products[..wanted] {
+    expect ratings[wanted].get(id) == score(other, wanted: products[wanted])
+  }
 }

@@ -65,8 +65,19 @@ pub data UnsoundOldAllocation {}
 
 pub fn plan_wave(take wave: Wave) -> Plan {
   claim if succeeds { identical(result.wave, old wave) }
+  claim before old_ratings(given) { identical(given, old wave) }
+  claim before old_allocation(given) { identical(given, old wave) }
   claim if succeeds {
     old_ratings returned result.ratings and old_allocation returned result.before
+  }
+
+  // No wave is refused unless the old module's own answer breaks a rule.
+  claim if fails {
+    any old_ratings(_) returned scores {
+      any old_allocation(_) returned answer {
+        not is_within_stock(old wave, answer) or not suits_shoppers(old wave, scores, answer)
+      }
+    }
   }
 
   ratings = old_ratings(wave)
