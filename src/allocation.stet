@@ -29,5 +29,7 @@ pub fn complete_baskets(allocation: Allocation) -> Int {
 }
 
 pub fn missing_items(allocation: Allocation) -> Int {
+  claim result == allocation.sum(basket => basket.count(bundle => bundle.size == 0))
+
   allocation.sum(basket => basket.count(bundle => bundle.is_empty()))
 }

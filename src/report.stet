@@ -1,9 +1,10 @@
 // Writes a plan out for the pickers.
 import printf
 import unicode
-import ./allocation { Basket, complete_baskets, is_complete, missing_items, one_pack }
+import ./allocation { Basket, Bundle, complete_baskets, is_complete, missing_items, one_pack }
 import ./plan { Plan }
-import ./wave { Order, Product, ProductId }
+import ./rules { packs_in }
+import ./wave { Item, Order, Product, ProductId }
 
 pub fn report(plan: Plan) -> Text {
   "{picking_changes(plan)}\n{comparison(plan)}{setbacks(plan)}"
@@ -16,10 +17,7 @@ fn picking_changes(plan: Plan) -> Text {
   for at, order in plan.wave.orders {
     before = plan.before[at]
     after = plan.after[at]
-    for wanted, items in items_by_product(order) {
-      as_ordered = one_pack(wanted)
-      if items.all(item => before[item] == as_ordered and after[item] == as_ordered) { continue }
-
+    for wanted, items in changed_products(order, before, after) {
       rows.push([
         order.id,
         packs(items.size, products[wanted]),
@@ -33,9 +31,56 @@ fn picking_changes(plan: Plan) -> Text {
   "Picking changes (pick everything else as ordered)\n{unicode.format_table(rows, [])}"
 }
 
+// Where a product is among an order's first `count` items.
+spec fn positions_of(order: Order, product: Int, count: Int) -> [Int] {
+  range_list(0, count).filter(at => order.items.get(at)?.product == product)
+}
+
+spec fn is_as_ordered(item: Item, bundle: Bundle) -> Bool {
+  bundle.size == 1 and bundle[0].product == item.product and bundle[0].count == 1
+}
+
+// Returns the products that need a row, each with the positions of all its items. A picker takes
+// whatever has no row as ordered, so a row that's left out would overdraw the stock.
+fn changed_products(order: Order, before: Basket, after: Basket) -> Map<ProductId, List<Int>> {
+  require before.size == order.items.size and after.size == order.items.size
+  claim every id: ProductId {
+    result.has(id) == any at, item in order.items {
+      item.product == id
+        and not (is_as_ordered(item, before[at]) and is_as_ordered(item, after[at]))
+    }
+  }
+
+  claim every id, items in result { items == positions_of(order, id, order.items.size) }
+
+  var changed = items_by_product(order)
+  changed.retain((wanted, items) => {
+    as_ordered = one_pack(wanted)
+    items.any(item => before[item] != as_ordered or after[item] != as_ordered)
+  })
+
+  changed
+}
+
 fn items_by_product(order: Order) -> Map<ProductId, List<Int>> {
+  claim every id: ProductId {
+    result.has(id) == any item in order.items { item.product == id }
+  }
+
+  claim every id, items in result { items == positions_of(order, id, order.items.size) }
+
   var positions = Map<ProductId, List<Int>>()
-  for at, item in order.items { positions.get_or_insert(item.product, []).push(at) }
+  for at, item in order.items {
+    invariant every id: ProductId {
+      match positions.get(id) {
+        some(found) => found == positions_of(order, id, at)
+        none => positions_of(order, id, at).size == 0
+      }
+    }
+
+    positions.get_or_insert(item.product, []).push(at)
+  }
+
   positions
 }
 
@@ -43,15 +88,25 @@ fn packs(count: Int, product: Product) -> Text { "{count} x {product.sku}" }
 
 // Adds up what a basket has for some of its items, as in "2 x small-tub, 1 missing".
 fn describe(products: [Product], basket: Basket, items: [Int]) -> Text {
+  counts = count_packs(basket, items)
+  var parts = counts.keys().sorted().map(id => packs(counts[id], products[id]))
+  missing = items.count(item => basket[item].is_empty())
+  if missing > 0 { parts.push("{missing} missing") }
+  parts.join(", ")
+}
+
+fn count_packs(basket: Basket, items: [Int]) -> Map<ProductId, Int> {
+  require every item in items { 0 <= item < basket.size }
+  claim every id: ProductId {
+    (result.get(id) else 0) == items.sum(item => packs_in(basket[item], id))
+  }
+
   var counts = Map<ProductId, Int>()
   for item in items {
     for pick in basket[item] { counts.get_or_insert(pick.product, 0) += pick.count }
   }
 
-  var parts = counts.keys().sorted().map(id => packs(counts[id], products[id]))
-  missing = items.count(item => basket[item].is_empty())
-  if missing > 0 { parts.push("{missing} missing") }
-  parts.join(", ")
+  counts
 }
 
 // Tells the picker why an item is left out although it may be on the shelf.
@@ -73,11 +128,25 @@ fn comparison(plan: Plan) -> Text {
 
 // Names the shoppers who lost out, since the totals alone would hide them.
 fn setbacks(plan: Plan) -> Text {
+  ids = no_longer_complete(plan)
+  if ids.is_empty() { return "" }
+  "\nNo longer complete: {printf.replace_control_chars(ids.join(", "))}\n"
+}
+
+spec fn has_lost_out(before: Basket, after: Basket) -> Bool {
+  (every bundle in before { bundle.size > 0 }) and any bundle in after { bundle.size == 0 }
+}
+
+fn no_longer_complete(plan: Plan) -> List<Text> {
+  claim result
+    == range_list(0, plan.wave.orders.size)
+      .filter(at => has_lost_out(plan.before[at], plan.after[at]))
+      .map(at => plan.wave.orders[at].id)
+
   var ids = List<Text>()
   for at, order in plan.wave.orders {
     if is_complete(plan.before[at]) and not is_complete(plan.after[at]) { ids.push(order.id) }
   }
 
-  if ids.is_empty() { return "" }
-  "\nNo longer complete: {printf.replace_control_chars(ids.join(", "))}\n"
+  ids
 }

@@ -5,7 +5,7 @@ import ./wave { Item, Order, Product, ProductId, Ratings, Wave }
 
 // Rule 1: no product is promised beyond its stock.
 
-spec fn packs_in(bundle: Bundle, product: Int) -> Int {
+pub spec fn packs_in(bundle: Bundle, product: Int) -> Int {
   bundle.sum(pick => if pick.product == product { Int(pick.count) } else { 0 })
 }
 
