@@ -1,7 +1,7 @@
 // Compares the plan with a slow model that tries every allocation of a small wave. The model is
 // written from the rules' words, and shares no code with the search or the checks.
 import random
-import ./allocation { Allocation }
+import ./allocation { Allocation, Bundle }
 import ./plan { Plan, plan_wave }
 import ./samples { yogurt }
 import ./wave { Item, Order, Product, Ratings, Wave }
@@ -63,19 +63,55 @@ fn splits_a_set(order: Order, supplied: [Bool]) -> Bool {
 
 fn full_stock(wave: Wave) -> Counts { wave.products.map(product => Int(product.stock)) }
 
-// Returns the fewest incomplete baskets, and then the fewest missing items, of any allocation.
-fn best_possible(wave: Wave, ratings: Ratings) -> (Int, Int) {
+// The README's four aims, most important first. Less is better in each.
+data Totals {
+  incomplete_baskets: Int = 0,
+  missing_items: Int = 0,
+  lost_rating: Int = 0,
+  changed_items: Int = 0,
+}
+
+Totals is Ordered
+
+// Adds an item that's given these packs, where the old allocation gave it `had`.
+fn Totals.with_item(self, plan: Plan, item: Item, taken: Counts, had: Bundle) -> Totals {
+  var lost_rating = 0
+  for id, count in taken {
+    if count > 0 and id != item.product {
+      lost_rating = max(lost_rating, 101 - plan.ratings[item.product][id])
+    }
+  }
+
+  Totals {
+    ..self,
+    missing_items: @missing_items + if taken.sum() == 0 { 1 } else { 0 },
+    lost_rating: @lost_rating + lost_rating,
+    changed_items: @changed_items + if taken == counts_of(plan.wave, had) { 0 } else { 1 },
+  }
+}
+
+fn counts_of(wave: Wave, bundle: Bundle) -> Counts {
+  var taken = List.filled(wave.products.size, 0)
+  for pick in bundle { taken[pick.product] += pick.count }
+  taken
+}
+
+fn keep_best<K: Key + Copy>(edit best: Map<K, Totals>, key: K, totals: Totals) {
+  from key
+
+  if best.get(key) is not some(known) or totals < known { best[key] = totals }
+}
+
+// Returns the best totals of any allocation. It doesn't look at the plan's new one.
+fn best_possible(plan: Plan) -> Totals {
   // For each stock that the orders so far could leave, the best totals that leave it.
-  var best = Map.of_pairs([(full_stock(wave), (0, 0))])
-  for order in wave.orders {
-    var next = Map<Counts, (Int, Int)>()
-    for stock, (incomplete, missing) in best {
-      for (left, supplied) in baskets(wave, ratings, order, stock) {
-        if splits_a_set(order, supplied) { continue }
-        gaps = supplied.count(is_supplied => not is_supplied)
-        totals = (incomplete + min(gaps, 1), missing + gaps)
-        if next.get(left) is not some(known) or totals < known { next[left] = totals }
-      }
+  var best = Map.of_pairs([(full_stock(plan.wave), Totals {})])
+  for at, order in plan.wave.orders {
+    var next = Map<Counts, Totals>()
+    for (left, supplied), totals in baskets(plan, at, best) {
+      if splits_a_set(order, supplied) { continue }
+      incomplete_baskets = totals.incomplete_baskets + if supplied.has(false) { 1 } else { 0 }
+      keep_best(edit next, left, Totals { ..totals, incomplete_baskets })
     }
 
     best = next
@@ -84,32 +120,41 @@ fn best_possible(wave: Wave, ratings: Ratings) -> (Int, Int) {
   best.values().sorted()[0]
 }
 
-// Lists each stock that an order could leave, with which of its items were supplied.
-fn baskets(
-  wave: Wave,
-  ratings: Ratings,
-  order: Order,
-  stock: Counts,
-) -> List<(Counts, List<Bool>)> {
-  var all: List<(Counts, List<Bool>)> = [(stock, [])]
-  for item in order.items {
-    var next = Set<(Counts, List<Bool>)>()
-    for (left, supplied) in all {
-      next.add((left, supplied + [false]))
-      for way in ways(wave, ratings, order, item, left) {
-        next.add((minus(left, way), supplied + [true]))
+// Finds the best totals for each stock that an order could leave, and each choice of items to
+// supply.
+fn baskets(plan: Plan, at: Int, start: Map<Counts, Totals>) -> Map<(Counts, List<Bool>), Totals> {
+  order = plan.wave.orders[at]
+  nothing = counts_of(plan.wave, [])
+  var best = Map.of_pairs(start.map((stock, totals) => ((stock, List<Bool>()), totals)))
+  for position, item in order.items {
+    var next = Map<(Counts, List<Bool>), Totals>()
+    for (left, supplied), totals in best {
+      for way in ways(plan.wave, plan.ratings, order, item, left) + [nothing] {
+        keep_best(
+          edit next,
+          (minus(left, way), supplied + [way != nothing]),
+          totals.with_item(plan, item, way, plan.before[at][position]),
+        )
       }
     }
 
-    all = next.into_list()
+    best = next
   }
 
-  all
+  best
 }
 
-fn totals_of(allocation: Allocation) -> (Int, Int) {
-  gaps = allocation.map(basket => basket.count(bundle => bundle.is_empty()))
-  (gaps.count(count => count > 0), gaps.sum())
+fn totals_of(plan: Plan, allocation: Allocation) -> Totals {
+  var totals = Totals {}
+  for at, basket in allocation {
+    if basket.any(bundle => bundle.is_empty()) { totals.incomplete_baskets += 1 }
+    for position, item in plan.wave.orders[at].items {
+      taken = counts_of(plan.wave, basket[position])
+      totals = totals.with_item(plan, item, taken, plan.before[at][position])
+    }
+  }
+
+  totals
 }
 
 // Takes the plan's packs from the shelves an item at a time, and returns what's left.
@@ -119,8 +164,7 @@ fn pick_by_the_rules(plan: Plan) -> Counts {
     expect not splits_a_set(order, plan.after[at].map(bundle => not bundle.is_empty()))
     for position, bundle in plan.after[at] {
       if bundle.is_empty() { continue }
-      var taken = List.filled(stock.size, 0)
-      for pick in bundle { taken[pick.product] += pick.count }
+      taken = counts_of(plan.wave, bundle)
       expect ways(plan.wave, plan.ratings, order, order.items[position], stock).has(taken)
       stock = minus(stock, taken)
     }
@@ -132,7 +176,8 @@ fn pick_by_the_rules(plan: Plan) -> Counts {
 test "a plan keeps the rules, and wastes nothing that a shopper is waiting for" (seed: Int) {
   plan = plan_wave(small_wave(seed))
   left = pick_by_the_rules(plan)
-  expect totals_of(plan.after).0 <= totals_of(plan.before).0
+  expect totals_of(plan, plan.after).incomplete_baskets
+    <= totals_of(plan, plan.before).incomplete_baskets
   for at, order in plan.wave.orders {
     for position, item in order.items {
       if plan.after[at][position].is_empty() and item.tie is none {
@@ -149,5 +194,5 @@ test "a plan keeps the rules, and wastes nothing that a shopper is waiting for" 
 // The search doesn't promise the best allocation of every wave, so these seeds are fixed.
 test "the search finds the best possible totals for 300 small waves" {
   plan = plan_wave(small_wave(each(0..300)))
-  expect totals_of(plan.after) == best_possible(plan.wave, plan.ratings)
+  expect totals_of(plan, plan.after) == best_possible(plan)
 }
