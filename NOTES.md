@@ -22,6 +22,8 @@
   A line for three can be partly supplied, unless it has a tie.
 - A replacement is one pack that's large enough, or several smaller ones with none to spare. These
   may be different products, and the worst of them sets the rating.
+- Ratings are compared by their sum: a replaced item costs 101 less its rating, and one that's
+  supplied as ordered costs nothing. A change is an item whose packs differ from the old allocation's.
 - The old module accepts a substitute that it rates 60 or more, and none over twice the size.
 - Exclusions don't apply to the product that the shopper ordered.
 - Exclusions, categories, brands, varieties, units and ties match as whole names, ignoring case and

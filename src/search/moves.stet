@@ -2,6 +2,7 @@
 // for others in turn, until each is supplied again or left out. A move always ends within the
 // stock and with every tied set whole, but it may make things worse, and its caller then undoes it.
 import random { Rng }
+import ../allocation { Bundle }
 import ../wave { ProductId }
 import ./board { Board }
 import ./needs { GroupId, NeedId, Needs }
@@ -13,7 +14,7 @@ const max_holder_samples = 12
 // A move offers each freed product to at most this many of the groups that wait for it.
 const max_waiting_samples = 4
 
-// Looking through this many offers counts as a step.
+// Looking through this many offers or holders counts as a step.
 const offers_per_step = 32
 
 pub type Mover {
@@ -24,9 +25,13 @@ pub type Mover {
   displaced: List<NeedId> = [],
   left_out: Set<GroupId> = Set(),
   freed: Set<ProductId> = Set(),
+  origin: List<Bundle>,  // By need: what it had when the search began.
 }
 
-pub fn Mover.new(take board: Board) -> Mover { Mover { board, rng: random.new(1) } }
+pub fn Mover.new(take board: Board) -> Mover {
+  origin = copy board.bundles
+  Mover { board, rng: random.new(1), origin }
+}
 
 // Supplies these groups' missing items, at other shoppers' expense if need be.
 pub fn Mover.supply(edit self, needs: Needs, groups: [GroupId]) {
@@ -56,6 +61,46 @@ pub fn Mover.upgrade(edit self, needs: Needs, id: NeedId) {
   @release(needs, id)
   if not @seize(needs, id, need.offers[from..to]) { @displaced.push(id) }
   @settle(needs)
+}
+
+// Gives a group back what it had when the search began. Whoever has taken those packs since goes
+// back too, and so on, and any who are left with nothing try the shelves.
+pub fn Mover.restore(edit self, needs: Needs, group: GroupId) {
+  @begin()
+
+  // Two shoppers who traded several items can only trade back all at once.
+  by_basket = @rng.chance(0.5)
+  var restored = List<GroupId>(), taken = List<ProductId>(), next: GroupId? = group
+  while next is some(first) {
+    order = needs.all[needs.groups[first].needs[0]].order
+    groups: List<GroupId> = if by_basket { needs.groups_by_order[order] } else { [first] }
+    for id in groups.flat_map(each => needs.groups[each].needs) {
+      @release(needs, id)
+      @board.give(needs.all, id, @origin[id])
+      for pick in @origin[id] { taken.push(pick.product) }
+    }
+
+    restored.extend(groups)
+    while taken.last() is some(product) and @board.left[product] >= 0 { _ = taken.pop() }
+    next = taken.last().map(product => needs.all[@find_newcomer(product)].group)
+  }
+
+  for each in restored { @supply_from_shelves(needs, each) }
+}
+
+// Returns a holder of an overdrawn product whose packs aren't those that it began with.
+fn Mover.find_newcomer(edit self, product: ProductId) -> NeedId {
+  count = @board.holders[product].size
+  from = @rng.below(count)
+  for looked in 0..count {
+    id = @board.holders[product].key_at((from + looked) % count)
+    if @board.bundles[id] != @origin[id] {
+      @work += looked / offers_per_step
+      return id
+    }
+  }
+
+  panic("the search began within the stock")
 }
 
 // Offers what the move has freed to some of the groups that could use it.

@@ -8,14 +8,21 @@ import ./board { Board, Cost }
 import ./moves { Mover }
 import ./needs { GroupId, Need, NeedId, Needs }
 
-// Each stage ignores the lesser costs, so that they can't block a move that leads on to a gain.
-type Stage = baskets | items | ratings
+// The early stages ignore the lesser costs, so that those can't block a move that leads on to a
+// gain. They also leave changes that gained nothing, which the last stage takes back.
+table Stage | steps_per_problem: Int {
+  baskets   | 400
+  items     | 400
+  ratings   | 400
+  changes   | 40
+}
 
 fn Stage.rank(self, cost: Cost) -> (Int, Int, Int, Int) {
   match self {
     :baskets => (cost.incomplete_baskets, 0, 0, 0)
     :items => (cost.incomplete_baskets, cost.missing_items, 0, 0)
-    :ratings => (cost.incomplete_baskets, cost.missing_items, cost.penalty, cost.changed_items)
+    :ratings | :changes =>
+      (cost.incomplete_baskets, cost.missing_items, cost.penalty, cost.changed_items)
   }
 }
 
@@ -23,10 +30,10 @@ const rounds_per_stage = 20
 
 // A large wave gets fewer steps for each thing that could improve, so that it still ends in
 // seconds.
-fn steps_per_round(problems: Int) -> Int { min(400 * problems, 400_000) }
+fn Stage.steps_per_round(self, problems: Int) -> Int { @steps_per_problem * min(problems, 1000) }
 
 // What a move sets out to improve.
-type Target = basket(order: Int) | group(GroupId) | upgrade(NeedId)
+type Target = basket(order: Int) | group(GroupId) | upgrade(NeedId) | restore(GroupId)
 
 pub fn reallocate(wave: Wave, ratings: Ratings, before: Allocation) -> Allocation {
   needs = Needs.of(wave, ratings, before)
@@ -62,13 +69,14 @@ fn run_round(needs: Needs, edit mover: Mover, stage: Stage) {
   targets = find_targets(needs, mover.board, stage, missing)
   if targets.is_empty() { return }
 
-  limit = mover.work + steps_per_round(max(targets.size, missing.size))
+  limit = mover.work + stage.steps_per_round(max(targets.size, missing.size))
   while mover.work < limit {
     rank = stage.rank(mover.board.cost)
     match targets[mover.rng.below(targets.size)] {
       :basket(order) => mover.supply(needs, needs.groups_by_order[order])
       :group(group) => mover.supply(needs, [group])
       :upgrade(id) => mover.upgrade(needs, id)
+      :restore(group) => mover.restore(needs, group)
     }
 
     mover.pass_on_freed(needs, waiting)
@@ -100,6 +108,16 @@ fn waiting_lists(needs: Needs, missing: [GroupId]) -> Map<ProductId, List<GroupI
 
 fn find_targets(needs: Needs, board: Board, stage: Stage, missing: [GroupId]) -> List<Target> {
   var targets = List<Target>()
+  if stage is :changes {
+    for id, group in needs.groups {
+      if group.needs.any(member => board.bundles[member] != needs.all[member].old_bundle) {
+        targets.push(:restore(id))
+      }
+    }
+
+    return targets
+  }
+
   for order, groups in needs.groups_by_order {
     if board.missing[order] > 0 and not groups.any(group => needs.groups[group].is_hopeless) {
       targets.push(:basket(order))

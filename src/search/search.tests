@@ -50,6 +50,36 @@ test "where nothing can be gained, the earlier shoppers keep what they had" {
     == [[tub], [tub], [tub], [[]], [[]], [[]]]
 }
 
+// Shares out a shelf of tubs. Two more shoppers gain by a swap of creams, so that the search can't
+// just fall back on the old allocation.
+fn allocate_beside_a_gain(tubs: [Product], orders: [Order]) -> Allocation {
+  creams = [yogurt(500, 0), yogurt(500, 1), yogurt(600, 1, contains: ["nuts"])].map(
+    product => Product { ..product, category: "cream" }
+  )
+  cream = tubs.size
+  all = allocate(tubs + creams, orders + [order([cream]), order([cream], excludes: ["nuts"])])
+  expect all[orders.size..] == [[one_pack(cream + 2)], [one_pack(cream + 1)]]
+  copy all[..orders.size]
+}
+
+test "a gain elsewhere doesn't move tubs from earlier shoppers to later ones" {
+  served = each(20, 200)
+  late = served / 10
+  wanted: List<Item> =
+    each([Item { product: 0 }], List.filled(2, Item { product: 0 }), [tied(0), tied(0)])
+  orders = List.filled(served + late, order_of(wanted))
+  expect allocate_beside_a_gain([yogurt(500, served * wanted.size)], orders)
+    == List.filled(served, wanted.map(_ => one_pack(0)))
+      + List.filled(late, wanted.map(_ => Bundle()))
+}
+
+test "the small tubs go to those who had nothing, and not to those who were served" {
+  tubs = [yogurt(500, 100), yogurt(250, 20)]
+  after = allocate_beside_a_gain(tubs, List.filled(120, order([0])))
+  expect after[..100].all(basket => basket == [one_pack(0)])
+  expect after[100..].count(basket => basket == [[Pick { product: 1, count: 2 }]]) == 10
+}
+
 test "shoppers get the better-rated substitutes where the totals allow" {
   lemon = Product { ..yogurt(500, 1), variety: "lemon" }
   products = [Product { ..yogurt(500, 0), variety: "mango" }, yogurt(500, 1), lemon]
