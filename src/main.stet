@@ -17,7 +17,19 @@ Options is cli.Cli { wave as "WAVE" }
 
 type Failure { exit_code: u8, message: Text }
 
+// Nothing else is printed for the pickers, apart from --help.
+claim never uses Stdout except [run, cli.read, cli.report]
+
 fn run(options: Options) {
+  claim never uses Stdout except [io.write_stdout]
+  claim io.write_stdout.calls.size <= 1
+  claim if succeeds { io.write_stdout returned _ }
+
+  // The wave is read from the whole input.
+  claim before read_wave(bytes) {
+    any io.Reader.read_all(_, _) returned input { bytes == input }
+  }
+
   // What's printed is the report of a checked plan, for the wave that was read.
   claim before io.write_stdout(printed) {
     any read_wave(_) returned given {

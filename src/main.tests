@@ -1,4 +1,5 @@
 // These tests run the real main, and the real Go module, on a simulated machine.
+import system { Stdout }
 import server/scenarios { CommandResult, run_command }
 import ./legacy { Legacy }
 
@@ -84,6 +85,38 @@ test "an exclusion that matches no product gets a warning" with scenarios {
   })
 }
 
+test "each exclusion that matches no product gets one warning" with scenarios {
+  with_tool(() => {
+    input = breakfast
+      .replace(`"id": "ann"`, `"id": "ann", "exclude": ["x", "milk", "y"]`)
+      .replace(`"id": "bo"`, `"id": "bo", "exclude": ["Y", "oats", "z"]`)
+    expect run_command("-", input: input).stderr == """
+      substitutes: warning: no product matches the exclusion x
+      substitutes: warning: no product matches the exclusion y
+      substitutes: warning: no product matches the exclusion z
+
+      """
+  })
+}
+
+test "the last word of a long list still rules a substitute out" with scenarios {
+  input = `
+    {"products": [
+      {"sku": "plain", "category": "bar", "size": 1, "unit": "each", "price": 1, "stock": 0,
+       "contains": ["egg", "fish", "celery", "lupin"]},
+      {"sku": "nutty", "category": "bar", "size": 1, "unit": "each", "price": 1, "stock": 9,
+       "contains": ["oats", "milk", "soy", "sesame", "NUTS"]}],
+     "orders": [
+      {"id": "ann", "exclude": ["egg", "fish", "celery", "lupin", "Nuts"], "lines": [{"sku": "plain"}]},
+      {"id": "bo", "exclude": ["egg", "fish", "celery", "lupin"], "lines": [{"sku": "plain"}]}]}
+    `
+
+  with_tool(() => {
+    expect run_command("-", input: input).stdout.lines()[2..4]
+      == ["ann    1 x plain  1 missing  1 missing", "bo     1 x plain  1 x nutty  1 x nutty"]
+  })
+}
+
 test "the README's example" with scenarios {
   expected = """
     Picking changes (pick everything else as ordered)
@@ -143,5 +176,14 @@ test "nothing is printed if the old module's answer is unsound" with scenarios {
       exit_code: 4,
       stderr: "substitutes: the old module's allocation breaks the rules\n",
     }
+  })
+}
+
+test "a report that can't be written out exits with 3" with scenarios {
+  with_tool(() => {
+    Stdout.write_unbuffered.answer_next(:failed(:full))
+    result = run_command("breakfast.json")
+    expect result.exit_code == 3
+    expect result.stderr.starts_with("substitutes: the output is incomplete: ")
   })
 }

@@ -38,7 +38,20 @@ pub type Ratings = Map<ProductId, Map<ProductId, Score>>
 // Returns the exclusions that rule out no product at all. One may be a slip, such as "nut" for
 // "nuts", which would leave its shopper unprotected.
 pub fn Wave.unmatched_exclusions(self) -> List<Text> {
+  claim every word: Text {
+    result.has(word)
+      == ((any order in @orders { order.exclusions.has(word) })
+        and every product in @products { not product.labels.has(word) })
+  }
+
   var labels = Set<Text>()
-  for product in @products { labels.add_all(product.labels) }
+  for done, product in @products {
+    invariant every word: Text {
+      labels.has(word) == any seen in @products[..done] { seen.labels.has(word) }
+    }
+
+    labels.add_all(product.labels)
+  }
+
   Set.of(@orders.flat_map(order => order.exclusions)).difference(labels).into_list()
 }
