@@ -5,7 +5,8 @@ import os
 import random
 import re
 import subprocess
-from collections import Counter
+from collections import Counter, defaultdict
+from concurrent.futures import ThreadPoolExecutor
 
 ALLERGENS = ["nuts", "soy", "milk", "egg"]
 
@@ -47,46 +48,120 @@ def largest_quantities():
     )
 
 
-def check(wave):
-    """Picks the wave as the report says. Returns the old and new counts of complete baskets."""
-    report = subprocess.run([os.environ["PROGRAM"], "-"], input=json.dumps(wave), text=True,
-                            stdout=subprocess.PIPE, check=True).stdout
-    changes, totals = report.split("\n\n")[:2]
-    rows = [re.split("  +", row) for row in changes.splitlines()[2:]]
-    picks = {(order, ordered): pick for order, ordered, pick, _ in rows}
-    products = {each["sku"]: each for each in wave["products"]}
+def long_queue():
+    """500 shoppers are too late for a tub. Two halves and a swap of creams gain two baskets at nobody's cost."""
+    return dict(
+        products=[product("big", "yogurt", 500, 5000), product("small", "yogurt", 250, 2),
+                  product("cream", "cream", 500, 0), product("plain", "cream", 500, 1),
+                  product("nutty", "cream", 500, 1, contains=["nuts"])],
+        orders=[dict(id=f"o{n}", lines=[dict(sku="big", quantity=1)]) for n in range(5500)]
+        + [dict(id="first", lines=[dict(sku="cream", quantity=1)]),
+           dict(id="careful", exclude=["nuts"], lines=[dict(sku="cream", quantity=1)])],
+    )
 
-    promised, missing, incomplete = Counter(), 0, set()
+
+def run(wave):
+    return subprocess.run([os.environ["PROGRAM"], "-"], input=json.dumps(wave), text=True,
+                          stdout=subprocess.PIPE, check=True).stdout
+
+
+class Picker:
+    """Takes packs from the shelves, a line at a time, as one column of the report says."""
+
+    def __init__(self, wave):
+        self.products = {each["sku"]: each for each in wave["products"]}
+        self.left = {each["sku"]: each["stock"] for each in wave["products"]}
+        self.categories = defaultdict(list)
+        for each in wave["products"]:
+            self.categories[each["category"]].append(each)
+        self.missing, self.incomplete = 0, set()
+
+    def acceptable(self, order, line):
+        """Every price here is in proportion to the size, so no rating falls below 60 by price."""
+        wanted = self.products[line["sku"]]
+        return {wanted["sku"]} | {
+            each["sku"] for each in self.categories[wanted["category"]]
+            if line.get("substitutes", True) and each["size"] <= 2 * wanted["size"]
+            and not set(each["contains"]) & set(order.get("exclude", []))
+        }
+
+    def pick(self, order, line, cell):
+        """Returns the packs that were taken, and how many of the line's items are missing."""
+        packs = Counter({sku: int(count) for count, sku in re.findall(r"(\d+) x (\w+)", cell)})
+        gaps = sum(map(int, re.findall(r"(\d+) missing", cell)))
+        assert packs.keys() <= self.acceptable(order, line), (order["id"], cell)
+        amount = sum(count * self.products[sku]["size"] for sku, count in packs.items())
+        assert amount >= (line["quantity"] - gaps) * self.products[line["sku"]]["size"], (order["id"], cell)
+        for sku, count in packs.items():
+            self.left[sku] -= count
+            assert self.left[sku] >= 0, (order["id"], cell)
+        self.missing += gaps
+        if gaps:
+            self.incomplete.add(order["id"])
+        return packs, gaps
+
+    def sizes_left(self, order, line):
+        """Lists the size and number of each acceptable kind of pack that's still on the shelves."""
+        return [(self.products[sku]["size"], self.left[sku]) for sku in self.acceptable(order, line) if self.left[sku]]
+
+    def size_of(self, line):
+        return self.products[line["sku"]]["size"]
+
+
+def pick_in_arrival_order(picker, order, line, cell):
+    """The old module gives what was ordered while it lasts, and then any one pack that's enough."""
+    as_ordered = min(line["quantity"], picker.left[line["sku"]])
+    packs, gaps = picker.pick(order, line, cell)
+    assert packs[line["sku"]] == as_ordered, (order["id"], cell)
+    assert sum(packs.values()) + gaps == line["quantity"], (order["id"], cell)
+    if gaps:
+        assert all(size < picker.size_of(line) for size, _ in picker.sizes_left(order, line)), (order["id"], cell)
+
+
+def check(wave, report):
+    """Picks the wave both ways, as the report says. Returns the old and new counts of complete baskets."""
+    changes, totals, *setbacks = report.split("\n\n")
+    rows = [re.split("  +", row) for row in changes.splitlines()[2:]]
+    cells = {(order, ordered): (pick, old_pick) for order, ordered, pick, old_pick in rows}
+    assert len(cells) == len(rows)
+
+    old, new, picked = Picker(wave), Picker(wave), []
     for order in wave["orders"]:
         ties = {}
         for line in order["lines"]:
             ordered = f"{line['quantity']} x {line['sku']}"
-            pick = picks.pop((order["id"], ordered), ordered)
-            gaps = sum(map(int, re.findall(r"(\d+) missing", pick)))
-            amount = 0
-            for count, sku in re.findall(r"(\d+) x (\w+)", pick):
-                promised[sku] += int(count)
-                amount += int(count) * products[sku]["size"]
-                if sku != line["sku"]:
-                    assert line.get("substitutes", True), (order["id"], pick)
-                    assert products[sku]["category"] == products[line["sku"]]["category"]
-                    assert not set(products[sku]["contains"]) & set(order.get("exclude", []))
-            assert amount >= (line["quantity"] - gaps) * products[line["sku"]]["size"]
+            pick, old_pick = cells.pop((order["id"], ordered), (ordered, ordered))
+            pick_in_arrival_order(old, order, line, old_pick)
+            packs, gaps = new.pick(order, line, pick)
+            picked.append((order, line, packs, gaps))
             if "tie" in line:
                 assert gaps in (0, line["quantity"]), (order["id"], pick)
                 assert ties.setdefault(line["tie"], gaps == 0) == (gaps == 0), (order["id"], pick)
-            missing += gaps
-            if gaps:
-                incomplete.add(order["id"])
+    assert not cells, cells
 
-    assert not picks, picks
-    assert all(count <= products[sku]["stock"] for sku, count in promised.items())
-    old_complete, new_complete, _, new_missing = map(int, re.findall(r"\d+", totals))
-    assert (new_complete, new_missing) == (len(wave["orders"]) - len(incomplete), missing)
-    return old_complete, new_complete
+    # Nothing is left on the shelves that a shopper is waiting for.
+    for order, line, packs, gaps in picked:
+        if packs.keys() - {line["sku"]}:
+            assert new.left[line["sku"]] == 0, (order["id"], line)
+        if gaps and "tie" not in line:
+            assert sum(size * count for size, count in new.sizes_left(order, line)) < new.size_of(line), (order["id"], line)
+
+    ids = [order["id"] for order in wave["orders"]]
+    complete = len(ids) - len(old.incomplete), len(ids) - len(new.incomplete)
+    assert tuple(map(int, re.findall(r"\d+", totals))) == (*complete, old.missing, new.missing)
+    losers = [each for each in ids if each in new.incomplete and each not in old.incomplete]
+    assert setbacks == ([f"No longer complete: {', '.join(losers)}\n"] if losers else [])
+    return complete
 
 
-before, after = check(busy_day())
+busy, largest, queue = busy_day(), largest_quantities(), long_queue()
+with ThreadPoolExecutor() as pool:
+    busy_report, repeated, largest_report, queue_report = pool.map(run, [busy, busy, largest, queue])
+
+assert busy_report == repeated
+before, after = check(busy, busy_report)
 print(f"a busy day: {before} complete baskets became {after}")
 assert after >= before * 1.2
-assert check(largest_quantities()) == (0, 101)
+assert check(largest, largest_report) == (0, 101)
+assert check(queue, queue_report) == (5001, 5003)
+assert "No longer complete" not in queue_report

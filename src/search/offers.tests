@@ -41,3 +41,16 @@ test "offers are the stocked products that the shopper accepts, best first" {
   expect offers.map(offer => offer.product) == [0, 2, 1]
   expect penalty_of(one_pack(1) + one_pack(2), offers) == 41
 }
+
+// Go lists a map's entries in a different order on each run.
+test "equal offers come in the same order, however the ratings are listed" {
+  wave = Wave {
+    products: [yogurt(500, 0), yogurt(250, 1), yogurt(500, 1), yogurt(500, 1)],
+    orders: [],
+  }
+
+  listed = each([1, 2, 3], [3, 2, 1])
+  ratings: Ratings = Map.of_pairs([(0, Map.of(listed, id => (id, 90)))])
+  offers = offers_for(wave, ratings, order([0]), Item { product: 0 })
+  expect offers.map(offer => offer.product) == [2, 3, 1]
+}

@@ -35,7 +35,8 @@ fn Stage.steps_per_round(self, problems: Int) -> Int { @steps_per_problem * min(
 // What a move sets out to improve.
 type Target = basket(order: Int) | group(GroupId) | upgrade(NeedId) | restore(GroupId)
 
-pub fn reallocate(wave: Wave, ratings: Ratings, before: Allocation) -> Allocation {
+// With no clock and no fresh random numbers, the same wave always gets the same answer.
+pub fn reallocate(wave: Wave, ratings: Ratings, before: Allocation) -> Allocation uses nothing {
   needs = Needs.of(wave, ratings, before)
   var mover = Mover.new(Board.new(wave, needs.all, without_partial_sets(wave, before)))
   use_leftovers(needs, edit mover)
