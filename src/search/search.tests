@@ -80,6 +80,25 @@ test "the small tubs go to those who had nothing, and not to those who were serv
   expect after[100..].count(basket => basket == [[Pick { product: 1, count: 2 }]]) == 10
 }
 
+test "a shopper who hands a tub back takes the small tubs that only some can have" {
+  tubs = [yogurt(500, 100), yogurt(250, 20, contains: ["soy"])]
+  orders = List.filled(110, order([0])) + List.filled(10, order([0], excludes: ["soy"]))
+  after = allocate_beside_a_gain(tubs, orders)
+  expect after[..100].all(basket => basket == [one_pack(0)])
+  expect after[100..110].all(basket => basket == [[Pick { product: 1, count: 2 }]])
+}
+
+test "a needless change is taken back from a basket that also has a useful one" {
+  // The old module gives everyone lemon skyr, though two small plain ones are rated higher.
+  skyrs = [yogurt(500, 0), Product { ..yogurt(500, 220), variety: "lemon" }, yogurt(250, 440)].map(
+    product => Product { ..product, category: "skyr" }
+  )
+  after = allocate_beside_a_gain([yogurt(500, 200)] + skyrs, List.filled(220, order([0, 1])))
+  halves: Bundle = [Pick { product: 3, count: 2 }]
+  expect after[..200].all(basket => basket == [one_pack(0), halves])
+  expect after[200..].all(basket => basket == [[], halves])
+}
+
 test "shoppers get the better-rated substitutes where the totals allow" {
   lemon = Product { ..yogurt(500, 1), variety: "lemon" }
   products = [Product { ..yogurt(500, 0), variety: "mango" }, yogurt(500, 1), lemon]
