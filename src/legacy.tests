@@ -1,6 +1,5 @@
 // These tests call the real Go module.
-import random
-import ./samples { order, order_of, tied, yogurt }
+import ./samples { busy_wave, order, order_of, tied, yogurt }
 import ./wave { Item }
 
 fn score(other: Product, wanted: Product = yogurt(500, 0)) -> Int? {
@@ -74,35 +73,6 @@ test "the largest stock doesn't wrap around" {
   }
 
   expect old_allocation(wave) == [[one_pack(0)]]
-}
-
-// Stocks and lists are long enough here to show a limit on any of them, and many shelves run out.
-fn busy_wave(seed: Int) -> Wave {
-  var rng = random.new(seed)
-  sizes: List<u32> = [250, 500, 500, 600, 1100]
-  products = List.filled_by(1 + rng.below(30), _ => Product {
-    ..yogurt(
-      sizes[rng.below(5)],
-      0,
-      contains: List.filled_by(rng.below(8), _ => "tag{rng.below(40)}"),
-    ),
-    category: "category{rng.below(2)}",
-    variety: "variety{rng.below(2)}",
-    brand: "brand{rng.below(2)}",
-    price: u32(300 + rng.below(300)),
-    stock: rng.below(60),
-  })
-
-  orders = List.filled_by(rng.below(60), _ => Order {
-    id: "order",
-    exclusions: List.filled_by(rng.below(8), _ => "tag{rng.below(40)}"),
-    items: List.filled_by(rng.below(2 * products.size), _ => Item {
-      product: rng.below(products.size),
-      allows_substitutes: rng.chance(0.9),
-    }),
-  })
-
-  Wave { products, orders }
 }
 
 // What the old module should give one item. Of equal substitutes, it takes the first listed.

@@ -28,21 +28,26 @@ fn Stage.rank(self, cost: Cost) -> (Int, Int, Int, Int) {
 
 const rounds_per_stage = 20
 
-// A large wave gets fewer steps for each thing that could improve, so that it still ends in
-// seconds.
-fn Stage.steps_per_round(self, problems: Int) -> Int { @steps_per_problem * min(problems, 1000) }
+// A round has steps for at most this many things that could improve. So a large wave gets fewer
+// steps for each, and still ends in seconds.
+const max_problems = 1000
 
 // What a move sets out to improve.
 type Target = basket(order: Int) | group(GroupId) | upgrade(NeedId) | restore(GroupId)
 
 // With no clock and no fresh random numbers, the same wave always gets the same answer.
-pub fn reallocate(wave: Wave, ratings: Ratings, before: Allocation) -> Allocation uses nothing {
+pub fn reallocate(
+  wave: Wave,
+  ratings: Ratings,
+  before: Allocation,
+  problem_limit: Int = max_problems,
+) -> Allocation uses nothing {
   needs = Needs.of(wave, ratings, before)
   var mover = Mover.new(Board.new(wave, needs.all, without_partial_sets(wave, before)))
   use_leftovers(needs, edit mover)
   start = copy mover.board
   for stage in Stage.all {
-    for _ in 0..rounds_per_stage { run_round(needs, edit mover, stage) }
+    for _ in 0..rounds_per_stage { run_round(needs, edit mover, stage, problem_limit) }
   }
 
   use_leftovers(needs, edit mover)
@@ -64,13 +69,14 @@ fn use_leftovers(needs: Needs, edit mover: Mover) {
   }
 }
 
-fn run_round(needs: Needs, edit mover: Mover, stage: Stage) {
+fn run_round(needs: Needs, edit mover: Mover, stage: Stage, problem_limit: Int) {
   missing = missing_groups(needs, mover.board)
   waiting = waiting_lists(needs, missing)
   targets = find_targets(needs, mover.board, stage, missing)
   if targets.is_empty() { return }
 
-  limit = mover.work + stage.steps_per_round(max(targets.size, missing.size))
+  problems = min(max(targets.size, missing.size), problem_limit)
+  limit = mover.work + stage.steps_per_problem * problems
   while mover.work < limit {
     rank = stage.rank(mover.board.cost)
     match targets[mover.rng.below(targets.size)] {

@@ -1,7 +1,9 @@
-import ../allocation { Pick, one_pack }
-import ../legacy { old_ratings }
+import ../allocation { Pick, complete_baskets, one_pack }
+import ../legacy { old_allocation, old_ratings }
 import ../plan { plan_wave }
-import ../samples { order, order_of, tied, yogurt }
+import ../rules { check_items, check_stock, may_pick }
+import ../ties { check_ties }
+import ../samples { busy_wave, order, order_of, tied, yogurt }
 import ../wave { Item, Order, Product }
 
 fn allocate(products: [Product], orders: [Order]) -> Allocation {
@@ -134,4 +136,36 @@ test "leftovers are used until nobody can gain from them" {
   var mover = Mover.new(Board.new(wave, needs.all, start))
   use_leftovers(needs, edit mover)
   expect mover.board.allocation(wave, needs.all) == [[one_pack(0)], [one_pack(1)], [one_pack(2)]]
+}
+
+// The low limit leaves the search as short of steps as it is on a huge wave.
+test "a search that's short of steps keeps the rules, and leaves nothing useful behind" (
+  seed: Int,
+) {
+  wave = busy_wave(seed)
+  ratings = old_ratings(wave)
+  before = old_allocation(wave)
+  after = reallocate(wave, ratings, before, problem_limit: 1)
+  expect check_stock(wave, after) and check_items(wave, ratings, after) and check_ties(wave, after)
+  expect complete_baskets(after) >= complete_baskets(before)
+
+  var left = wave.products.map(product => Int(product.stock))
+  for bundle in after.flat_map(basket => basket) {
+    for pick in bundle { left[pick.product] -= pick.count }
+  }
+
+  for at, shopper in wave.orders {
+    for position, item in shopper.items {
+      bundle = after[at][position]
+      if bundle.any(pick => pick.product != item.product) { expect left[item.product] == 0 }
+      if bundle.is_empty() and item.tie is none {
+        var usable = 0
+        for id, product in wave.products {
+          if may_pick(wave, ratings, shopper, item, id) { usable += left[id] * product.size }
+        }
+
+        expect usable < wave.products[item.product].size
+      }
+    }
+  }
 }
