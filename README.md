@@ -60,11 +60,29 @@ the program panics if it breaks one of these rules:
 5. A supplied item is at least the amount ordered, made of the ordered product or of substitutes
    in the same unit that the old module accepts.
 
-**Proved.** That check accepts exactly the allocations that keep those rules, and a report is only
-printed for one that passed, for the wave that was read. Leaving out partly supplied tied sets never
-loses a complete basket, so rules 3 and 4 can't conflict.
+**Proved.** Each proof says where it stops.
+- That check accepts exactly the allocations that keep those rules. Apart from `--help`, the only
+  thing on standard output is one report, of an allocation that passed, for the wave that was read.
+- The wave has all that the file says: every product, order, item and tie, and every word of
+  `exclude` and `contains`. So no substitute contains a word that its shopper excluded. A file that
+  decodes is refused only for a repeated sku or id, or an unknown sku. This starts from the decoded
+  JSON, and compares words by the library's `unicode.name_key`.
+- The old module is handed the whole wave, with its real stock, and the ratings and the old
+  allocation are just what it answered. This stops at the Go code, including src/legacy.go.
+- Leaving out partly supplied tied sets never loses a complete basket, so rules 3 and 4 can't
+  conflict.
+- The functions that feed the report find exactly the products that need a row, their packs, the
+  complete baskets, the missing items, and the shoppers whose baskets are no longer complete. The
+  same goes for the exclusions that match no product. Putting those into text is only tested.
 
-**Only tested.** Reading the JSON, including how exclusions are matched whatever their case; the Go
-module; the report's text; and that the search passes the check and finds good answers. It isn't
-always the best answer, though it has the best possible totals on 300 small waves that are also
-solved exhaustively.
+**Only tested.**
+- The file's field names, defaults and ranges, and that words match whatever their case.
+- The Go code, and so that a substitute is in the same category. Its allocation is compared with a
+  plain model on generated waves, and tried on stocks of up to 70,000 that run out.
+- The report's text, which is read back and compared with the plan, and the exit codes.
+- That the search passes the check, gives the same answer each time, gives no pack that an item
+  could spare, and leaves nothing on the shelves that would supply an untied item or replace a
+  substitute with the product that was ordered.
+- That the search finds good answers. It isn't always the best answer, though it's the best possible
+  by all four aims on 300 small waves that are also solved exhaustively. In queues of up to 5,500
+  shoppers for one product, nobody loses a basket to a later shopper for no gain.
