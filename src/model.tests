@@ -196,3 +196,8 @@ test "the search finds the best possible totals for 300 small waves" {
   plan = plan_wave(small_wave(each(0..300)))
   expect totals_of(plan, plan.after) == best_possible(plan)
 }
+
+test "a better rating is found when the way to it starts with a change that gains nothing" {
+  plan = plan_wave(small_wave(each(761, 1155, 2616, 2659)))
+  expect totals_of(plan, plan.after) == best_possible(plan)
+}
