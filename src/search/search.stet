@@ -13,7 +13,8 @@ import ./needs { GroupId, Need, NeedId, Needs }
 table Stage | steps_per_problem: Int {
   baskets   | 400
   items     | 400
-  ratings   | 400
+  ratings   | 200
+  all_aims  | 200
   changes   | 40
 }
 
@@ -21,7 +22,8 @@ fn Stage.rank(self, cost: Cost) -> (Int, Int, Int, Int) {
   match self {
     :baskets => (cost.incomplete_baskets, 0, 0, 0)
     :items => (cost.incomplete_baskets, cost.missing_items, 0, 0)
-    :ratings | :changes =>
+    :ratings => (cost.incomplete_baskets, cost.missing_items, cost.penalty, 0)
+    :all_aims | :changes =>
       (cost.incomplete_baskets, cost.missing_items, cost.penalty, cost.changed_items)
   }
 }
@@ -53,7 +55,7 @@ pub fn reallocate(
   use_leftovers(needs, edit mover)
 
   // The early stages may have given up more than the later ones won back.
-  is_better = Stage.ratings.rank(mover.board.cost) < Stage.ratings.rank(start.cost)
+  is_better = Stage.all_aims.rank(mover.board.cost) < Stage.all_aims.rank(start.cost)
   (if is_better { mover.board } else { start }).allocation(wave, needs.all)
 }
 
