@@ -37,6 +37,15 @@ test "one complete basket gives way to two" {
     == [[[], []], [one_pack(0)], [one_pack(0)]]
 }
 
+test "tubs that can complete a basket don't go to baskets that are incomplete anyway" {
+  // The first eight also want something that nothing can replace.
+  orders =
+    List.filled(8, order([0, 1])) + List.filled(2000, order([0])) + [order(List.filled(8, 0))]
+  after = allocate([yogurt(500, 2008), yogurt(9, 0)], orders)
+  expect after[..8].all(basket => basket == [[], []])
+  expect complete_baskets(after) == 2001
+}
+
 test "a tied set gives way to a larger one" {
   products = [yogurt(500, 3), yogurt(9, 0)]
   orders = [
