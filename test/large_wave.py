@@ -146,6 +146,16 @@ def check(wave, report):
         if gaps and "tie" not in line:
             assert sum(size * count for size, count in new.sizes_left(order, line)) < new.size_of(line), (order["id"], line)
 
+    # No basket is incomplete for want of packs that no complete basket uses.
+    spare, own, wanted = Counter(new.left), defaultdict(Counter), defaultdict(Counter)
+    for order, line, packs, gaps in picked:
+        if order["id"] in new.incomplete:
+            spare.update(packs)
+            own[order["id"]].update(packs)
+            wanted[order["id"]][line["sku"]] += gaps
+    for each in new.incomplete:
+        assert any(spare[sku] - own[each][sku] < gaps for sku, gaps in wanted[each].items()), each
+
     ids = [order["id"] for order in wave["orders"]]
     complete = len(ids) - len(old.incomplete), len(ids) - len(new.incomplete)
     assert tuple(map(int, re.findall(r"\d+", totals))) == (*complete, old.missing, new.missing)

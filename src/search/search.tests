@@ -1,4 +1,4 @@
-import ../allocation { Pick, complete_baskets, one_pack }
+import ../allocation { Basket, Pick, complete_baskets, is_complete, one_pack }
 import ../legacy { old_allocation, old_ratings }
 import ../plan { plan_wave }
 import ../rules { check_items, check_stock, may_pick }
@@ -158,23 +158,56 @@ test "a search that's short of steps keeps the rules, and leaves nothing useful 
   expect check_stock(wave, after) and check_items(wave, ratings, after) and check_ties(wave, after)
   expect complete_baskets(after) >= complete_baskets(before)
 
-  var left = wave.products.map(product => Int(product.stock))
-  for bundle in after.flat_map(basket => basket) {
-    for pick in bundle { left[pick.product] -= pick.count }
-  }
-
+  left = left_after(wave, after)
   for at, shopper in wave.orders {
     for position, item in shopper.items {
       bundle = after[at][position]
       if bundle.any(pick => pick.product != item.product) { expect left[item.product] == 0 }
       if bundle.is_empty() and item.tie is none {
-        var usable = 0
-        for id, product in wave.products {
-          if may_pick(wave, ratings, shopper, item, id) { usable += left[id] * product.size }
-        }
-
-        expect usable < wave.products[item.product].size
+        expect usable_amount(wave, ratings, shopper, item, left) < wave.products[item.product].size
       }
+    }
+  }
+}
+
+fn left_after(wave: Wave, baskets: [Basket]) -> List<Int> {
+  var left = wave.products.map(product => Int(product.stock))
+  for bundle in baskets.flat_map(basket => basket) {
+    for pick in bundle { left[pick.product] -= pick.count }
+  }
+
+  left
+}
+
+// How much of what a shopper could be given for the item is among these packs.
+fn usable_amount(wave: Wave, ratings: Ratings, shopper: Order, item: Item, packs: [Int]) -> Int {
+  var usable = 0
+  for id, product in wave.products {
+    if may_pick(wave, ratings, shopper, item, id) { usable += packs[id] * product.size }
+  }
+
+  usable
+}
+
+test "no basket is incomplete for want of packs that no complete basket uses" (seed: Int) {
+  wave = busy_wave(seed)
+  ratings = old_ratings(wave)
+  after = reallocate(wave, ratings, old_allocation(wave), problem_limit: 1)
+  complete = after.filter(basket => is_complete(basket))
+  for at, shopper in wave.orders {
+    var missing = List<Item>()
+    for position, item in shopper.items {
+      if after[at][position].is_empty() { missing.push(item) }
+    }
+
+    if missing.is_empty() { continue }
+    spare = left_after(wave, complete + [after[at]])
+    expect missing.any(item => {
+      spare[item.product] < missing.count(other => other.product == item.product)
+    })
+
+    if missing is [item] {
+      expect usable_amount(wave, ratings, shopper, item, spare) < wave.products[item.product].size
     }
   }
 }
