@@ -51,6 +51,10 @@ pub fn Needs.of(wave: Wave, ratings: Ratings, before: Allocation) -> Needs {
   needs
 }
 
+pub fn Needs.of_order(self, order: Int) -> List<NeedId> {
+  @groups_by_order[order].flat_map(group => @groups[group].needs)
+}
+
 fn Needs.add_group(edit self, order: Int) -> GroupId {
   group = @groups.size
   @groups.push(Group {})

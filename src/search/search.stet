@@ -7,6 +7,7 @@ import ../wave { ProductId, Ratings, Wave }
 import ./board { Board, Cost }
 import ./moves { Mover }
 import ./needs { GroupId, Need, NeedId, Needs }
+import ./spare { complete_with_spare_packs }
 
 // The early stages ignore the lesser costs, so that those can't block a move that leads on to a
 // gain. They also leave changes that gained nothing, which the last stage takes back.
@@ -46,24 +47,24 @@ pub fn reallocate(
 ) -> Allocation uses nothing {
   needs = Needs.of(wave, ratings, before)
   var mover = Mover.new(Board.new(wave, needs.all, without_partial_sets(wave, before)))
-  use_leftovers(needs, edit mover)
+  make_sure_gains(needs, edit mover)
   start = copy mover.board
   for stage in Stage.all {
     for _ in 0..rounds_per_stage { run_round(needs, edit mover, stage, problem_limit) }
+    make_sure_gains(needs, edit mover)
   }
-
-  use_leftovers(needs, edit mover)
 
   // The early stages may have given up more than the later ones won back.
   is_better = Stage.all_aims.rank(mover.board.cost) < Stage.all_aims.rank(start.cost)
   (if is_better { mover.board } else { start }).allocation(wave, needs.all)
 }
 
-// Makes every gain that costs nobody anything, since random moves can overlook some in a large
-// wave. Each gain may free packs for another, so this repeats until there are none.
-fn use_leftovers(needs: Needs, edit mover: Mover) {
+// Makes the gains that take no search, since random moves overlook many in a large wave. Each gain
+// may free packs for another, so this repeats until there are none.
+fn make_sure_gains(needs: Needs, edit mover: Mover) {
   loop {
     cost = mover.board.cost
+    complete_with_spare_packs(needs, edit mover.board)
     for group in 0..needs.groups.size { mover.supply_from_shelves(needs, group) }
     for id in 0..needs.all.size { mover.upgrade_from_shelves(needs, id) }
     mover.board.keep()

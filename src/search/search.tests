@@ -143,7 +143,7 @@ test "leftovers are used until nobody can gain from them" {
   start: Allocation = [[one_pack(2)], [one_pack(0)], [[]]]
   needs = Needs.of(wave, old_ratings(wave), start)
   var mover = Mover.new(Board.new(wave, needs.all, start))
-  use_leftovers(needs, edit mover)
+  make_sure_gains(needs, edit mover)
   expect mover.board.allocation(wave, needs.all) == [[one_pack(0)], [one_pack(1)], [one_pack(2)]]
 }
 

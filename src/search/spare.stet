@@ -1,0 +1,66 @@
+// Completes baskets with spare packs: those on the shelves, and those in baskets that are
+// incomplete anyway. Taking them can't cost anyone a complete basket.
+import ../allocation { Bundle }
+import ./board { Board }
+import ./needs { Needs }
+import ./offers { make_bundle }
+
+// Those with the fewest items missing go first. The board must have no tentative changes.
+pub fn complete_with_spare_packs(needs: Needs, edit board: Board) {
+  incomplete =
+    List.filled_by(board.missing.size, order => order).filter(order => board.missing[order] > 0)
+  var spare = copy board.left
+  for id in incomplete.flat_map(order => needs.of_order(order)) {
+    add_packs(edit spare, board.bundles[id], 1)
+  }
+
+  for order in incomplete.sorted_by(order => board.missing[order]) {
+    try_to_complete(needs, edit board, edit spare, order)
+  }
+
+  cover_overdrafts(needs, edit board, incomplete.filter(order => board.missing[order] > 0))
+  board.keep()
+}
+
+fn add_packs(edit spare: [Int], bundle: Bundle, sign: Int) {
+  for pick in bundle { spare[pick.product] += sign * pick.count }
+}
+
+// This overdraws the shelves by the packs that other baskets will have to give up.
+fn try_to_complete(needs: Needs, edit board: Board, edit spare: [Int], order: Int) {
+  ids = needs.of_order(order)
+
+  // The basket keeps what it has, unless that has just gone to complete another.
+  for id in ids {
+    if board.bundles[id].any(pick => spare[pick.product] < pick.count) {
+      board.give(needs.all, id, [])
+    }
+
+    add_packs(edit spare, board.bundles[id], -1)
+  }
+
+  for id in ids.filter(id => not board.is_supplied(id)) {
+    bundle = make_bundle(needs.all[id].size, needs.all[id].offers, spare) else {
+      for each in ids { add_packs(edit spare, board.bundles[each], 1) }
+      board.undo(needs.all)
+      return
+    }
+
+    add_packs(edit spare, bundle, -1)
+    board.give(needs.all, id, bundle)
+  }
+
+  board.keep()
+}
+
+// Takes overdrawn products back from these orders: single items before tied sets, and later
+// shoppers before earlier ones.
+fn cover_overdrafts(needs: Needs, edit board: Board, orders: [Int]) {
+  groups = orders.flat_map(order => needs.groups_by_order[order])
+  for group in groups.sorted_by(group => (needs.groups[group].needs.size, -group)) {
+    ids = needs.groups[group].needs
+    if ids.any(id => board.bundles[id].any(pick => board.left[pick.product] < 0)) {
+      for id in ids { board.give(needs.all, id, []) }
+    }
+  }
+}
