@@ -15,8 +15,8 @@ def product(sku, category, size, stock, **rest):
     return dict(sku=sku, category=category, size=size, unit="g", price=size, stock=stock, contains=[]) | rest
 
 
-def busy_day():
-    """1,000 orders of about 25 lines, from 2,400 products. A fifth of the categories run short."""
+def busy_day(short_products=480):
+    """1,000 orders of about 25 lines, from 2,400 products. By default, a fifth of the categories run short."""
     rng = random.Random(1)
     products = [
         product(f"p{n}", f"c{n // 12}", rng.choice([125, 250, 500, 500, 750, 1000]), 0,
@@ -34,7 +34,7 @@ def busy_day():
             wanted["stock"] += line["quantity"]
             lines.append(line)
         orders.append(dict(id=f"o{n}", exclude=rng.sample(ALLERGENS, rng.choice([0, 0, 1, 2])), lines=lines))
-    for each in products[:480]:
+    for each in products[:short_products]:
         each["stock"] = round(each["stock"] * rng.uniform(0.2, 1.6))
     return dict(products=products, orders=orders)
 
@@ -156,6 +156,11 @@ def check(wave, report):
     for each in new.incomplete:
         assert any(spare[sku] - own[each][sku] < gaps for sku, gaps in wanted[each].items()), each
 
+    # No two shoppers each have the other's product as a substitute.
+    given = {(line["sku"], sku) for _, line, packs, _ in picked for sku in packs if sku != line["sku"]}
+    crossed = [(ordered, sku) for ordered, sku in given if ordered < sku and (sku, ordered) in given]
+    assert not crossed, crossed
+
     ids = [order["id"] for order in wave["orders"]]
     complete = len(ids) - len(old.incomplete), len(ids) - len(new.incomplete)
     assert tuple(map(int, re.findall(r"\d+", totals))) == (*complete, old.missing, new.missing)
@@ -164,13 +169,16 @@ def check(wave, report):
     return complete
 
 
-busy, largest, queue = busy_day(), largest_quantities(), long_queue()
+busy, storm, largest, queue = busy_day(), busy_day(short_products=2400), largest_quantities(), long_queue()
 with ThreadPoolExecutor() as pool:
-    busy_report, repeated, largest_report, queue_report = pool.map(run, [busy, busy, largest, queue])
+    busy_report, repeated, storm_report, largest_report, queue_report = pool.map(
+        run, [busy, busy, storm, largest, queue])
 
 assert busy_report == repeated
 before, after = check(busy, busy_report)
 print(f"a busy day: {before} complete baskets became {after}")
+assert after >= before * 1.2
+before, after = check(storm, storm_report)
 assert after >= before * 1.2
 assert check(largest, largest_report) == (0, 101)
 assert check(queue, queue_report) == (5001, 5003)
