@@ -211,3 +211,24 @@ test "no basket is incomplete for want of packs that no complete basket uses" (s
     }
   }
 }
+
+test "no shoppers could all get what they ordered by passing their substitutes around" (seed: Int) {
+  wave = busy_wave(seed)
+  after = reallocate(wave, old_ratings(wave), old_allocation(wave), problem_limit: 1)
+  var substitutions = Set<(Int, Int)>()
+  for at, shopper in wave.orders {
+    for position, item in shopper.items {
+      for pick in after[at][position] {
+        if pick.product != item.product { substitutions.add((item.product, pick.product)) }
+      }
+    }
+  }
+
+  // A substitute that nobody is waiting for can't be passed on. Only rings outlast dropping those.
+  for _ in wave.products {
+    wanted = Set.of(substitutions.map(((ordered, _)) => ordered))
+    substitutions.retain(((_, given)) => wanted.has(given))
+  }
+
+  expect substitutions.is_empty()
+}
