@@ -9,6 +9,7 @@ pub type GroupId = Int
 pub data Need {
   order: Int,
   group: GroupId,
+  product: ProductId,  // The one that was ordered.
   size: Int,
   offers: Frozen<List<Offer>>,
   old_bundle: Bundle,
@@ -44,7 +45,14 @@ pub fn Needs.of(wave: Wave, ratings: Ratings, before: Allocation) -> Needs {
       size = wave.products[item.product].size
       needs.groups[group].needs.push(needs.all.size)
       if not could_cover(wave, offers, size) { needs.groups[group].is_hopeless = true }
-      needs.all.push(Need { order: at, group, size, offers, old_bundle: before[at][position] })
+      needs.all.push(Need {
+        order: at,
+        group,
+        product: item.product,
+        size,
+        offers,
+        old_bundle: before[at][position],
+      })
     }
   }
 

@@ -7,6 +7,7 @@ import ../wave { ProductId, Ratings, Wave }
 import ./board { Board, Cost }
 import ./moves { Mover }
 import ./needs { GroupId, Need, NeedId, Needs }
+import ./rings { undo_rings }
 import ./spare { complete_with_spare_packs }
 
 // The early stages ignore the lesser costs, so that those can't block a move that leads on to a
@@ -65,6 +66,7 @@ fn make_sure_gains(needs: Needs, edit mover: Mover) {
   loop {
     cost = mover.board.cost
     complete_with_spare_packs(needs, edit mover.board)
+    undo_rings(needs, edit mover.board)
     for group in 0..needs.groups.size { mover.supply_from_shelves(needs, group) }
     for id in 0..needs.all.size { mover.upgrade_from_shelves(needs, id) }
     mover.board.keep()
