@@ -1,5 +1,6 @@
 #!/usr/bin/env python3
 """Runs the built program on waves of awkward shapes, each of which has to take seconds and not minutes."""
+import itertools
 import json
 import os
 import resource
@@ -24,6 +25,16 @@ def one_line(kinds, **line):
     return dict(products=rolls(kinds, 10 * kinds), orders=[dict(id="caterer", lines=[dict(sku="roll0") | line])])
 
 
+def rolls_and_milk(kinds, quantity, tied, stock):
+    """Orders for 60,000 rolls in all. Each also wants milk, which 1,000 shoppers are waiting for."""
+    tie = dict(tie="all") if tied else {}
+    milk, gone = dict(sku="milk"), dict(sku="gone")
+    baskets = [[milk]] * 10 + [[milk, gone]] * 1000
+    baskets += [[dict(sku="roll0", quantity=quantity) | tie, milk]] * (60000 // quantity)
+    return dict(products=rolls(kinds, stock) + [product("milk", "milk", 10), product("gone", "gone", 0)],
+                orders=[dict(id=f"o{n}", lines=lines) for n, lines in enumerate(baskets)])
+
+
 def finishes(wave):
     run = subprocess.run([os.environ["PROGRAM"], "-"], input=json.dumps(wave), text=True, stdout=subprocess.PIPE)
     return run.returncode == 0 and "Complete baskets" in run.stdout
@@ -33,6 +44,10 @@ waves = {
     "the longest line, with 2,000 kinds": one_line(2000, quantity=65535),
     "a tied line that can't be supplied": one_line(300, quantity=4000, tie="all"),
 }
+
+# Few or many substitutes, small or huge orders, with or without ties and a shortage.
+for shape in itertools.product([1, 1000], [3, 60000], [False, True], [10000, 60000]):
+    waves["kinds {}, quantity {}, tied {}, stock {}".format(*shape)] = rolls_and_milk(*shape)
 
 with ThreadPoolExecutor(os.cpu_count()) as pool:
     failed = [name for name, finished in zip(waves, pool.map(finishes, waves.values())) if not finished]
