@@ -14,8 +14,8 @@ const max_holder_samples = 12
 // A move offers each freed product to at most this many of the groups that wait for it.
 const max_waiting_samples = 4
 
-// Looking through this many offers or holders counts as a step.
-const offers_per_step = 32
+// Looking through this many offers, holders or items counts as a step.
+const entries_per_step = 32
 
 pub type Mover {
   pub board: Board,
@@ -36,8 +36,9 @@ pub fn Mover.new(take board: Board) -> Mover {
 // Supplies these groups' missing items, at other shoppers' expense if need be.
 pub fn Mover.supply(edit self, needs: Needs, groups: [GroupId]) {
   @begin()
-  var ids =
-    groups.flat_map(group => needs.groups[group].needs).filter(id => not @board.is_supplied(id))
+  var ids = groups.flat_map(group => needs.groups[group].needs)
+  @work += ids.size / entries_per_step
+  ids.retain(id => not @board.is_supplied(id))
   @rng.shuffle(edit ids)
   for id in ids {
     if not @seize(needs, id, needs.all[id].offers) { @displaced.push(id) }
@@ -95,7 +96,7 @@ fn Mover.find_newcomer(edit self, product: ProductId) -> NeedId {
   for looked in 0..count {
     id = @board.holders[product].key_at((from + looked) % count)
     if @board.bundles[id] != @origin[id] {
-      @work += looked / offers_per_step
+      @work += looked / entries_per_step
       return id
     }
   }
@@ -105,11 +106,13 @@ fn Mover.find_newcomer(edit self, product: ProductId) -> NeedId {
 
 // Offers what the move has freed to some of the groups that could use it.
 pub fn Mover.pass_on_freed(edit self, needs: Needs, waiting: Map<ProductId, List<GroupId>>) {
+  var asked = Set<GroupId>()  // A large tied set waits for many products, and is slow to try.
   for product in @freed.keys() {
     groups = waiting.get(product) else continue
     for _ in 0..max_waiting_samples {
       if @board.left[product] == 0 { break }
-      @supply_from_shelves(needs, groups[@rng.below(groups.size)])
+      group = groups[@rng.below(groups.size)]
+      if asked.add(group) { @supply_from_shelves(needs, group) }
     }
   }
 }
@@ -163,7 +166,7 @@ fn Mover.settle(edit self, needs: Needs) {
 }
 
 fn Mover.take_from_shelves(edit self, needs: Needs, id: NeedId, offers: [Offer]) -> Bool {
-  @work += 1 + offers.size / offers_per_step
+  @work += 1 + offers.size / entries_per_step
   bundle = make_bundle(needs.all[id].size, offers, @board.left) else return false
   @board.give(needs.all, id, bundle)
   @moved.add(id)
@@ -197,7 +200,7 @@ fn Mover.choose_holder(edit self, needs: Needs, offers: [Offer]) -> NeedId? {
     holders.key_at(@rng.below(holders.size))
   })
 
-  for holder in samples { @work += needs.all[holder].offers.size / offers_per_step }
+  for holder in samples { @work += needs.all[holder].offers.size / entries_per_step }
   samples.min_by(holder => Int(@likely_loss(needs, holder)))
 }
 

@@ -1,6 +1,7 @@
 // Looks for a better allocation, by trying random moves and keeping those that are no worse.
 // Finding the best one is NP-hard, so this may miss it. Nothing here is trusted, since plan.stet
 // checks the answer.
+import random { Rng }
 import ../allocation { Allocation, Bundle }
 import ../ties { without_partial_sets }
 import ../wave { ProductId, Ratings, Wave }
@@ -36,6 +37,10 @@ const rounds_per_stage = 20
 // steps for each, and still ends in seconds.
 const max_problems = 1000
 
+// A round's waiting lists have an entry for each offer of each missing item. Past about this many,
+// they're made from a sample of those items.
+const max_waiting_entries = 200_000
+
 // What a move sets out to improve.
 type Target = basket(order: Int) | group(GroupId) | upgrade(NeedId) | restore(GroupId)
 
@@ -51,7 +56,7 @@ pub fn reallocate(
   make_sure_gains(needs, edit mover)
   start = copy mover.board
   for stage in Stage.all {
-    for _ in 0..rounds_per_stage { run_round(needs, edit mover, stage, problem_limit) }
+    run_stage(needs, edit mover, stage, problem_limit)
     make_sure_gains(needs, edit mover)
   }
 
@@ -74,26 +79,29 @@ fn make_sure_gains(needs: Needs, edit mover: Mover) {
   }
 }
 
-fn run_round(needs: Needs, edit mover: Mover, stage: Stage, problem_limit: Int) {
-  missing = missing_groups(needs, mover.board)
-  waiting = waiting_lists(needs, missing)
-  targets = find_targets(needs, mover.board, stage, missing)
-  if targets.is_empty() { return }
+fn run_stage(needs: Needs, edit mover: Mover, stage: Stage, problem_limit: Int) {
+  // One move on a huge order can overrun its round, and the later rounds then make up for that.
+  var limit = mover.work
+  for _ in 0..rounds_per_stage {
+    missing = missing_groups(needs, mover.board)
+    targets = find_targets(needs, mover.board, stage, missing)
+    if targets.is_empty() { return }
 
-  problems = min(max(targets.size, missing.size), problem_limit)
-  limit = mover.work + stage.steps_per_problem * problems
-  while mover.work < limit {
-    rank = stage.rank(mover.board.cost)
-    match targets[mover.rng.below(targets.size)] {
-      :basket(order) => mover.supply(needs, needs.groups_by_order[order])
-      :group(group) => mover.supply(needs, [group])
-      :upgrade(id) => mover.upgrade(needs, id)
-      :restore(group) => mover.restore(needs, group)
+    waiting = waiting_lists(needs, missing, edit mover.rng)
+    limit += stage.steps_per_problem * min(max(targets.size, missing.size), problem_limit)
+    while mover.work < limit {
+      rank = stage.rank(mover.board.cost)
+      match targets[mover.rng.below(targets.size)] {
+        :basket(order) => mover.supply(needs, needs.groups_by_order[order])
+        :group(group) => mover.supply(needs, [group])
+        :upgrade(id) => mover.upgrade(needs, id)
+        :restore(group) => mover.restore(needs, group)
+      }
+
+      mover.pass_on_freed(needs, waiting)
+      if stage.rank(mover.board.cost) > rank { mover.board.undo(needs.all) }
+      mover.board.keep()
     }
-
-    mover.pass_on_freed(needs, waiting)
-    if stage.rank(mover.board.cost) > rank { mover.board.undo(needs.all) }
-    mover.board.keep()
   }
 }
 
@@ -107,12 +115,18 @@ fn missing_groups(needs: Needs, board: Board) -> List<GroupId> {
   missing
 }
 
-fn waiting_lists(needs: Needs, missing: [GroupId]) -> Map<ProductId, List<GroupId>> {
+fn waiting_lists(needs: Needs, missing: [GroupId], edit rng: Rng) -> Map<ProductId, List<GroupId>> {
+  var ids = missing.flat_map(group => needs.groups[group].needs)
+  entries = ids.sum(id => needs.all[id].offers.size)
+  if entries > max_waiting_entries {
+    rng.shuffle(edit ids)
+    ids.truncate((ids.size * max_waiting_entries).ceil_div(entries))
+  }
+
   var waiting = Map<ProductId, List<GroupId>>()
-  for group in missing {
-    for id in needs.groups[group].needs {
-      for offer in needs.all[id].offers { waiting.get_or_insert(offer.product, []).push(group) }
-    }
+  for id in ids {
+    need = needs.all[id]
+    for offer in need.offers { waiting.get_or_insert(offer.product, []).push(need.group) }
   }
 
   waiting
