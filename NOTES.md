@@ -1,13 +1,24 @@
 # Notes
 
 ## Open questions
+- **Should excluding "nuts" rule out a product that contains "tree nuts"?** It doesn't, so that
+  shopper can be given it, and there's no warning if any other product lists "nuts". Shoppers and
+  the catalog have to use the same words. Matching part of an entry would catch this, but "gluten"
+  would then rule out "gluten free". A fixed list of allergens would settle both.
 - **The old Go module wasn't supplied.** legacy/ is written from SPEC.md's description of it, so its
   rating formula is made up. Can the real one be put in its place? Only src/legacy.go calls it.
 - **May one shopper lose out so that others gain?** SPEC.md protects only the number of complete
   baskets. So any item may move, even one that's in stock as ordered, and a basket that was
   complete may not stay so. The report names those baskets.
 - **May missing items rise?** They may: complete baskets come first, and the old allocation counts
-  half of a tied set as supplied.
+  half of a tied set as supplied. A whole tied set may be left out to complete one other basket. On
+  a generated wave of 1,000 orders, 220 more baskets are complete and 221 more items are missing.
+- **Should there be a limit on the packs that make up one item?** There's none, so 1 kg of sugar can
+  be replaced by 250 sachets of 4 g if they share a category.
+- **May one large pack stand for two items?** It doesn't. Someone who ordered two 250 g tubs can get
+  one of 500 g, and still be counted as missing an item.
+- **Should a shopper be warned who ordered something that they exclude?** They get it as ordered,
+  with no warning, since SPEC.md only speaks of substitutes.
 
 ## Rules that always hold
 1. No product is promised beyond its stock.
@@ -31,6 +42,9 @@
 - An exclusion that matches no product gets a warning on standard error, and the run goes on.
 - No untied item is missing while the leftover stock could supply it, and nobody has a substitute
   while the product that they ordered is left over.
+- No basket is incomplete while the products that it's missing are on the shelves or in other
+  incomplete baskets. If it's missing just one item, that goes for its substitutes too.
+- No shoppers could all get what they ordered by passing their substitutes around.
 - An order with no lines counts as a complete basket.
 - The report has one row for each product of an order that either allocation doesn't supply as
   ordered. Units aren't converted, and no price is charged or changed.

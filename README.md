@@ -26,7 +26,8 @@ Missing items       4    2
 
 It looks for the most complete baskets, then the fewest missing items, then the best-rated
 substitutes, and then the fewest changes from the old allocation. The same wave always gets the same
-answer. A wave of 1,000 orders takes 3 to 5 seconds, and one of 5,000 about 12.
+answer. A wave of 1,000 orders takes about 5 seconds, and one of 5,000 about 10. Each ordered product
+is rated against its whole category, so a category of 5,000 takes about 25 seconds and 2.6 GB.
 
 It exits with 1 for an invalid wave, 2 for a wrong argument or an unreadable file, 3 if output was
 lost, and 4 if the old module's own allocation overdraws the stock or doesn't suit a shopper.
@@ -64,16 +65,18 @@ the program panics if it breaks one of these rules:
 - That check accepts exactly the allocations that keep those rules. Apart from `--help`, the only
   thing on standard output is one report, of an allocation that passed, for the wave that was read.
 - The wave has all that the file says: every product, order, item and tie, and every word of
-  `exclude` and `contains`. So no substitute contains a word that its shopper excluded. A file that
-  decodes is refused only for a repeated sku or id, or an unknown sku. This starts from the decoded
-  JSON, and compares words by the library's `unicode.name_key`.
+  `exclude` and `contains`. So no substitute lists a word that its shopper excluded. Only whole
+  entries match: "nuts" doesn't rule out "tree nuts". A file that decodes is invalid only for a
+  repeated sku or id, or an unknown sku. This starts from the decoded JSON, and compares words by
+  the library's `unicode.name_key`.
 - The old module is handed the whole wave, with its real stock, and the ratings and the old
   allocation are just what it answered. This stops at the Go code, including src/legacy.go.
 - Leaving out partly supplied tied sets never loses a complete basket, so rules 3 and 4 can't
   conflict.
 - The functions that feed the report find exactly the products that need a row, their packs, the
-  complete baskets, the missing items, and the shoppers whose baskets are no longer complete. The
-  same goes for the exclusions that match no product. Putting those into text is only tested.
+  totals of complete baskets and missing items, and the shoppers whose baskets are no longer
+  complete. The same goes for the exclusions that match no product. Putting those into text is only
+  tested, as is each row's count of missing items and its ties.
 
 **Only tested.**
 - The file's field names, defaults and ranges, and that words match whatever their case.
@@ -83,6 +86,10 @@ the program panics if it breaks one of these rules:
 - That the search passes the check, gives the same answer each time, gives no pack that an item
   could spare, and leaves nothing on the shelves that would supply an untied item or replace a
   substitute with the product that was ordered.
+- That no basket stays incomplete while the products that it's missing are on the shelves or in
+  other incomplete baskets, and that no shoppers could all get what they ordered by passing their
+  substitutes around.
+- That it takes seconds, even with huge orders, huge tied sets or a thousand substitutes for an item.
 - That the search finds good answers. It isn't always the best answer, though it's the best possible
   by all four aims on 300 small waves that are also solved exhaustively. In queues of up to 5,500
   shoppers for one product, nobody loses a basket to a later shopper for no gain.
