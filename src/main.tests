@@ -117,6 +117,141 @@ test "the last word of a long list still rules a substitute out" with scenarios 
   })
 }
 
+test "a shopper who excludes nuts isn't given tree nuts" with scenarios {
+  input = `
+    {"products": [
+      {"sku": "greek-500", "category": "yogurt", "variety": "greek", "size": 500, "unit": "g",
+       "price": 500, "stock": 0, "contains": ["milk"]},
+      {"sku": "plain-500", "category": "yogurt", "variety": "plain", "size": 500, "unit": "g",
+       "price": 500, "stock": 1, "contains": ["milk"]},
+      {"sku": "almond-500", "category": "yogurt", "variety": "almond", "size": 500, "unit": "g",
+       "price": 500, "stock": 1, "contains": ["milk", "tree nuts"]},
+      {"sku": "granola", "category": "cereal", "size": 400, "unit": "g", "price": 400, "stock": 5,
+       "contains": ["nuts"]}],
+     "orders": [
+      {"id": "ann", "lines": [{"sku": "greek-500"}]},
+      {"id": "bo", "exclude": ["nuts"], "lines": [{"sku": "greek-500"}]}]}
+    `
+
+  expected = """
+    Picking changes (pick everything else as ordered)
+    Order  Ordered        Pick            Old allocation
+    ann    1 x greek-500  1 x almond-500  1 x plain-500
+    bo     1 x greek-500  1 x plain-500   1 missing
+
+                      Old  New
+    Complete baskets    1    2
+    Missing items       1    0
+
+    """
+
+  with_tool(() => {
+    expect run_command("-", input: input) == CommandResult { stdout: expected }
+  })
+}
+
+test "an exclusion's words match in any order, but only within one entry" with scenarios {
+  input = `
+    {"products": [
+      {"sku": "greek-500", "category": "yogurt", "size": 500, "unit": "g", "price": 500,
+       "stock": 0, "contains": ["milk"]},
+      {"sku": "almond-500", "category": "yogurt", "size": 500, "unit": "g", "price": 500,
+       "stock": 1, "contains": ["TREE-NUTS"]},
+      {"sku": "cashew-500", "category": "yogurt", "size": 500, "unit": "g", "price": 500,
+       "stock": 1, "contains": ["milk, tree  nuts"]},
+      {"sku": "pecan-500", "category": "yogurt", "size": 500, "unit": "g", "price": 500,
+       "stock": 1, "contains": ["tree\u00a0nuts"]},
+      {"sku": "walnut-500", "category": "yogurt", "size": 500, "unit": "g", "price": 500,
+       "stock": 1, "contains": ["nuts (tree)"]},
+      {"sku": "tiger-500", "category": "yogurt", "size": 500, "unit": "g", "price": 500,
+       "stock": 1, "contains": ["tiger nuts", "tree sap"]}],
+     "orders": [
+      {"id": "bo", "exclude": ["Tree Nuts"], "lines": [{"sku": "greek-500", "quantity": 2}]}]}
+    `
+
+  expected = """
+    Picking changes (pick everything else as ordered)
+    Order  Ordered        Pick                      Old allocation
+    bo     2 x greek-500  1 x tiger-500, 1 missing  1 x tiger-500, 1 missing
+
+                      Old  New
+    Complete baskets    0    0
+    Missing items       1    1
+
+    """
+
+  with_tool(() => {
+    expect run_command("-", input: input) == CommandResult { stdout: expected }
+  })
+}
+
+test "part of a word doesn't match, and gets a warning" with scenarios {
+  input = `
+    {"products": [
+      {"sku": "hummus", "category": "dip", "size": 200, "unit": "g", "price": 200, "stock": 0,
+       "contains": ["sesame"]},
+      {"sku": "bean-dip", "category": "dip", "size": 200, "unit": "g", "price": 200, "stock": 1,
+       "contains": ["gluten free"]},
+      {"sku": "smoky-dip", "category": "dip", "size": 200, "unit": "g", "price": 200, "stock": 1,
+       "contains": ["eggplant"]}],
+     "orders": [
+      {"id": "cy", "exclude": ["egg", "gluten"], "lines": [{"sku": "hummus", "quantity": 2}]}]}
+    `
+
+  expected = """
+    Picking changes (pick everything else as ordered)
+    Order  Ordered     Pick                      Old allocation
+    cy     2 x hummus  1 x smoky-dip, 1 missing  1 x smoky-dip, 1 missing
+
+                      Old  New
+    Complete baskets    0    0
+    Missing items       1    1
+
+    """
+
+  with_tool(() => {
+    expect run_command("-", input: input) == CommandResult {
+      stdout: expected,
+      stderr: "substitutes: warning: no product matches the exclusion egg\n",
+    }
+  })
+}
+
+test "a brand, or an exclusion with no word in it, matches only as a whole" with scenarios {
+  input = `
+    {"products": [
+      {"sku": "almond-500", "category": "yogurt", "brand": "Moor", "size": 500, "unit": "g",
+       "price": 500, "stock": 1, "contains": ["tree nuts"]},
+      {"sku": "dale-500", "category": "yogurt", "brand": "Dale", "size": 500, "unit": "g",
+       "price": 500, "stock": 1, "contains": ["milk"]},
+      {"sku": "farm-500", "category": "yogurt", "brand": "Dale Farm", "size": 500, "unit": "g",
+       "price": 500, "stock": 1, "contains": ["milk"]},
+      {"sku": "pecan-500", "category": "yogurt", "brand": "Moor", "size": 500, "unit": "g",
+       "price": 500, "stock": 1, "contains": ["tree nuts"]}],
+     "orders": [
+      {"id": "di", "exclude": ["nuts", "dale", "*"],
+       "lines": [{"sku": "almond-500", "quantity": 3}]}]}
+    `
+
+  expected = """
+    Picking changes (pick everything else as ordered)
+    Order  Ordered         Pick                                     Old allocation
+    di     3 x almond-500  1 x almond-500, 1 x farm-500, 1 missing  1 x almond-500, 1 x farm-500, 1 missing
+
+                      Old  New
+    Complete baskets    0    0
+    Missing items       1    1
+
+    """
+
+  with_tool(() => {
+    expect run_command("-", input: input) == CommandResult {
+      stdout: expected,
+      stderr: "substitutes: warning: no product matches the exclusion \"*\"\n",
+    }
+  })
+}
+
 test "the README's example" with scenarios {
   expected = """
     Picking changes (pick everything else as ordered)
