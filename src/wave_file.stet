@@ -3,6 +3,7 @@ import json { Json }
 import unicode
 import ./plan { Plan }
 import ./wave { Item, Order, PackSize, Product, ProductId, Wave }
+import ./words { has_words_of }
 
 type Name = Text where not unicode.trim(it).is_empty(), "can't be blank"
 type Quantity = u16 where it > 0, "must be more than 0"
@@ -91,8 +92,8 @@ spec fn has_valid_names(entry: WaveEntry) -> Bool {
     }
 }
 
-// The harm behind rule 2, in the file's own words: nothing that a substitute `contains` is in its
-// shopper's `exclude`, however long those lists are.
+// The harm behind rule 2, in the file's own words: no entry in a substitute's `contains` is one of
+// its shopper's exclusions or has all the words of one, however long those lists are.
 pub proof fn no_substitute_contains_an_excluded_word(
   entry: WaveEntry,
   plan: Plan,
@@ -106,8 +107,9 @@ pub proof fn no_substitute_contains_an_excluded_word(
   claim every pick in plan.after[order][item] {
     entry.products[pick.product].sku == line_of_each_pack(shopper.lines)[item].sku
       or every excluded in shopper.exclude {
-        every word in entry.products[pick.product].contains {
-          unicode.name_key(word) != unicode.name_key(excluded)
+        every listed in entry.products[pick.product].contains {
+          unicode.name_key(listed) != unicode.name_key(excluded)
+            and not has_words_of(unicode.name_key(listed), unicode.name_key(excluded))
         }
       }
   }
