@@ -6,8 +6,9 @@ import unicode
 import ./plan { plan_wave }
 import ./wave_file { read_wave }
 
-const vocabulary: List<Text> =
-  ["nut", "nuts", "peanuts", "tree", "e", "e220", "sésame", "same", "орех", "मूंगफली"]
+const vocabulary: List<Text> = [
+  "nut", "nuts", "peanuts", "tree", "e", "e220", "sésame", "same", "орех", "मूंगफली",
+]
 
 const separators: List<Text> = [" ", "  ", "-", ", ", " (", "/", "_", "\u{a0}", "\u{26a0}\u{fe0f}"]
 

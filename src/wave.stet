@@ -15,7 +15,10 @@ pub data Product {
   unit: Text,
   price: u32,
   stock: Size,
-  labels: Set<Text>,  // Every word that a shopper can exclude this product by.
+
+  // What a shopper can exclude this product by: its names, its entries in `contains`, and each of
+  // the wave's exclusions whose words are all in one of those entries.
+  labels: Set<Text>,
 }
 
 // One pack that a shopper ordered. An order's line for three packs is three items.

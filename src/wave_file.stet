@@ -3,7 +3,7 @@ import json { Json }
 import unicode
 import ./plan { Plan }
 import ./wave { Item, Order, PackSize, Product, ProductId, Wave }
-import ./words { has_words_of }
+import ./words { ExclusionIndex, has_words_of }
 
 type Name = Text where not unicode.trim(it).is_empty(), "can't be blank"
 type Quantity = u16 where it > 0, "must be more than 0"
@@ -34,11 +34,13 @@ pub data InvalidWave { message: Text }
 spec fn is_wave_for(entry: WaveEntry, wave: Wave) -> Bool {
   wave.products.size == entry.products.size
     and wave.orders.size == entry.orders.size
-    and (every id, product in entry.products { is_product_for(product, wave.products[id]) })
+    and (every id, product in entry.products {
+      is_product_for(product, entry.orders, wave.products[id])
+    })
     and every at, order in entry.orders { is_order_for(order, entry.products, wave.orders[at]) }
 }
 
-spec fn is_product_for(entry: ProductEntry, product: Product) -> Bool {
+spec fn is_product_for(entry: ProductEntry, orders: [OrderEntry], product: Product) -> Bool {
   product.sku == entry.sku
     and product.category == unicode.name_key(entry.category)
     and product.brand == unicode.name_key(entry.brand)
@@ -47,7 +49,11 @@ spec fn is_product_for(entry: ProductEntry, product: Product) -> Bool {
     and product.unit == unicode.name_key(entry.unit)
     and product.price == entry.price
     and product.stock == entry.stock
-    and every key: Text { product.labels.has(key) == is_described_by(entry, key) }
+    and every key: Text {
+      product.labels.has(key)
+        == (is_described_by(entry, key)
+          or (is_excluded(orders, key) and lists_words_of(entry.contains, key)))
+    }
 }
 
 spec fn is_described_by(product: ProductEntry, key: Text) -> Bool {
@@ -56,6 +62,16 @@ spec fn is_described_by(product: ProductEntry, key: Text) -> Bool {
     or unicode.name_key(product.category) == key
     or unicode.name_key(product.brand) == key
     or unicode.name_key(product.variety) == key
+}
+
+spec fn is_excluded(orders: [OrderEntry], key: Text) -> Bool {
+  any order in orders {
+    any excluded in order.exclude { unicode.name_key(excluded) == key }
+  }
+}
+
+spec fn lists_words_of(contains: [Name], key: Text) -> Bool {
+  any listed in contains { has_words_of(unicode.name_key(listed), key) }
 }
 
 spec fn is_order_for(entry: OrderEntry, products: [ProductEntry], order: Order) -> Bool {
@@ -133,8 +149,9 @@ fn WaveEntry.to_wave(self) -> Wave {
 
   product_ids = index_by_sku(@products)
   check_order_ids(@orders)
+  exclusions = index_exclusions(@orders)
   Wave {
-    products: @products.map(product => product.to_product()),
+    products: @products.map(product => product.to_product(exclusions)),
     orders: @orders.map(order => order.to_order(product_ids)),
   }
 }
@@ -178,11 +195,20 @@ fn check_order_ids(orders: [OrderEntry]) {
   }
 }
 
-fn ProductEntry.to_product(self) -> Product {
-  claim is_product_for(self, result)
+spec fn has_exclusions_of(orders: [OrderEntry], index: ExclusionIndex) -> Bool {
+  every key: Text { index.words.has(key) == is_excluded(orders, key) }
+}
 
-  var labels = Set.of(@contains.map(word => unicode.name_key(word)))
-  for word in [@sku, @category, @brand, @variety] { labels.add(unicode.name_key(word)) }
+fn index_exclusions(orders: [OrderEntry]) -> ExclusionIndex {
+  claim has_exclusions_of(orders, result)
+
+  ExclusionIndex.of(orders.flat_map(order => order.exclude.map(name => unicode.name_key(name))))
+}
+
+fn ProductEntry.to_product(self, exclusions: ExclusionIndex) -> Product {
+  claim every orders: List<OrderEntry> {
+    if has_exclusions_of(orders, exclusions) { is_product_for(self, orders, result) }
+  }
 
   Product {
     sku: @sku,
@@ -193,8 +219,33 @@ fn ProductEntry.to_product(self) -> Product {
     unit: unicode.name_key(@unit),
     price: @price,
     stock: @stock,
-    labels,
+    labels: @names().union(@matching(exclusions)),
   }
+}
+
+fn ProductEntry.names(self) -> Set<Text> {
+  claim every key: Text { result.has(key) == is_described_by(self, key) }
+
+  var names = Set.of(@contains.map(word => unicode.name_key(word)))
+  for word in [@sku, @category, @brand, @variety] { names.add(unicode.name_key(word)) }
+  names
+}
+
+fn ProductEntry.matching(self, exclusions: ExclusionIndex) -> Set<Text> {
+  claim every key: Text {
+    result.has(key) == (exclusions.words.has(key) and lists_words_of(@contains, key))
+  }
+
+  var found = Set<Text>()
+  for done, listed in @contains {
+    invariant every key: Text {
+      found.has(key) == (exclusions.words.has(key) and lists_words_of(@contains[..done], key))
+    }
+
+    found.add_all(exclusions.matching(unicode.name_key(listed)))
+  }
+
+  found
 }
 
 fn OrderEntry.to_order(self, product_ids: Map<Text, ProductId>) -> Order {

@@ -84,7 +84,16 @@ test rules_out {
   "ŒUF", "œuf"                   => true
   "s\u{e9}same", "Se\u{301}same" => true
   "nut", "nuts"                  => false
-  "nuts", "tree nuts"            => false
+  "nuts", "tree nuts"            => true
+  "tree nuts", "tree-nuts"       => true
+  "nuts", "milk, nuts"           => true
+  "egg", "eggplant"              => false
+  "same", "Se\u{301}same"        => false
+  "*", "*"                       => true
+  "*", "soy *"                   => false
+  "gluten", "gluten free"        => true
+  "nuts", "peanuts"              => false
+  "tree nuts", "nuts"            => false
 }
 
 test "the largest numbers are read as they are" {

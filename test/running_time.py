@@ -35,6 +35,16 @@ def rolls_and_milk(kinds, quantity, tied, stock):
                 orders=[dict(id=f"o{n}", lines=lines) for n, lines in enumerate(baskets)])
 
 
+def many_exclusions():
+    """50,000 exclusions and 100,000 entries, which all have one word in common."""
+    def additives(first, count):
+        return [f"additive {n}" for n in range(first, first + count)]
+
+    return dict(
+        products=[product(f"p{n}", f"c{n // 10}", n % 3) | dict(contains=additives(20 * n, 20)) for n in range(5000)],
+        orders=[dict(id=f"o{n}", exclude=additives(10 * n, 10), lines=[dict(sku=f"p{n}")]) for n in range(5000)])
+
+
 def finishes(wave):
     run = subprocess.run([os.environ["PROGRAM"], "-"], input=json.dumps(wave), text=True, stdout=subprocess.PIPE)
     return run.returncode == 0 and "Complete baskets" in run.stdout
@@ -43,6 +53,7 @@ def finishes(wave):
 waves = {
     "the longest line, with 2,000 kinds": one_line(2000, quantity=65535),
     "a tied line that can't be supplied": one_line(300, quantity=4000, tie="all"),
+    "every shopper has exclusions of their own": many_exclusions(),
 }
 
 # Few or many substitutes, small or huge orders, with or without ties and a shortage.
