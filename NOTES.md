@@ -1,10 +1,6 @@
 # Notes
 
 ## Open questions
-- **Should excluding "nuts" rule out a product that contains "tree nuts"?** It doesn't, so that
-  shopper can be given it, and there's no warning if any other product lists "nuts". Shoppers and
-  the catalog have to use the same words. Matching part of an entry would catch this, but "gluten"
-  would then rule out "gluten free". A fixed list of allergens would settle both.
 - **The old Go module wasn't supplied.** legacy/ is written from SPEC.md's description of it, so its
   rating formula is made up. Can the real one be put in its place? Only src/legacy.go calls it.
 - **May one shopper lose out so that others gain?** SPEC.md protects only the number of complete
@@ -22,7 +18,8 @@
 
 ## Rules that always hold
 1. No product is promised beyond its stock.
-2. Nobody gets a substitute that breaks their stated exclusions.
+2. Nobody gets a substitute that breaks their stated exclusions. So no substitute has an entry in
+   `contains` with all the words of one of its shopper's exclusions.
 3. Items tied together are all supplied or all left out.
 4. The number of complete baskets never falls below the old allocation's.
 5. Nobody is short-changed: a supplied item is at least the amount ordered, and every substitute
@@ -37,9 +34,10 @@
   supplied as ordered costs nothing. A change is an item whose packs differ from the old allocation's.
 - The old module accepts a substitute that it rates 60 or more, and none over twice the size.
 - Exclusions don't apply to the product that the shopper ordered.
-- Exclusions, categories, brands, varieties, units and ties match as whole names, ignoring case and
-  spaces at either end. A line's sku and an order's id have to match exactly.
-- An exclusion that matches no product gets a warning on standard error, and the run goes on.
+- Categories, brands, varieties, units and ties match as whole names, ignoring case and spaces at
+  either end. A line's sku and an order's id have to match exactly.
+- In an exclusion or an entry, letters and digits may be of any script, and an accent counts however
+  it's typed: "sésame" isn't "sesame". A mark that's invisible, or isn't on a letter, separates words.
 - No untied item is missing while the leftover stock could supply it, and nobody has a substitute
   while the product that they ordered is left over.
 - No basket is incomplete while the products that it's missing are on the shelves or in other

@@ -40,16 +40,29 @@ A JSON file, or `-` for standard input, with `products` and `orders`. Unknown fi
 | `sku` | Its unique name |
 | `category`, `unit` | A substitute has to match both |
 | `size`, `price`, `stock` | Whole numbers below 2³²: units in a pack, cents for a pack, and packs in the store |
-| `contains` | Words such as allergens. Required, even if it's `[]` |
+| `contains` | Entries such as allergens. Required, even if it's `[]` |
 | `brand`, `variety` | Optional. A difference lowers a substitute's rating |
 
 | An order's | |
 |-|-|
 | `id` | Its unique name. List the orders as they arrived |
-| `exclude` | Optional words. No substitute has one in `contains`, or as its sku, category, brand or variety |
+| `exclude` | Optional exclusions, which no substitute may match |
 | `lines` | Each has a `sku`, and may have a `quantity` (1 to 65,535), `"substitutes": false` and a `tie` |
 
 Each pack ordered is one item. An order's items with the same `tie` are wanted only together.
+
+### Exclusions
+An exclusion rules out a substitute, in both allocations, if either of these holds, ignoring case:
+- All its words are in one entry of `contains`, in any order. So "nuts" rules out "tree nuts" and
+  "milk, nuts", and "tree nuts" rules out "tree-nuts". A word is a run of letters, with their accents,
+  and digits. Part of a word doesn't match, so "egg" doesn't rule out "eggplant".
+- It's the whole of an entry, or of the sku, category, brand or variety. An exclusion with no word
+  in it, such as "*", only matches in this way.
+
+**This goes by spelling, and can't know what a word means.** "gluten" rules out "gluten free".
+"nuts" doesn't rule out "peanuts" or "almonds", and "tree nuts" doesn't rule out plain "nuts".
+
+An exclusion that matches no product at all gets a warning on standard error, and the run goes on.
 
 ## What's proved, checked and tested
 **Checked on every run.** The search isn't proved, so its answer is checked before it's printed, and
@@ -64,11 +77,11 @@ the program panics if it breaks one of these rules:
 **Proved.** Each proof says where it stops.
 - That check accepts exactly the allocations that keep those rules. Apart from `--help`, the only
   thing on standard output is one report, of an allocation that passed, for the wave that was read.
-- The wave has all that the file says: every product, order, item and tie, and every word of
-  `exclude` and `contains`. So no substitute lists a word that its shopper excluded. Only whole
-  entries match: "nuts" doesn't rule out "tree nuts". A file that decodes is invalid only for a
-  repeated sku or id, or an unknown sku. This starts from the decoded JSON, and compares words by
-  the library's `unicode.name_key`.
+- The wave has all that the file says: every product, order, item, tie and exclusion, and exactly
+  which products each exclusion rules out. So in a plan that passed the check, no substitute has an
+  entry with all the words of one of its shopper's exclusions. A file that decodes is invalid only
+  for a repeated sku or id, or an unknown sku. This starts from the decoded JSON. Splitting text
+  into words and ignoring its case are only tested.
 - The old module is handed the whole wave, with its real stock, and the ratings and the old
   allocation are just what it answered. This stops at the Go code, including src/legacy.go.
 - Leaving out partly supplied tied sets never loses a complete basket, so rules 3 and 4 can't
@@ -79,7 +92,8 @@ the program panics if it breaks one of these rules:
   tested, as is each row's count of missing items and its ties.
 
 **Only tested.**
-- The file's field names, defaults and ranges, and that words match whatever their case.
+- The file's field names, defaults and ranges, and that words match whatever their case and whatever
+  separates them.
 - The Go code, and so that a substitute is in the same category. Its allocation is compared with a
   plain model on generated waves, and tried on stocks of up to 70,000 that run out.
 - The report's text, which is read back and compared with the plan, and the exit codes.
