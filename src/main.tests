@@ -252,6 +252,124 @@ test "a brand, or an exclusion with no word in it, matches only as a whole" with
   })
 }
 
+test "a bag of sugar isn't replaced by 250 sachets" with scenarios {
+  input = `
+    {"products": [
+      {"sku": "sugar-1kg", "category": "sugar", "size": 1000, "unit": "g", "price": 1000,
+       "stock": 0, "contains": []},
+      {"sku": "sachet", "category": "sugar", "size": 4, "unit": "g", "price": 4, "stock": 300,
+       "contains": []}],
+     "orders": [
+      {"id": "ed", "lines": [{"sku": "sugar-1kg"}]}]}
+    `
+
+  expected = """
+    Picking changes (pick everything else as ordered)
+    Order  Ordered        Pick       Old allocation
+    ed     1 x sugar-1kg  1 missing  1 missing
+
+                      Old  New
+    Complete baskets    0    0
+    Missing items       1    1
+
+    """
+
+  with_tool(() => {
+    expect run_command("-", input: input) == CommandResult { stdout: expected }
+  })
+}
+
+test "each item of a line may have six packs, and no more" with scenarios {
+  input = `
+    {"products": [
+      {"sku": "cola-6", "category": "cola", "size": 1980, "unit": "ml", "price": 1980, "stock": 0,
+       "contains": []},
+      {"sku": "cola-7", "category": "cola", "size": 2310, "unit": "ml", "price": 2310, "stock": 0,
+       "contains": []},
+      {"sku": "can", "category": "cola", "size": 330, "unit": "ml", "price": 330, "stock": 30,
+       "contains": []}],
+     "orders": [
+      {"id": "fay", "lines": [{"sku": "cola-6", "quantity": 2}]},
+      {"id": "gus", "lines": [{"sku": "cola-7"}]}]}
+    `
+
+  expected = """
+    Picking changes (pick everything else as ordered)
+    Order  Ordered     Pick       Old allocation
+    fay    2 x cola-6  12 x can   2 missing
+    gus    1 x cola-7  1 missing  1 missing
+
+                      Old  New
+    Complete baskets    0    1
+    Missing items       3    1
+
+    """
+
+  with_tool(() => {
+    expect run_command("-", input: input) == CommandResult { stdout: expected }
+  })
+}
+
+test "a mix of sizes is used where the best-rated packs would be too many" with scenarios {
+  input = `
+    {"products": [
+      {"sku": "greek-1kg", "category": "yogurt", "variety": "greek", "size": 1000, "unit": "g",
+       "price": 1000, "stock": 0, "contains": []},
+      {"sku": "greek-100", "category": "yogurt", "variety": "greek", "size": 100, "unit": "g",
+       "price": 100, "stock": 10, "contains": []},
+      {"sku": "plain-500", "category": "yogurt", "variety": "plain", "size": 500, "unit": "g",
+       "price": 500, "stock": 1, "contains": []}],
+     "orders": [
+      {"id": "hal", "lines": [{"sku": "greek-1kg"}]}]}
+    `
+
+  expected = """
+    Picking changes (pick everything else as ordered)
+    Order  Ordered        Pick                          Old allocation
+    hal    1 x greek-1kg  5 x greek-100, 1 x plain-500  1 missing
+
+                      Old  New
+    Complete baskets    0    1
+    Missing items       1    0
+
+    """
+
+  with_tool(() => {
+    expect run_command("-", input: input) == CommandResult { stdout: expected }
+  })
+}
+
+test "an item that would take too many packs leaves its tied set out" with scenarios {
+  input = `
+    {"products": [
+      {"sku": "sugar-1kg", "category": "sugar", "size": 1000, "unit": "g", "price": 1000,
+       "stock": 0, "contains": []},
+      {"sku": "sachet", "category": "sugar", "size": 4, "unit": "g", "price": 4, "stock": 300,
+       "contains": []},
+      {"sku": "pectin", "category": "pectin", "size": 8, "unit": "g", "price": 8, "stock": 1,
+       "contains": []}],
+     "orders": [
+      {"id": "ivy",
+       "lines": [{"sku": "sugar-1kg", "tie": "jam"}, {"sku": "pectin", "tie": "jam"}]}]}
+    `
+
+  expected = """
+    Picking changes (pick everything else as ordered)
+    Order  Ordered        Pick                  Old allocation
+    ivy    1 x sugar-1kg  1 missing (tie: jam)  1 missing
+    ivy    1 x pectin     1 missing (tie: jam)  1 x pectin
+
+                      Old  New
+    Complete baskets    0    0
+    Missing items       1    2
+
+    """
+
+  with_tool(() => {
+    expect run_command("-", input: input) == CommandResult { stdout: expected }
+  })
+}
+
 test "the README's example" with scenarios {
   expected = """
     Picking changes (pick everything else as ordered)
