@@ -6,13 +6,21 @@ import ./plan { Plan, plan_wave }
 import ./samples { yogurt }
 import ./wave { Item, Order, Product, Ratings, Wave }
 
-fn small_wave(seed: Int) -> Wave {
+const usual_sizes: List<u32> = [200, 300, 500, 500, 800]
+
+// With these, many items would take more than six packs, or can only be made up from a mix.
+const far_apart_sizes: List<u32> = [60, 100, 300, 500, 800]
+
+fn small_wave(seed: Int, sizes: [u32] = usual_sizes) -> Wave {
   var rng = random.new(seed)
-  sizes: List<u32> = [200, 300, 500, 500, 800]
-  products = List.filled_by(4, _ => Product {
-    ..yogurt(sizes[rng.below(5)], rng.below(4), contains: ["tag{rng.below(4)}"]),
-    variety: "variety{rng.below(2)}",
-    brand: "brand{rng.below(2)}",
+  products = List.filled_by(4, _ => {
+    size = sizes[rng.below(sizes.size)]
+    stock = rng.below(if size < 200 { 13 } else { 4 })
+    Product {
+      ..yogurt(size, stock, contains: ["tag{rng.below(4)}"]),
+      variety: "variety{rng.below(2)}",
+      brand: "brand{rng.below(2)}",
+    }
   })
 
   orders = List.filled_by(2 + rng.below(3), _ => Order {
@@ -31,7 +39,7 @@ fn small_wave(seed: Int) -> Wave {
 // How many packs of each product.
 type Counts = List<Int>
 
-// Lists every way to supply an item from this stock that has no pack to spare.
+// Lists every way to supply an item from this stock that has six packs at most, and none to spare.
 fn ways(wave: Wave, ratings: Ratings, order: Order, item: Item, stock: Counts) -> List<Counts> {
   var all: List<Counts> = [[]]
   for id, product in wave.products {
@@ -40,6 +48,7 @@ fn ways(wave: Wave, ratings: Ratings, order: Order, item: Item, stock: Counts) -
       and not order.exclusions.any(word => product.labels.has(word))
     most = if id == item.product or is_substitute { stock[id] } else { 0 }
     all = all.flat_map(counts => List.filled_by(most + 1, count => counts + [count]))
+    all.retain(counts => counts.sum() <= 6)
   }
 
   all.filter(counts => {
@@ -174,7 +183,7 @@ fn pick_by_the_rules(plan: Plan) -> Counts {
 }
 
 test "a plan keeps the rules, and wastes nothing that a shopper is waiting for" (seed: Int) {
-  plan = plan_wave(small_wave(seed))
+  plan = plan_wave(small_wave(seed, each(usual_sizes, far_apart_sizes)))
   left = pick_by_the_rules(plan)
   expect totals_of(plan, plan.after).incomplete_baskets
     <= totals_of(plan, plan.before).incomplete_baskets
@@ -194,6 +203,11 @@ test "a plan keeps the rules, and wastes nothing that a shopper is waiting for" 
 // The search doesn't promise the best allocation of every wave, so these seeds are fixed.
 test "the search finds the best possible totals for 300 small waves" {
   plan = plan_wave(small_wave(each(0..300)))
+  expect totals_of(plan, plan.after) == best_possible(plan)
+}
+
+test "the search finds the best possible totals for 100 small waves with very small packs" {
+  plan = plan_wave(small_wave(each(0..100), far_apart_sizes))
   expect totals_of(plan, plan.after) == best_possible(plan)
 }
 

@@ -38,6 +38,12 @@ pub proof fn nothing_is_picked_from_an_empty_shelf(plan: Plan, order: Size, item
   claim every pick in plan.after[order][item] { plan.wave.products[pick.product].stock > 0 }
 }
 
+// The harm behind rule 6: nobody opens their bag to find a heap of sachets in place of one item.
+pub proof fn no_item_is_more_than_six_packs(plan: Plan, order: Size, item: Size) {
+  require order < plan.wave.orders.size and item < plan.wave.orders[order].items.size
+  claim plan.after[order][item].sum(pick => Int(pick.count)) <= 6
+}
+
 fn Plan.checked(
   take wave: Wave,
   take ratings: Ratings,

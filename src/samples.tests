@@ -25,21 +25,25 @@ pub fn tied(product: ProductId, tie: Str = "set") -> Item { Item { product, tie 
 
 pub fn order_of(items: [Item]) -> Order { Order { id: "order", exclusions: [], items: copy items } }
 
+pub const usual_sizes: List<u32> = [250, 500, 500, 600, 1100]
+
+// With these, many items would take more than six packs, or can only be made up from a mix.
+pub const far_apart_sizes: List<u32> = [20, 90, 150, 600, 1100]
+
 // Stocks and lists are long enough here to show a limit on any of them, and many shelves run out.
-pub fn busy_wave(seed: Int) -> Wave {
+pub fn busy_wave(seed: Int, sizes: [u32] = usual_sizes) -> Wave {
   var rng = random.new(seed)
-  sizes: List<u32> = [250, 500, 500, 600, 1100]
-  products = List.filled_by(1 + rng.below(30), _ => Product {
-    ..yogurt(
-      sizes[rng.below(5)],
-      0,
-      contains: List.filled_by(rng.below(8), _ => "tag{rng.below(40)}"),
-    ),
-    category: "category{rng.below(2)}",
-    variety: "variety{rng.below(2)}",
-    brand: "brand{rng.below(2)}",
-    price: u32(300 + rng.below(300)),
-    stock: rng.below(60),
+  products = List.filled_by(1 + rng.below(30), _ => {
+    size = sizes[rng.below(sizes.size)]
+    Product {
+      ..yogurt(size, 0, contains: List.filled_by(rng.below(8), _ => "tag{rng.below(40)}")),
+      category: "category{rng.below(2)}",
+      variety: "variety{rng.below(2)}",
+      brand: "brand{rng.below(2)}",
+      // A very small pack has to be cheap, or it would never be acceptable.
+      price: if size < 200 { size / 2 } else { u32(300 + rng.below(300)) },
+      stock: rng.below(60),
+    }
   })
 
   orders = List.filled_by(rng.below(60), _ => Order {

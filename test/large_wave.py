@@ -15,11 +15,11 @@ def product(sku, category, size, stock, **rest):
     return dict(sku=sku, category=category, size=size, unit="g", price=size, stock=stock, contains=[]) | rest
 
 
-def busy_day(short_products=480):
+def busy_day(short_products=480, sizes=(125, 250, 500, 500, 750, 1000)):
     """1,000 orders of about 25 lines, from 2,400 products. By default, a fifth of the categories run short."""
     rng = random.Random(1)
     products = [
-        product(f"p{n}", f"c{n // 12}", rng.choice([125, 250, 500, 500, 750, 1000]), 0,
+        product(f"p{n}", f"c{n // 12}", rng.choice(sizes), 0,
                 brand=rng.choice("abc"), variety=rng.choice("xyz"),
                 contains=rng.sample(ALLERGENS, rng.choice([0, 0, 1, 2])))
         for n in range(2400)
@@ -92,6 +92,7 @@ class Picker:
         assert packs.keys() <= self.acceptable(order, line), (order["id"], cell)
         amount = sum(count * self.products[sku]["size"] for sku, count in packs.items())
         assert amount >= (line["quantity"] - gaps) * self.products[line["sku"]]["size"], (order["id"], cell)
+        assert sum(packs.values()) <= 6 * (line["quantity"] - gaps), (order["id"], cell)
         for sku, count in packs.items():
             self.left[sku] -= count
             assert self.left[sku] >= 0, (order["id"], cell)
@@ -103,6 +104,10 @@ class Picker:
     def sizes_left(self, order, line):
         """Lists the size and number of each acceptable kind of pack that's still on the shelves."""
         return [(self.products[sku]["size"], self.left[sku]) for sku in self.acceptable(order, line) if self.left[sku]]
+
+    def most_left(self, order, line):
+        """Adds up the six largest acceptable packs that are still on the shelves."""
+        return sum(sorted(size for size, count in self.sizes_left(order, line) for _ in range(min(count, 6)))[-6:])
 
     def size_of(self, line):
         return self.products[line["sku"]]["size"]
@@ -144,7 +149,7 @@ def check(wave, report):
         if packs.keys() - {line["sku"]}:
             assert new.left[line["sku"]] == 0, (order["id"], line)
         if gaps and "tie" not in line:
-            assert sum(size * count for size, count in new.sizes_left(order, line)) < new.size_of(line), (order["id"], line)
+            assert new.most_left(order, line) < new.size_of(line), (order["id"], line)
 
     # No basket is incomplete for want of packs that no complete basket uses.
     spare, own, wanted = Counter(new.left), defaultdict(Counter), defaultdict(Counter)
@@ -170,15 +175,18 @@ def check(wave, report):
 
 
 busy, storm, largest, queue = busy_day(), busy_day(short_products=2400), largest_quantities(), long_queue()
+sachets = busy_day(sizes=(4, 30, 100, 150, 500, 1000))
 with ThreadPoolExecutor() as pool:
-    busy_report, repeated, storm_report, largest_report, queue_report = pool.map(
-        run, [busy, busy, storm, largest, queue])
+    busy_report, repeated, storm_report, sachets_report, largest_report, queue_report = pool.map(
+        run, [busy, busy, storm, sachets, largest, queue])
 
 assert busy_report == repeated
 before, after = check(busy, busy_report)
 print(f"a busy day: {before} complete baskets became {after}")
 assert after >= before * 1.2
 before, after = check(storm, storm_report)
+assert after >= before * 1.2
+before, after = check(sachets, sachets_report)
 assert after >= before * 1.2
 assert check(largest, largest_report) == (0, 101)
 assert check(queue, queue_report) == (5001, 5003)

@@ -1,10 +1,15 @@
 import ../samples { order, yogurt }
 
-// Takes each shelf as (pack size, packs left), and returns the bundle as (pack size, packs taken).
-fn combine(wanted: Int, shelves: [(Int, Int)]) -> List<(Int, Int)>? {
+// Takes each shelf as (pack size, packs left).
+fn bundle_from(wanted: Int, shelves: [(Int, Int)]) -> Bundle? {
   offers =
     List.filled_by(shelves.size, at => Offer { product: at, size: shelves[at].0, penalty: 1 })
-  bundle = try make_bundle(wanted, offers, shelves.map(shelf => shelf.1))
+  make_bundle(wanted, offers, shelves.map(shelf => shelf.1))
+}
+
+// Returns the bundle as (pack size, packs taken).
+fn combine(wanted: Int, shelves: [(Int, Int)]) -> List<(Int, Int)>? {
+  bundle = try bundle_from(wanted, shelves)
   bundle.map(pick => (shelves[pick.product].0, Int(pick.count)))
 }
 
@@ -19,17 +24,28 @@ test combine {
 }
 
 type Amount = Int where 1 <= it <= 20
-type Left = Int where 0 <= it <= 4
+type Left = Int where 0 <= it <= 8
 
-test "a bundle is found if there's enough, and has no spare pack" (
-  wanted: Amount,
-  shelves: List<(Amount, Left)>,
+fn six_are_enough(wanted: Int, shelves: [(Int, Int)]) -> Bool {
+  packs = shelves.flat_map(((size, left)) => List.filled(left, size)).sorted()
+  packs.last_items(6).sum() >= wanted
+}
+
+test "a bundle is found if six packs are enough, from the earliest offers, with no spare pack" (
+  amount: Amount,
+  drawn: List<(Amount, Left)>,
 ) {
-  found = combine(wanted, shelves.map(((size, left)) => (Int(size), Int(left))))
-  expect (found is not none) == (shelves.sum(((size, left)) => size * left) >= wanted)
-  if found is some(packs) {
-    amount = packs.sum(((size, count)) => size * count)
-    expect amount >= wanted and packs.all(((size, _)) => amount - size < wanted)
+  wanted = amount * each(1, 3, 6)
+  shelves = drawn.map(((size, left)) => (Int(size), Int(left)))
+  found = bundle_from(wanted, shelves)
+  expect (found is not none) == six_are_enough(wanted, shelves)
+  if found is some(picks) {
+    total = picks.sum(pick => shelves[pick.product].0 * pick.count)
+    expect total >= wanted and picks.all(pick => total - shelves[pick.product].0 < wanted)
+    expect picks.sum(pick => Int(pick.count)) <= 6
+    expect Set.of(picks.map(pick => pick.product)).size == picks.size
+    expect picks.all(pick => pick.count <= shelves[pick.product].1)
+    expect not picks.any(pick => six_are_enough(wanted, shelves[..pick.product]))
   }
 }
 

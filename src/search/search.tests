@@ -3,7 +3,7 @@ import ../legacy { old_allocation, old_ratings }
 import ../plan { plan_wave }
 import ../rules { check_items, check_stock, may_pick }
 import ../ties { check_ties }
-import ../samples { busy_wave, order, order_of, tied, yogurt }
+import ../samples { busy_wave, far_apart_sizes, order, order_of, tied, usual_sizes, yogurt }
 import ../wave { Item, Order, Product }
 
 fn allocate(products: [Product], orders: [Order]) -> Allocation {
@@ -151,7 +151,7 @@ test "leftovers are used until nobody can gain from them" {
 test "a search that's short of steps keeps the rules, and leaves nothing useful behind" (
   seed: Int,
 ) {
-  wave = busy_wave(seed)
+  wave = busy_wave(seed, each(usual_sizes, far_apart_sizes))
   ratings = old_ratings(wave)
   before = old_allocation(wave)
   after = reallocate(wave, ratings, before, problem_limit: 1)
@@ -162,6 +162,7 @@ test "a search that's short of steps keeps the rules, and leaves nothing useful 
   for at, shopper in wave.orders {
     for position, item in shopper.items {
       bundle = after[at][position]
+      expect bundle.sum(pick => Int(pick.count)) <= 6
       if bundle.any(pick => pick.product != item.product) { expect left[item.product] == 0 }
       if bundle.is_empty() and item.tie is none {
         expect usable_amount(wave, ratings, shopper, item, left) < wave.products[item.product].size
@@ -179,18 +180,19 @@ fn left_after(wave: Wave, baskets: [Basket]) -> List<Int> {
   left
 }
 
-// How much of what a shopper could be given for the item is among these packs.
+// The most that a shopper could be given for the item in six of these packs.
 fn usable_amount(wave: Wave, ratings: Ratings, shopper: Order, item: Item, packs: [Int]) -> Int {
-  var usable = 0
+  var usable = List<Int>()
   for id, product in wave.products {
-    if may_pick(wave, ratings, shopper, item, id) { usable += packs[id] * product.size }
+    if may_pick(wave, ratings, shopper, item, id) { usable.grow_by(packs[id], product.size) }
   }
 
-  usable
+  usable.sort()
+  usable.last_items(6).sum()
 }
 
 test "no basket is incomplete for want of packs that no complete basket uses" (seed: Int) {
-  wave = busy_wave(seed)
+  wave = busy_wave(seed, each(usual_sizes, far_apart_sizes))
   ratings = old_ratings(wave)
   after = reallocate(wave, ratings, old_allocation(wave), problem_limit: 1)
   complete = after.filter(basket => is_complete(basket))
@@ -213,7 +215,7 @@ test "no basket is incomplete for want of packs that no complete basket uses" (s
 }
 
 test "no shoppers could all get what they ordered by passing their substitutes around" (seed: Int) {
-  wave = busy_wave(seed)
+  wave = busy_wave(seed, each(usual_sizes, far_apart_sizes))
   after = reallocate(wave, old_ratings(wave), old_allocation(wave), problem_limit: 1)
   var substitutions = Set<(Int, Int)>()
   for at, shopper in wave.orders {
