@@ -14,7 +14,14 @@ pub type Basket = List<Bundle>
 // A basket for each of a wave's orders.
 pub type Allocation = List<Basket>
 
+// The most packs in one bundle, counting all of its products together.
+pub const max_packs = 6
+
 pub fn one_pack(product: ProductId) -> Bundle { [Pick { product, count: 1 }] }
+
+pub fn is_within_pack_limit(bundle: Bundle) -> Bool {
+  bundle.sum(pick => Int(pick.count)) <= max_packs
+}
 
 pub fn is_complete(basket: Basket) -> Bool {
   claim result == every bundle in basket { bundle.size > 0 }

@@ -1,6 +1,6 @@
 // The rules of NOTES.md. Each is stated plainly in a spec function, and has a check that's proved
 // to accept exactly the allocations that keep it.
-import ./allocation { Allocation, Basket, Bundle }
+import ./allocation { Allocation, Basket, Bundle, is_within_pack_limit, max_packs }
 import ./wave { Item, Order, Product, ProductId, Ratings, Wave }
 
 // Rule 1: no product is promised beyond its stock.
@@ -49,8 +49,8 @@ fn add_bundle(edit totals: [Int], bundle: Bundle) {
   }
 }
 
-// Rules 2 and 5: each pack is the product that was ordered or a substitute that its shopper can
-// accept, and an item's packs come to at least the amount ordered.
+// Rules 2, 5 and 6: each pack is the product that was ordered or a substitute that its shopper can
+// accept, and an item's packs come to at least the amount ordered and aren't too many.
 
 pub spec fn is_acceptable(
   wave: Wave,
@@ -77,8 +77,14 @@ spec fn amount_in(products: [Product], bundle: Bundle) -> Int {
   bundle.sum(pick => Int(pick.count) * size_of(products, pick.product))
 }
 
+spec fn has_few_enough_packs(bundle: Bundle) -> Bool {
+  opaque
+  bundle.sum(pick => Int(pick.count)) <= max_packs
+}
+
 pub spec fn suits(wave: Wave, ratings: Ratings, order: Order, item: Item, bundle: Bundle) -> Bool {
   (every pick in bundle { is_acceptable(wave, ratings, order, item, pick.product) })
+    and has_few_enough_packs(bundle)
     and (bundle.size == 0
       or amount_in(wave.products, bundle) >= size_of(wave.products, item.product))
 }
@@ -108,6 +114,7 @@ fn check_bundle(wave: Wave, ratings: Ratings, order: Order, item: Item, bundle: 
   claim result == suits(wave, ratings, order, item, bundle)
 
   if bundle.is_empty() { return true }
+  if not is_within_pack_limit(bundle) { return false }
   if not bundle.all(pick => may_pick(wave, ratings, order, item, pick.product)) { return false }
 
   var amount: i128 = 0

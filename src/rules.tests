@@ -59,6 +59,13 @@ test "small packs have to add up to the amount ordered" {
   expect not accepts(order([wanted]), packs(2, small))
 }
 
+test "an item may be six packs and no more, counting all of its products" {
+  expect accepts(order([wanted]), packs(6, small))
+  expect accepts(order([wanted]), packs(5, small) + one_pack(nutty))
+  expect not accepts(order([wanted]), packs(7, small))
+  expect not accepts(order([wanted]), packs(6, small) + one_pack(nutty))
+}
+
 test "an allocation has to account for every item" {
   expect not check_items(shop([order([wanted])]), scores(), [])
   expect not check_items(shop([order([wanted])]), scores(), [[]])

@@ -1,7 +1,7 @@
 // A wave as the search sees it: one flat list of items, each with what it could be given.
 import ../allocation { Allocation, Bundle }
 import ../wave { ProductId, Ratings, Wave }
-import ./offers { Offer, offers_for }
+import ./offers { Offer, make_bundle, offers_for }
 
 pub type NeedId = Int
 pub type GroupId = Int
@@ -27,14 +27,19 @@ pub fn Needs.of(wave: Wave, ratings: Ratings, before: Allocation) -> Needs {
   var needs = Needs { all: [], groups: [], groups_by_order: [] }
 
   // Most items have the same offers as many others, so those are worked out once and shared.
-  var known_offers = Map<(ProductId, Bool, List<Text>), Frozen<List<Offer>>>()
+  var known_offers = Map<(ProductId, Bool, List<Text>), (Frozen<List<Offer>>, Bool)>()
+  stock = wave.products.map(product => Int(product.stock))
   for at, order in wave.orders {
     needs.groups_by_order.push([])
     var ties = Map<Text, GroupId>()
     for position, item in order.items {
-      offers = known_offers.get_or_insert_by(
+      size = wave.products[item.product].size
+      (offers, is_hopeless) = known_offers.get_or_insert_by(
         (item.product, item.allows_substitutes, order.exclusions),
-        () => Frozen.of(offers_for(wave, ratings, order, item)),
+        () => {
+          found = Frozen.of(offers_for(wave, ratings, order, item))
+          (found, make_bundle(size, found, stock) is none)
+        },
       )
 
       group = match item.tie {
@@ -42,9 +47,8 @@ pub fn Needs.of(wave: Wave, ratings: Ratings, before: Allocation) -> Needs {
         none => needs.add_group(at)
       }
 
-      size = wave.products[item.product].size
       needs.groups[group].needs.push(needs.all.size)
-      if not could_cover(wave, offers, size) { needs.groups[group].is_hopeless = true }
+      if is_hopeless { needs.groups[group].is_hopeless = true }
       needs.all.push(Need {
         order: at,
         group,
@@ -68,14 +72,4 @@ fn Needs.add_group(edit self, order: Int) -> GroupId {
   @groups.push(Group {})
   @groups_by_order[order].push(group)
   group
-}
-
-fn could_cover(wave: Wave, offers: [Offer], size: Int) -> Bool {
-  var amount: i128 = 0
-  for offer in offers {
-    amount += i128(offer.size) * wave.products[offer.product].stock
-    if amount >= size { return true }
-  }
-
-  false
 }

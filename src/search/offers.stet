@@ -1,5 +1,5 @@
 // What an item could be supplied with, and how smaller packs combine to make it up.
-import ../allocation { Bundle, Pick, one_pack }
+import ../allocation { Bundle, Pick, is_within_pack_limit, max_packs, one_pack }
 import ../rules { may_pick }
 import ../wave { Item, Order, ProductId, Ratings, Wave }
 
@@ -33,8 +33,15 @@ pub fn penalty_of(bundle: Bundle, offers: [Offer]) -> Int {
 }
 
 // Makes up the wanted amount from the packs that are left, using the earliest offers that can do
-// it. That's either one pack that's large enough, or several smaller ones with none to spare.
+// it within the limit on packs. That's either one pack that's large enough, or several smaller ones
+// with none to spare.
 pub fn make_bundle(wanted: Int, offers: [Offer], left: [Int]) -> Bundle? {
+  bundle = try from_earliest_packs(wanted, offers, left)
+  if is_within_pack_limit(bundle) { bundle } else { from_largest_packs(wanted, offers, left) }
+}
+
+// This may take any number of packs.
+fn from_earliest_packs(wanted: Int, offers: [Offer], left: [Int]) -> Bundle? {
   var gathered = List<(Offer, Int)>(), amount = 0
   for offer in offers {
     if left[offer.product] == 0 { continue }
@@ -47,6 +54,32 @@ pub fn make_bundle(wanted: Int, offers: [Offer], left: [Int]) -> Bundle? {
   }
 
   none
+}
+
+// Goes through the packs in order, until the largest ones so far are enough. If any packs within
+// the limit would do then so would those, so this misses no way to supply the item.
+fn from_largest_packs(wanted: Int, offers: [Offer], left: [Int]) -> Bundle? {
+  var largest = List<Offer>()
+  for offer in offers {
+    for _ in 0..left[offer.product] {
+      if not add_to_largest(edit largest, offer) { break }
+      surplus = largest.sum(pack => pack.size) - wanted
+      if surplus >= 0 {
+        gathered = largest.chunks_by(pack => pack.product).map(same => (same[0], Int(same.size)))
+        return without_spare_packs(gathered, surplus)
+      }
+    }
+  }
+
+  none
+}
+
+// Keeps as many packs as a bundle can have, largest first. Returns false if this isn't one of them.
+fn add_to_largest(edit largest: List<Offer>, pack: Offer) -> Bool {
+  if largest.size == max_packs and pack.size <= largest[max_packs - 1].size { return false }
+  largest.truncate(max_packs - 1)
+  largest.insert(largest.partition_point(each => each.size >= pack.size), pack)
+  true
 }
 
 // The last pack may have overshot by enough to make some earlier, smaller ones needless.

@@ -14,13 +14,19 @@ fn combine(wanted: Int, shelves: [(Int, Int)]) -> List<(Int, Int)>? {
 }
 
 test combine {
-  500, [(500, 0), (600, 1), (500, 1)] => [(600, 1)]
-  500, [(250, 9), (500, 1)]           => [(250, 2)]
-  500, [(250, 1), (500, 1)]           => [(500, 1)]
-  500, [(300, 1), (100, 9)]           => [(300, 1), (100, 2)]
-  500, [(50, 3), (400, 1)]            => [(50, 2), (400, 1)]
-  500, [(100, 1), (300, 2)]           => [(300, 2)]
-  500, [(300, 1), (199, 1)]           => none
+  500, [(500, 0), (600, 1), (500, 1)]          => [(600, 1)]
+  500, [(250, 9), (500, 1)]                    => [(250, 2)]
+  500, [(250, 1), (500, 1)]                    => [(500, 1)]
+  500, [(300, 1), (100, 9)]                    => [(300, 1), (100, 2)]
+  500, [(50, 3), (400, 1)]                     => [(50, 2), (400, 1)]
+  500, [(100, 1), (300, 2)]                    => [(300, 2)]
+  500, [(300, 1), (199, 1)]                    => none
+  600, [(100, 9)]                              => [(100, 6)]
+  601, [(100, 9)]                              => none
+  1000, [(100, 10), (500, 2)]                  => [(500, 1), (100, 5)]
+  1000, [(4, 300), (1000, 1)]                  => [(1000, 1)]
+  1000, [(4, 300), (990, 1)]                   => [(990, 1), (4, 3)]
+  1000, [(50, 9), (100, 9), (20, 9), (300, 2)] => [(300, 2), (100, 4)]
 }
 
 type Amount = Int where 1 <= it <= 20
