@@ -207,13 +207,8 @@ test "the search finds the best possible totals for 300 small waves" {
 }
 
 test "the search finds the best possible totals for 100 small waves with very small packs" {
-  seed = each(0..100)
-  plan = plan_wave(small_wave(seed, far_apart_sizes))
-  found = totals_of(plan, plan.after)
-  best = best_possible(plan)
-
-  // This wave's best ratings take two unlikely moves in a row, which the search may not draw.
-  expect best == if seed == 81 { Totals { ..found, lost_rating: best.lost_rating } } else { found }
+  plan = plan_wave(small_wave(each(0..100), far_apart_sizes))
+  expect totals_of(plan, plan.after) == best_possible(plan)
 }
 
 test "a better rating is found when the way to it starts with a change that gains nothing" {

@@ -41,6 +41,10 @@ pub fn Board.new(wave: Wave, needs: [Need], start: Allocation) -> Board {
 
 pub fn Board.is_supplied(self, id: NeedId) -> Bool { not @bundles[id].is_empty() }
 
+pub fn Board.packs_held(self, id: NeedId, product: ProductId) -> Int {
+  @bundles[id].sum(pick => if pick.product == product { Int(pick.count) } else { 0 })
+}
+
 // Puts the item's packs back on the shelves, and takes these in their place.
 pub fn Board.give(edit self, needs: [Need], id: NeedId, take bundle: Bundle) {
   previous = @exchange(needs[id], id, bundle)

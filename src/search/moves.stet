@@ -2,11 +2,11 @@
 // for others in turn, until each is supplied again or left out. A move always ends within the
 // stock and with every tied set whole, but it may make things worse, and its caller then undoes it.
 import random { Rng }
-import ../allocation { Bundle }
+import ../allocation { Bundle, max_packs }
 import ../wave { ProductId }
 import ./board { Board }
 import ./needs { GroupId, NeedId, Needs }
-import ./offers { Offer, make_bundle, penalty_of }
+import ./offers { Offer, make_bundle, penalty_of, size_to_beat }
 
 // A move has at most this many tries to find a holder who'd lose little.
 const max_holder_samples = 12
@@ -176,11 +176,35 @@ fn Mover.take_from_shelves(edit self, needs: Needs, id: NeedId, offers: [Offer])
 // Displaces holders of the offered products until the item can be made up from them.
 fn Mover.seize(edit self, needs: Needs, id: NeedId, offers: [Offer]) -> Bool {
   while not @take_from_shelves(needs, id, offers) {
-    holder = @choose_holder(needs, offers) else return false
-    @release(needs, holder)
-    @displaced.push(holder)
+    on_shelves = offers.sum(offer => @board.left[offer.product])
+    if on_shelves >= max_packs { return @seize_larger(needs, id, offers) }
+    if not @displace(needs, offers) { return false }
   }
 
+  true
+}
+
+// Seizes for an item that has plenty of packs on the shelves, but only ones that are too small.
+fn Mover.seize_larger(edit self, needs: Needs, id: NeedId, offers: [Offer]) -> Bool {
+  // To share, it starts with the smallest packs, which may leave a large one for whoever it
+  // displaces.
+  is_sharing = @rng.chance(0.5)
+  var preferred = copy offers
+  if is_sharing { preferred.sort_by_int(offer => offer.size) }
+  loop {
+    @work += 2 * (1 + offers.size / entries_per_step)
+    too_small = size_to_beat(offers, @board.left)
+    larger = offers.filter(offer => offer.size > too_small)
+    if not @displace(needs, larger, is_sharing) { return false }
+    if @take_from_shelves(needs, id, preferred) { return true }
+  }
+}
+
+// Takes the packs from one holder of an offered product. Returns false if there's no holder.
+fn Mover.displace(edit self, needs: Needs, offers: [Offer], is_sharing: Bool = false) -> Bool {
+  holder = @choose_holder(needs, offers, is_sharing) else return false
+  @release(needs, holder)
+  @displaced.push(holder)
   true
 }
 
@@ -190,18 +214,25 @@ fn Mover.release(edit self, needs: Needs, id: NeedId) {
   @board.give(needs.all, id, [])
 }
 
-// Samples the holders of the offered products, and returns the one who'd lose least.
-fn Mover.choose_holder(edit self, needs: Needs, offers: [Offer]) -> NeedId? {
+// Samples the holders of the offered products, and returns the one who'd lose least. If the
+// packs are to be shared, a tie goes to whoever holds the largest amount.
+fn Mover.choose_holder(edit self, needs: Needs, offers: [Offer], is_sharing: Bool) -> NeedId? {
   held = offers.filter(offer => not @board.holders[offer.product].is_empty())
   if held.is_empty() { return none }
 
   samples = List.filled_by(1 + @rng.below(max_holder_samples), _ => {
-    holders = @board.holders[held[@rng.below(held.size)].product]
-    holders.key_at(@rng.below(holders.size))
+    offer = held[@rng.below(held.size)]
+    holders = @board.holders[offer.product]
+    (holders.key_at(@rng.below(holders.size)), offer)
   })
 
-  for holder in samples { @work += needs.all[holder].offers.size / entries_per_step }
-  samples.min_by(holder => Int(@likely_loss(needs, holder)))
+  for (holder, _) in samples { @work += needs.all[holder].offers.size / entries_per_step }
+  (chosen, _) = try samples.min_by(((holder, offer)) => {
+    shared = if is_sharing { offer.size * @board.packs_held(holder, offer.product) } else { 0 }
+    (Int(@likely_loss(needs, holder)), -shared)
+  })
+
+  chosen
 }
 
 // From least to most.

@@ -74,6 +74,18 @@ fn from_largest_packs(wanted: Int, offers: [Offer], left: [Int]) -> Bundle? {
   none
 }
 
+// If the largest packs that are left don't make up an item, only a pack over this size could help.
+pub fn size_to_beat(offers: [Offer], left: [Int]) -> Int {
+  var largest = List<Offer>()
+  for offer in offers {
+    for _ in 0..left[offer.product] {
+      if not add_to_largest(edit largest, offer) { break }
+    }
+  }
+
+  if largest.size < max_packs { 0 } else { largest[max_packs - 1].size }
+}
+
 // Keeps as many packs as a bundle can have, largest first. Returns false if this isn't one of them.
 fn add_to_largest(edit largest: List<Offer>, pack: Offer) -> Bool {
   if largest.size == max_packs and pack.size <= largest[max_packs - 1].size { return false }

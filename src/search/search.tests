@@ -32,6 +32,14 @@ test "the first comer takes two small tubs, which a later shopper can't have" {
     == [[[Pick { product: 2, count: 2 }]], [one_pack(1)]]
 }
 
+test "the best-rated large tubs are shared out, where the small ones alone would be too many" {
+  shoppers = each(2, 200)
+  small = Product { ..yogurt(100, 5 * shoppers), variety: "lemon" }
+  products = [yogurt(1000, 0), yogurt(500, shoppers), small]
+  mix: Bundle = [Pick { product: 1, count: 1 }, Pick { product: 2, count: 5 }]
+  expect allocate(products, List.filled(shoppers, order([0]))).all(basket => basket == [mix])
+}
+
 test "one complete basket gives way to two" {
   expect allocate([yogurt(500, 2)], [order([0, 0]), order([0]), order([0])])
     == [[[], []], [one_pack(0)], [one_pack(0)]]
