@@ -45,6 +45,17 @@ def many_exclusions():
         orders=[dict(id=f"o{n}", exclude=additives(10 * n, 10), lines=[dict(sku=f"p{n}")]) for n in range(5000)])
 
 
+def sugar(kinds, stock, bag_size, shoppers, quantity):
+    """The bags and half bags run out. The best-rated substitutes are sachets, which can't make up the rest."""
+    def pack(sku, size, stock):
+        return product(sku, "sugar", stock) | dict(size=size, price=size)
+
+    return dict(
+        products=[pack("bag", bag_size, 100), pack("half", bag_size // 2, 3000) | dict(variety="brown")]
+        + [pack(f"sachet{n}", 2 + n % 2, stock) for n in range(kinds)],
+        orders=[dict(id=f"o{n}", lines=[dict(sku="bag", quantity=quantity)]) for n in range(shoppers)])
+
+
 def finishes(wave):
     run = subprocess.run([os.environ["PROGRAM"], "-"], input=json.dumps(wave), text=True, stdout=subprocess.PIPE)
     return run.returncode == 0 and "Complete baskets" in run.stdout
@@ -54,6 +65,8 @@ waves = {
     "the longest line, with 2,000 kinds": one_line(2000, quantity=65535),
     "a tied line that can't be supplied": one_line(300, quantity=4000, tie="all"),
     "every shopper has exclusions of their own": many_exclusions(),
+    "a queue for sugar, with plenty of sachets": sugar(28, stock=10**6, bag_size=1000, shoppers=5000, quantity=1),
+    "the longest line, with 5,000 lone sachets": sugar(5000, stock=1, bag_size=12000, shoppers=1, quantity=65535),
 }
 
 # Few or many substitutes, small or huge orders, with or without ties and a shortage.

@@ -40,12 +40,15 @@ pub fn make_bundle(wanted: Int, offers: [Offer], left: [Int]) -> Bundle? {
   if is_within_pack_limit(bundle) { bundle } else { from_largest_packs(wanted, offers, left) }
 }
 
-// This may take any number of packs.
+// This may take too many packs.
 fn from_earliest_packs(wanted: Int, offers: [Offer], left: [Int]) -> Bundle? {
   var gathered = List<(Offer, Int)>(), amount = 0
   for offer in offers {
     if left[offer.product] == 0 { continue }
     if offer.size >= wanted { return one_pack(offer.product) }
+
+    // Gathering thousands of products is slow, so first make sure that there's a bundle to find.
+    if gathered.size == max_packs and from_largest_packs(wanted, offers, left) is none { break }
 
     count = min(left[offer.product], (wanted - amount).ceil_div(offer.size))
     gathered.push((offer, count))
