@@ -1,20 +1,7 @@
 # Notes
 
 ## Open questions
-- **The old Go module wasn't supplied.** legacy/ is written from SPEC.md's description of it, so its
-  rating formula is made up. Can the real one be put in its place? Only src/legacy.go calls it.
-- **May one shopper lose out so that others gain?** SPEC.md protects only the number of complete
-  baskets. So any item may move, even one that's in stock as ordered, and a basket that was
-  complete may not stay so. The report names those baskets.
-- **May missing items rise?** They may: complete baskets come first, and the old allocation counts
-  half of a tied set as supplied. A whole tied set may be left out to complete one other basket. On
-  a generated wave of 1,000 orders, 220 more baskets are complete and 221 more items are missing.
-- **Should there be a limit on the packs that make up one item?** There's none, so 1 kg of sugar can
-  be replaced by 250 sachets of 4 g if they share a category.
-- **May one large pack stand for two items?** It doesn't. Someone who ordered two 250 g tubs can get
-  one of 500 g, and still be counted as missing an item.
-- **Should a shopper be warned who ordered something that they exclude?** They get it as ordered,
-  with no warning, since SPEC.md only speaks of substitutes.
+None.
 
 ## Rules that always hold
 1. No product is promised beyond its stock.
@@ -24,8 +11,13 @@
 4. The number of complete baskets never falls below the old allocation's.
 5. Nobody is short-changed: a supplied item is at least the amount ordered, and every substitute
    in it is one that the old module rates as acceptable.
+6. No item is made up of more than six packs, counting all of its products together.
 
 ## Other rules
+- The module in legacy/ stands as the old module. There's no other to supply.
+- Complete baskets come first, so one shopper may lose out for others, and missing items may rise.
+  Any item may move, even one that's in stock as ordered, and a whole tied set may be left out to
+  complete one other basket. The report names the baskets that are no longer complete.
 - An item is one pack ordered, and is replaced by itself: one large pack never stands for two items.
   A line for three can be partly supplied, unless it has a tie.
 - A replacement is one pack that's large enough, or several smaller ones with none to spare. These
@@ -33,7 +25,7 @@
 - Ratings are compared by their sum: a replaced item costs 101 less its rating, and one that's
   supplied as ordered costs nothing. A change is an item whose packs differ from the old allocation's.
 - The old module accepts a substitute that it rates 60 or more, and none over twice the size.
-- Exclusions don't apply to the product that the shopper ordered.
+- A shopper who orders a product that they exclude gets it, with no warning. They chose it.
 - Categories, brands, varieties, units and ties match as whole names, ignoring case and spaces at
   either end. A line's sku and an order's id have to match exactly.
 - In an exclusion or an entry, letters and digits may be of any script, and an accent counts however
@@ -42,6 +34,7 @@
   while the product that they ordered is left over.
 - No basket is incomplete while the products that it's missing are on the shelves or in other
   incomplete baskets. If it's missing just one item, that goes for its substitutes too.
+- Those two rules hold for every way to make up an item within six packs, whatever its mix of sizes.
 - No shoppers could all get what they ordered by passing their substitutes around.
 - An order with no lines counts as a complete basket.
 - The report has one row for each product of an order that either allocation doesn't supply as

@@ -51,6 +51,10 @@ A JSON file, or `-` for standard input, with `products` and `orders`. Unknown fi
 
 Each pack ordered is one item. An order's items with the same `tie` are wanted only together.
 
+An item is made up of six packs at most, of any mix of products, so a line for two may get twelve.
+If the best-rated substitutes would take more, others are used. An item that can't be made up within
+six is missing.
+
 ### Exclusions
 An exclusion rules out a substitute, in both allocations, if either of these holds, ignoring case:
 - All its words are in one entry of `contains`, in any order. So "nuts" rules out "tree nuts" and
@@ -73,6 +77,7 @@ the program panics if it breaks one of these rules:
 4. There are at least as many complete baskets as in the old allocation.
 5. A supplied item is at least the amount ordered, made of the ordered product or of substitutes
    in the same unit that the old module accepts.
+6. No item is made up of more than six packs.
 
 **Proved.** Each proof says where it stops.
 - That check accepts exactly the allocations that keep those rules. Apart from `--help`, the only
@@ -99,11 +104,11 @@ the program panics if it breaks one of these rules:
 - The report's text, which is read back and compared with the plan, and the exit codes.
 - That the search passes the check, gives the same answer each time, gives no pack that an item
   could spare, and leaves nothing on the shelves that would supply an untied item or replace a
-  substitute with the product that was ordered.
+  substitute with the product that was ordered. That covers every way within six packs.
 - That no basket stays incomplete while the products that it's missing are on the shelves or in
   other incomplete baskets, and that no shoppers could all get what they ordered by passing their
   substitutes around.
 - That it takes seconds, even with huge orders, huge tied sets or a thousand substitutes for an item.
 - That the search finds good answers. It isn't always the best answer, though it's the best possible
-  by all four aims on 300 small waves that are also solved exhaustively. In queues of up to 5,500
+  by all four aims on 400 small waves that are also solved exhaustively. In queues of up to 5,500
   shoppers for one product, nobody loses a basket to a later shopper for no gain.
