@@ -65,6 +65,7 @@ An exclusion rules out a substitute, in both allocations, if either of these hol
 
 **This goes by spelling, and can't know what a word means.** "gluten" rules out "gluten free".
 "nuts" doesn't rule out "peanuts" or "almonds", and "tree nuts" doesn't rule out plain "nuts".
+Accents count, so "sesame" doesn't rule out "sésame".
 
 An exclusion that matches no product at all gets a warning on standard error, and the run goes on.
 

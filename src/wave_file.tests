@@ -89,6 +89,7 @@ test rules_out {
   "nuts", "milk, nuts"           => true
   "egg", "eggplant"              => false
   "same", "Se\u{301}same"        => false
+  "sesame", "sésame"             => false
   "*", "*"                       => true
   "*", "soy *"                   => false
   "gluten", "gluten free"        => true
