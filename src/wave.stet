@@ -1,4 +1,5 @@
 // A wave: the store's products, and the orders that compete for them.
+import ./allocation { Bundle }
 
 // Products are named by their position in the wave.
 pub type ProductId = Size
@@ -14,7 +15,7 @@ pub data Product {
   size: PackSize,
   unit: Text,
   price: u32,
-  stock: Size,
+  stock: Size,  // Only what's still on the shelves.
 
   // What a shopper can exclude this product by: its names, its entries in `contains`, and each of
   // the wave's exclusions whose words are all in one of those entries.
@@ -25,7 +26,8 @@ pub data Product {
 pub data Item {
   product: ProductId,
   allows_substitutes: Bool = true,
-  tie: Text? = none,  // An order's items with the same tie are wanted only together.
+  tie: Text? = none,    // An order's items with the same tie are wanted only together.
+  picked: Bundle = [],  // What's in the tote for it, if anything, right or wrong.
 }
 
 pub data Order { id: Text, exclusions: List<Text>, items: List<Item> }

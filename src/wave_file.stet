@@ -1,6 +1,7 @@
 // Reads a wave from JSON.
 import json { Json }
 import unicode
+import ./allocation { Bundle, Pick }
 import ./plan { Plan }
 import ./wave { Item, Order, PackSize, Product, ProductId, Wave }
 import ./words { ExclusionIndex, has_words_of }
@@ -24,7 +25,13 @@ data ProductEntry {
 
 data OrderEntry { id: Name, exclude: List<Name> = [], lines: List<LineEntry> }
 
-data LineEntry { sku: Name, quantity: Quantity = 1, substitutes: Bool = true, tie: Name? = none }
+data LineEntry {
+  sku: Name,
+  quantity: Quantity = 1,
+  substitutes: Bool = true,
+  tie: Name? = none,
+  picked: List<List<Text>> = [],  // For each item in the tote, the sku of each of its packs.
+}
 
 pub data InvalidWave { message: Text }
 
@@ -81,31 +88,54 @@ spec fn is_order_for(entry: OrderEntry, products: [ProductEntry], order: Order) 
     and are_items_for(entry.lines, products, order.items)
 }
 
-// Each line, once for every pack that it asks for.
-spec fn line_of_each_pack(lines: [LineEntry]) -> [LineEntry] {
-  lines.flat_map(line => range_list(0, line.quantity).map(_ => line))
+// Each line, once for every pack that it asks for, with that pack's position in the line.
+spec fn line_of_each_pack(lines: [LineEntry]) -> [(LineEntry, Int)] {
+  lines.flat_map(line => range_list(0, line.quantity).map(position => (line, position)))
 }
 
 spec fn are_items_for(lines: [LineEntry], products: [ProductEntry], items: [Item]) -> Bool {
-  items.size == line_of_each_pack(lines).size
-    and every at, line in line_of_each_pack(lines) { is_item_for(line, products, items[at]) }
+  items.size == line_of_each_pack(lines).size and every at, pack in line_of_each_pack(lines) {
+    is_item_for(pack.0, pack.1, products, items[at])
+  }
 }
 
-spec fn is_item_for(line: LineEntry, products: [ProductEntry], item: Item) -> Bool {
+spec fn is_item_for(line: LineEntry, position: Int, products: [ProductEntry], item: Item) -> Bool {
   products.get(item.product) is some(product)
     and product.sku == line.sku
     and item.allows_substitutes == line.substitutes
     and item.tie == line.tie.map(name => unicode.name_key(name))
+    and match line.picked.get(position) {
+      some(skus) => is_bundle_for(skus, products, item.picked)
+      none => item.picked.size == 0
+    }
 }
 
-spec fn has_valid_names(entry: WaveEntry) -> Bool {
+spec fn is_bundle_for(skus: [Text], products: [ProductEntry], bundle: Bundle) -> Bool {
+  bundle.size == skus.size and every at, pick in bundle {
+    pick.count == 1 and products.get(pick.product) is some(product) and product.sku == skus[at]
+  }
+}
+
+spec fn is_valid(entry: WaveEntry) -> Bool {
   entry.products.all_distinct(product => product.sku)
     and entry.orders.all_distinct(order => order.id)
     and every order in entry.orders {
       every line in order.lines {
-        any product in entry.products { product.sku == line.sku }
+        has_valid_picks(line)
+          and is_listed(entry.products, line.sku)
+          and every skus in line.picked {
+            every sku in skus { is_listed(entry.products, sku) }
+          }
       }
     }
+}
+
+spec fn is_listed(products: [ProductEntry], sku: Text) -> Bool {
+  any product in products { product.sku == sku }
+}
+
+spec fn has_valid_picks(line: LineEntry) -> Bool {
+  line.picked.size <= line.quantity and every skus in line.picked { skus.size > 0 }
 }
 
 // The harm behind rule 2, in the file's own words: no entry in a substitute's `contains` is one of
@@ -121,7 +151,7 @@ pub proof fn no_substitute_contains_an_excluded_word(
 
   spec shopper = entry.orders[order]
   claim every pick in plan.after[order][item] {
-    entry.products[pick.product].sku == line_of_each_pack(shopper.lines)[item].sku
+    entry.products[pick.product].sku == line_of_each_pack(shopper.lines)[item].0.sku
       or every excluded in shopper.exclude {
         every listed in entry.products[pick.product].contains {
           unicode.name_key(listed) != unicode.name_key(excluded)
@@ -136,7 +166,7 @@ pub fn read_wave(source: [u8]) -> Wave {
     json.decode_strict<WaveEntry>(source) returns entry and is_wave_for(entry, result)
   }
 
-  claim succeeds == (json.decode_strict<WaveEntry>(source) returns entry and has_valid_names(entry))
+  claim succeeds == (json.decode_strict<WaveEntry>(source) returns entry and is_valid(entry))
 
   // Strict, so that a misspelled "exclude" is refused and not skipped.
   entry = json.decode_strict<WaveEntry>(source) catch e { fail InvalidWave { message: "{e}" } }
@@ -144,7 +174,7 @@ pub fn read_wave(source: [u8]) -> Wave {
 }
 
 fn WaveEntry.to_wave(self) -> Wave {
-  claim succeeds == has_valid_names(self)
+  claim succeeds == is_valid(self)
   claim if succeeds { is_wave_for(self, result) }
 
   product_ids = index_by_sku(@products)
@@ -248,8 +278,14 @@ fn ProductEntry.matching(self, exclusions: ExclusionIndex) -> Set<Text> {
   found
 }
 
+spec fn is_valid_line(line: LineEntry, product_ids: Map<Text, ProductId>) -> Bool {
+  has_valid_picks(line) and product_ids.has(line.sku) and every skus in line.picked {
+    every sku in skus { product_ids.has(sku) }
+  }
+}
+
 fn OrderEntry.to_order(self, product_ids: Map<Text, ProductId>) -> Order {
-  claim succeeds == every line in @lines { product_ids.has(line.sku) }
+  claim succeeds == every line in @lines { is_valid_line(line, product_ids) }
   claim every products: List<ProductEntry> {
     if succeeds and is_index_of(products, product_ids) { is_order_for(self, products, result) }
   }
@@ -260,13 +296,52 @@ fn OrderEntry.to_order(self, product_ids: Map<Text, ProductId>) -> Order {
       if is_index_of(products, product_ids) { are_items_for(@lines[..done], products, items) }
     }
 
-    product = product_ids.get(line.sku) else fail InvalidWave {
-      message: "the order {json.quote(@id)} has an unknown product, {json.quote(line.sku)}",
-    }
-
-    tie = line.tie.map(name => unicode.name_key(name))
-    items.grow_by(line.quantity, Item { product, allows_substitutes: line.substitutes, tie })
+    items.append(line.to_items(@id, product_ids))
   }
 
   Order { id: @id, exclusions: @exclude.map(word => unicode.name_key(word)), items }
+}
+
+// The items that are picked come first.
+fn LineEntry.to_items(self, order_id: Str, product_ids: Map<Text, ProductId>) -> List<Item> {
+  claim succeeds == is_valid_line(self, product_ids)
+  claim if succeeds { result.size == @quantity }
+  claim every products: List<ProductEntry> {
+    if succeeds and is_index_of(products, product_ids) {
+      every position, item in result { is_item_for(self, position, products, item) }
+    }
+  }
+
+  product = find_product(@sku, order_id, product_ids)
+  if @picked.size > @quantity {
+    fail invalid_order(order_id, "more of {json.quote(@sku)} picked than ordered")
+  }
+
+  if @picked.any(skus => skus.is_empty()) {
+    fail invalid_order(order_id, "an item of {json.quote(@sku)} picked with no packs")
+  }
+
+  tie = @tie.map(name => unicode.name_key(name))
+  unpicked = Item { product, allows_substitutes: @substitutes, tie }
+  var items =
+    @picked.map(skus => Item { ..unpicked, picked: to_bundle(skus, order_id, product_ids) })
+  items.grow_to(@quantity, unpicked)
+  items
+}
+
+fn to_bundle(skus: [Text], order_id: Str, product_ids: Map<Text, ProductId>) -> Bundle {
+  claim succeeds == every sku in skus { product_ids.has(sku) }
+  claim every products: List<ProductEntry> {
+    if succeeds and is_index_of(products, product_ids) { is_bundle_for(skus, products, result) }
+  }
+
+  skus.map(sku => Pick { product: find_product(sku, order_id, product_ids), count: 1 })
+}
+
+fn find_product(sku: Str, order_id: Str, product_ids: Map<Text, ProductId>) -> ProductId {
+  product_ids.get(sku) else fail invalid_order(order_id, "an unknown product, {json.quote(sku)}")
+}
+
+fn invalid_order(order_id: Str, problem: Str) -> InvalidWave {
+  InvalidWave { message: "the order {json.quote(order_id)} has {problem}" }
 }

@@ -1,3 +1,5 @@
+import ./allocation { one_pack }
+
 const sample = `
   {"products": [
     {"sku": "Y1", "category": "Yogurt", "brand": "Dale", "variety": "Hazelnut", "size": 500,
@@ -42,6 +44,26 @@ test "names have to be unique and known" {
   expect refusal(`"sku": "B1", "c`, `"sku": "Y1", "c`) == `the product "Y1" is listed twice`
   expect refusal(`"bo"`, `"ann"`) == `the order "ann" is listed twice`
   expect refusal(`"B1", "q`, `"B2", "q`) == `the order "ann" has an unknown product, "B2"`
+}
+
+test "each picked item goes to one of its line's items, with all of its packs" {
+  picked = `"quantity": 3, "picked": [["Y1", "B1", "Y1"], ["B1"]]`
+  expect read_wave(sample.replace(`"quantity": 2`, picked)).orders[0].items.map(item => item.picked)
+    == [one_pack(0) + one_pack(1) + one_pack(0), one_pack(1), [], []]
+  expect read_wave(sample.replace(`"quantity": 2`, `"quantity": 2, "picked": []`))
+    == read_wave(sample)
+}
+
+fn refusal_of_picks(picked: Str) -> Text {
+  refusal(`"quantity": 2`, "\"quantity\": 2, \"picked\": {picked}")
+}
+
+test refusal_of_picks {
+  `[["B1"], ["Y1"]]`         => "accepted"
+  `[["B1"], ["B1"], ["B1"]]` => `the order "ann" has more of "B1" picked than ordered`
+  `[["B1"], []]`             => `the order "ann" has an item of "B1" picked with no packs`
+  `[["B1", "b1"]]`           => `the order "ann" has an unknown product, "b1"`
+  `[[""]]`                   => `the order "ann" has an unknown product, ""`
 }
 
 test "a slip that could hide an allergen is refused" {
