@@ -69,11 +69,11 @@ pub spec fn is_acceptable(
         and scores.has(id)))
 }
 
-spec fn size_of(products: [Product], id: ProductId) -> Int {
+pub spec fn size_of(products: [Product], id: ProductId) -> Int {
   if id < products.size { Int(products[id].size) } else { 0 }
 }
 
-spec fn amount_in(products: [Product], bundle: Bundle) -> Int {
+pub spec fn amount_in(products: [Product], bundle: Bundle) -> Int {
   bundle.sum(pick => Int(pick.count) * size_of(products, pick.product))
 }
 
@@ -106,7 +106,7 @@ pub fn may_pick(wave: Wave, ratings: Ratings, order: Order, item: Item, id: Prod
   given = wave.products.get(id) else return false
   if id == item.product { return true }
   if not item.allows_substitutes or given.unit != wanted.unit { return false }
-  if order.exclusions.any(word => given.labels.has(word)) { return false }
+  if order.excludes(given) { return false }
   ratings.get(item.product) is some(scores) and scores.has(id)
 }
 
@@ -116,6 +116,11 @@ fn check_bundle(wave: Wave, ratings: Ratings, order: Order, item: Item, bundle: 
   if bundle.is_empty() { return true }
   if not is_within_pack_limit(bundle) { return false }
   if not bundle.all(pick => may_pick(wave, ratings, order, item, pick.product)) { return false }
+  total_amount(wave, bundle) >= wave.products[item.product].size
+}
+
+pub fn total_amount(wave: Wave, bundle: Bundle) -> i128 {
+  claim result == amount_in(wave.products, bundle)
 
   var amount: i128 = 0
   for done, pick in bundle {
@@ -124,7 +129,7 @@ fn check_bundle(wave: Wave, ratings: Ratings, order: Order, item: Item, bundle: 
     amount += i128(pick.count) * wave.products[pick.product].size
   }
 
-  amount >= wave.products[item.product].size
+  amount
 }
 
 fn check_basket(wave: Wave, ratings: Ratings, order: Order, basket: Basket) -> Bool {

@@ -32,6 +32,10 @@ pub data Item {
 
 pub data Order { id: Text, exclusions: List<Text>, items: List<Item> }
 
+pub fn Order.excludes(self, product: Product) -> Bool {
+  @exclusions.any(word => product.labels.has(word))
+}
+
 // The orders are in arrival order.
 pub data Wave { products: List<Product>, orders: List<Order> }
 
