@@ -4,6 +4,7 @@ import ./legacy { old_allocation, old_ratings }
 import ./rules { check_items, check_stock, is_within_stock, suits_shoppers }
 import ./search/search { reallocate }
 import ./ties { check_ties, keeps_all_ties }
+import ./totes { is_joined, is_still_due, still_due, with_sound_items }
 import ./wave { Ratings, Wave }
 
 pub type Plan {
@@ -15,8 +16,8 @@ pub type Plan {
   claim keeps_rules(@wave, @ratings, @before, @after)
 
 spec fn keeps_rules(wave: Wave, ratings: Ratings, before: Allocation, after: Allocation) -> Bool {
-  is_within_stock(wave, after)
-    and suits_shoppers(wave, ratings, after)
+  suits_shoppers(wave, ratings, after)
+    and is_within_stock(wave, ratings, after)
     and keeps_all_ties(wave, after)
     and complete_baskets(after) >= complete_baskets(before)
 }
@@ -35,7 +36,8 @@ pub proof fn nobody_gets_what_they_excluded(plan: Plan, order: Size, item: Size,
 // The harm behind rule 1: nobody is sent to an empty shelf.
 pub proof fn nothing_is_picked_from_an_empty_shelf(plan: Plan, order: Size, item: Size) {
   require order < plan.wave.orders.size and item < plan.wave.orders[order].items.size
-  claim every pick in plan.after[order][item] { plan.wave.products[pick.product].stock > 0 }
+  claim plan.after[order][item] == plan.wave.orders[order].items[item].picked
+    or every pick in plan.after[order][item] { plan.wave.products[pick.product].stock > 0 }
 }
 
 // The harm behind rule 6: nobody opens their bag to find a heap of sachets in place of one item.
@@ -58,8 +60,8 @@ fn Plan.checked(
       and plan.after == old after
   }
 
-  if not check_stock(wave, after) { return none }
   if not check_items(wave, ratings, after) { return none }
+  if not check_stock(wave, ratings, after) { return none }
   if not check_ties(wave, after) { return none }
   if complete_baskets(after) < complete_baskets(before) { return none }
   Plan { wave, ratings, before, after }
@@ -72,26 +74,33 @@ pub data UnsoundOldAllocation {}
 pub fn plan_wave(take wave: Wave) -> Plan {
   claim if succeeds { identical(result.wave, old wave) }
   claim before old_ratings(given) { identical(given, old wave) }
-  claim before old_allocation(given) { identical(given, old wave) }
+  claim before old_allocation(given) {
+    any old_ratings(_) returned scores { is_still_due(old wave, scores, given) }
+  }
+
   claim if succeeds {
-    old_ratings returned result.ratings and old_allocation returned result.before
+    old_ratings returned result.ratings and any old_allocation(_) returned answer {
+      is_joined(old wave, result.ratings, answer, result.before)
+    }
   }
 
   // No wave is refused unless the old module's own answer breaks a rule.
   claim if fails {
     any old_ratings(_) returned scores {
-      any old_allocation(_) returned answer {
-        not is_within_stock(old wave, answer) or not suits_shoppers(old wave, scores, answer)
+      any old_allocation(given) returned answer {
+        not suits_shoppers(given, scores, answer) or not is_within_stock(given, scores, answer)
       }
     }
   }
 
   ratings = old_ratings(wave)
-  before = old_allocation(wave)
-  if not check_stock(wave, before) or not check_items(wave, ratings, before) {
+  due = still_due(wave, ratings)
+  served = old_allocation(due)
+  if not check_items(due, ratings, served) or not check_stock(due, ratings, served) {
     fail UnsoundOldAllocation {}
   }
 
+  before = with_sound_items(wave, ratings, served)
   after = reallocate(wave, ratings, before)
   Plan.checked(wave, ratings, before, after) else panic("the new allocation breaks a rule")
 }

@@ -1,6 +1,7 @@
 import ./allocation { one_pack }
 import ./legacy { Legacy }
-import ./samples { order, order_of, tied, yogurt }
+import ./samples { order, order_of, picked, tied, yogurt }
+import ./wave { Item }
 
 // The first shopper wants two tubs or none, and the second can't have the nutty substitute.
 fn one_tub_each() -> Wave {
@@ -26,6 +27,28 @@ test "a proposal that breaks any one rule isn't a plan" {
 test "half of a tied set is put back" {
   plan = plan_wave(Wave { products: [yogurt(500, 1)], orders: [order_of([tied(0), tied(0)])] })
   expect plan.before == [[one_pack(0), []]] and plan.after == [[[], []]]
+}
+
+test "a sound item stays, though its product has turned up and its pack could complete a basket" {
+  strict = Item { product: 1, allows_substitutes: false }
+  orders = [order_of([picked(Item { product: 0 }, [1])]), order_of([strict])]
+  plan = plan_wave(Wave { products: [yogurt(500, 1), yogurt(500, 0)], orders })
+  expect plan.before == [[one_pack(1)], [[]]] and plan.after == plan.before
+}
+
+test "both allocations serve a wrong item from the shelves, and nobody gets its packs" {
+  item = Item { product: 0 }
+  orders = [order_of([picked(item, [0]), picked(item, [0, 0]), picked(item, [0]), item])]
+  plan = plan_wave(Wave { products: [yogurt(500, 1)], orders })
+  tub = one_pack(0)
+  expect plan.before == [[tub, tub, tub, []]] and plan.after == plan.before
+}
+
+test "only the new allocation puts back the sound items of a set that can't be finished" {
+  items = [picked(tied(0, "a"), [0]), picked(tied(0, "b"), [0]), tied(0, "a")]
+  plan = plan_wave(Wave { products: [yogurt(500, 0)], orders: [order_of(items)] })
+  tub = one_pack(0)
+  expect plan.before == [[tub, tub, []]] and plan.after == [[[], tub, []]]
 }
 
 test "an unsound answer from the old module is refused" {

@@ -1,43 +1,78 @@
 // The rules of NOTES.md. Each is stated plainly in a spec function, and has a check that's proved
 // to accept exactly the allocations that keep it.
 import ./allocation { Allocation, Basket, Bundle, is_within_pack_limit, max_packs }
+import ./totes { is_sound, may_stay }
 import ./wave { Item, Order, Product, ProductId, Ratings, Wave }
 
-// Rule 1: no product is promised beyond its stock.
+// Rule 1: no product is promised beyond its stock. A sound item takes nothing from the shelves, and
+// what's put back adds nothing to them.
 
 pub spec fn packs_in(bundle: Bundle, product: Int) -> Int {
   bundle.sum(pick => if pick.product == product { Int(pick.count) } else { 0 })
 }
 
-spec fn packs_in_basket(basket: [Bundle], product: Int) -> Int {
-  basket.sum(bundle => packs_in(bundle, product))
+spec fn packs_to_fetch(
+  wave: Wave,
+  ratings: Ratings,
+  order: Order,
+  basket: [Bundle],
+  product: Int,
+) -> Int {
+  range_list(0, basket.size).sum(at => {
+    if order.items.get(at) is some(item) and is_sound(wave, ratings, order, item) {
+      0
+    } else {
+      packs_in(basket[at], product)
+    }
+  })
 }
 
-pub spec fn promised(allocation: [Basket], product: Int) -> Int {
-  allocation.sum(basket => packs_in_basket(basket, product))
+pub spec fn promised(wave: Wave, ratings: Ratings, allocation: [Basket], product: Int) -> Int {
+  range_list(0, allocation.size).sum(at => {
+    if wave.orders.get(at) is some(order) {
+      packs_to_fetch(wave, ratings, order, allocation[at], product)
+    } else {
+      0
+    }
+  })
 }
 
-pub spec fn is_within_stock(wave: Wave, allocation: Allocation) -> Bool {
-  every id, product in wave.products { promised(allocation, id) <= product.stock }
+pub spec fn is_within_stock(wave: Wave, ratings: Ratings, allocation: Allocation) -> Bool {
+  every id, product in wave.products { promised(wave, ratings, allocation, id) <= product.stock }
 }
 
-pub fn check_stock(wave: Wave, allocation: Allocation) -> Bool {
-  claim result == is_within_stock(wave, allocation)
+pub fn check_stock(wave: Wave, ratings: Ratings, allocation: Allocation) -> Bool {
+  require allocation.size == wave.orders.size
+  claim result == is_within_stock(wave, ratings, allocation)
 
-  var totals = List.filled(wave.products.size, 0)
-  for done, basket in allocation {
-    invariant every id, total in totals { total == promised(allocation[..done], id) }
-
-    add_basket(edit totals, basket)
-  }
-
+  totals = count_promised(wave, ratings, allocation)
   every id, product in wave.products { totals[id] <= product.stock }
 }
 
-fn add_basket(edit totals: [Int], basket: Basket) {
-  claim every id, total in totals { total == (old totals)[id] + packs_in_basket(basket, id) }
+pub fn count_promised(wave: Wave, ratings: Ratings, allocation: Allocation) -> List<Int> {
+  require allocation.size == wave.orders.size
+  claim result.size == wave.products.size
+  claim every id, total in result { total == promised(wave, ratings, allocation, id) }
 
-  for bundle in basket { add_bundle(edit totals, bundle) }
+  var totals = List.filled(wave.products.size, 0)
+  for done, basket in allocation {
+    invariant every id, total in totals { total == promised(wave, ratings, allocation[..done], id) }
+
+    add_basket(edit totals, wave, ratings, wave.orders[done], basket)
+  }
+
+  totals
+}
+
+fn add_basket(edit totals: [Int], wave: Wave, ratings: Ratings, order: Order, basket: Basket) {
+  require basket.size == order.items.size
+  claim every id, total in totals {
+    total == (old totals)[id] + packs_to_fetch(wave, ratings, order, basket, id)
+  }
+
+  for at, bundle in basket {
+    if not may_stay(wave, ratings, order, order.items[at]) { add_bundle(edit totals, bundle) }
+  }
 }
 
 fn add_bundle(edit totals: [Int], bundle: Bundle) {

@@ -1,5 +1,5 @@
 import ./allocation { Pick, one_pack }
-import ./samples { order, order_of, yogurt }
+import ./samples { order, order_of, picked, yogurt }
 
 const wanted = 0
 const small = 1
@@ -31,9 +31,18 @@ fn packs(count: Int, product: ProductId) -> Bundle { [Pick { product, count: u32
 
 test "stock is counted across items and orders" {
   wave = shop([order([wanted, wanted]), order([wanted])])
-  expect check_stock(wave, [[packs(3, small), one_pack(wanted)], [packs(2, small)]])
-  expect not check_stock(wave, [[packs(3, small), []], [packs(3, small)]])
-  expect not check_stock(wave, [[one_pack(wanted), one_pack(wanted)], [[]]])
+  expect check_stock(wave, scores(), [[packs(3, small), one_pack(wanted)], [packs(2, small)]])
+  expect not check_stock(wave, scores(), [[packs(3, small), []], [packs(3, small)]])
+  expect not check_stock(wave, scores(), [[one_pack(wanted), one_pack(wanted)], [[]]])
+}
+
+test "a sound item takes nothing from the shelves, and a wrong one gives nothing back" {
+  item = Item { product: wanted }
+  wave = shop([order_of([picked(item, [wanted]), picked(item, [wanted, wanted]), item])])
+  tub = one_pack(wanted)
+  expect check_stock(wave, scores(), [[tub, tub, []]])
+  expect not check_stock(wave, scores(), [[tub, tub, tub]])
+  expect not check_stock(wave, scores(), [[[], tub, tub]])
 }
 
 test "exclusions apply to substitutes, and not to what was ordered" {

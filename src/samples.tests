@@ -1,5 +1,6 @@
 // Builds waves for the tests.
 import random
+import ./allocation { one_pack }
 import ./wave { Item, Order, PackSize, Product, ProductId, Wave }
 
 // Every yogurt of a fitting size is an acceptable substitute for every other.
@@ -22,6 +23,10 @@ pub fn order(wanted: [ProductId], excludes: [Text] = []) -> Order {
 }
 
 pub fn tied(product: ProductId, tie: Str = "set") -> Item { Item { product, tie } }
+
+pub fn picked(item: Item, packs: [ProductId]) -> Item {
+  Item { ..item, picked: packs.flat_map(id => one_pack(id)) }
+}
 
 pub fn order_of(items: [Item]) -> Order { Order { id: "order", exclusions: [], items: copy items } }
 

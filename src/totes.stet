@@ -1,5 +1,5 @@
 // What's already in the totes: which picked items are sound, and which are wrong.
-import ./allocation { is_within_pack_limit }
+import ./allocation { Allocation, Basket, Bundle, is_within_pack_limit }
 import ./rules { amount_in, is_acceptable, may_pick, size_of, total_amount }
 import ./wave { Item, Order, Ratings, Wave }
 
@@ -57,4 +57,89 @@ pub fn find_fault(wave: Wave, ratings: Ratings, order: Order, item: Item) -> Fau
   if surplus < 0 { return :too_little }
   has_spare = item.picked.any(pick => wave.products[pick.product].size <= surplus)
   if has_spare or not is_within_pack_limit(item.picked) { :too_many_packs } else { none }
+}
+
+pub spec fn is_sound(wave: Wave, ratings: Ratings, order: Order, item: Item) -> Bool {
+  opaque
+  item.picked.size > 0 and first_fault(wave, ratings, order, item) is none
+}
+
+pub fn may_stay(wave: Wave, ratings: Ratings, order: Order, item: Item) -> Bool {
+  claim result == is_sound(wave, ratings, order, item)
+
+  not item.picked.is_empty() and find_fault(wave, ratings, order, item) is none
+}
+
+spec fn due_items(wave: Wave, ratings: Ratings, order: Order, items: [Item]) -> [Item] {
+  items.filter(item => not is_sound(wave, ratings, order, item))
+}
+
+pub spec fn is_still_due(wave: Wave, ratings: Ratings, due: Wave) -> Bool {
+  identical(due.products, wave.products)
+    and due.orders.size == wave.orders.size
+    and every at, order in wave.orders {
+      due.orders[at].exclusions == order.exclusions
+        and due.orders[at].items == due_items(wave, ratings, order, order.items)
+    }
+}
+
+// Returns the wave without its sound items.
+pub fn still_due(wave: Wave, ratings: Ratings) -> Wave {
+  claim is_still_due(wave, ratings, result)
+
+  orders = wave.orders.map(order => Order {
+    ..order,
+    items: order.items.filter(item => not may_stay(wave, ratings, order, item)),
+  })
+
+  Wave { products: wave.products, orders }
+}
+
+// Each sound item is as picked, and the others have the served bundles in turn.
+spec fn is_joined_basket(
+  wave: Wave,
+  ratings: Ratings,
+  order: Order,
+  served: Basket,
+  basket: Basket,
+) -> Bool {
+  basket.size == order.items.size and every at, item in order.items {
+    if is_sound(wave, ratings, order, item) {
+      basket[at] == item.picked
+    } else {
+      served.get(due_items(wave, ratings, order, order.items[..at]).size) == basket[at]
+    }
+  }
+}
+
+pub spec fn is_joined(wave: Wave, ratings: Ratings, served: Allocation, whole: Allocation) -> Bool {
+  served.size == wave.orders.size
+    and whole.size == wave.orders.size
+    and every at, order in wave.orders {
+      is_joined_basket(wave, ratings, order, served[at], whole[at])
+    }
+}
+
+// Turns an allocation of what's still due into one of the whole wave.
+pub fn with_sound_items(wave: Wave, ratings: Ratings, served: Allocation) -> Allocation {
+  require served.size == wave.orders.size
+  claim is_joined(wave, ratings, served, result)
+
+  List.filled_by(served.size, at => join_basket(wave, ratings, wave.orders[at], served[at]))
+}
+
+fn join_basket(wave: Wave, ratings: Ratings, order: Order, served: Basket) -> Basket {
+  claim is_joined_basket(wave, ratings, order, served, result)
+
+  var basket = List<Bundle>(), next = 0
+  for item in order.items {
+    if may_stay(wave, ratings, order, item) {
+      basket.push(item.picked)
+    } else {
+      basket.push(served[next])
+      next += 1
+    }
+  }
+
+  basket
 }

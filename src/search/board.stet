@@ -1,5 +1,6 @@
 // Who holds which packs while the search runs. Changes are tentative until they're kept.
 import ../allocation { Allocation, Bundle }
+import ../ties { without_partial_sets }
 import ../wave { ProductId, Wave }
 import ./needs { Need, NeedId }
 import ./offers { penalty_of }
@@ -22,19 +23,24 @@ pub type Board {
 }
 
 pub fn Board.new(wave: Wave, needs: [Need], start: Allocation) -> Board {
+  var missing = List.filled(wave.orders.size, 0)
+  for need in needs { missing[need.order] += 1 }
+
   var board = Board {
     bundles: List.filled(needs.size, Bundle()),
     left: wave.products.map(product => Int(product.stock)),
     holders: List.filled(wave.products.size, Set<NeedId>()),
-    missing: wave.orders.map(order => Int(order.items.size)),
+    missing,
     cost: Cost {
-      incomplete_baskets: wave.orders.count(order => not order.items.is_empty()),
+      incomplete_baskets: missing.count(count => count > 0),
       missing_items: needs.size,
       changed_items: needs.count(need => not need.old_bundle.is_empty()),
     },
   }
 
-  for id, bundle in start.flat_map(basket => basket) { _ = board.exchange(needs[id], id, bundle) }
+  for id, need in needs {
+    _ = board.exchange(need, id, start[need.order][need.position])
+  }
 
   board
 }
@@ -82,8 +88,9 @@ fn Board.account_for(edit self, need: Need, id: NeedId, sign: Int) {
   @cost.penalty += sign * penalty_of(@bundles[id], need.offers)
 }
 
+// The sound items stay as picked, unless the rest of their tied set is missing.
 pub fn Board.allocation(self, wave: Wave, needs: [Need]) -> Allocation {
-  var baskets = List.filled(wave.orders.size, List<Bundle>())
-  for id, need in needs { baskets[need.order].push(@bundles[id]) }
-  baskets
+  var baskets = wave.orders.map(order => order.items.map(item => item.picked))
+  for id, need in needs { baskets[need.order][need.position] = @bundles[id] }
+  without_partial_sets(wave, baskets)
 }

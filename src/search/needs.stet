@@ -1,5 +1,7 @@
-// A wave as the search sees it: one flat list of items, each with what it could be given.
+// A wave as the search sees it: one flat list of the items that are still due, each with what it
+// could be given.
 import ../allocation { Allocation, Bundle }
+import ../totes { may_stay }
 import ../wave { ProductId, Ratings, Wave }
 import ./offers { Offer, make_bundle, offers_for }
 
@@ -8,6 +10,7 @@ pub type GroupId = Int
 
 pub data Need {
   order: Int,
+  position: Int,  // Among all of its order's items.
   group: GroupId,
   product: ProductId,  // The one that was ordered.
   size: Int,
@@ -33,6 +36,8 @@ pub fn Needs.of(wave: Wave, ratings: Ratings, before: Allocation) -> Needs {
     needs.groups_by_order.push([])
     var ties = Map<Text, GroupId>()
     for position, item in order.items {
+      if may_stay(wave, ratings, order, item) { continue }
+
       size = wave.products[item.product].size
       (offers, is_hopeless) = known_offers.get_or_insert_by(
         (item.product, item.allows_substitutes, order.exclusions),
@@ -51,6 +56,7 @@ pub fn Needs.of(wave: Wave, ratings: Ratings, before: Allocation) -> Needs {
       if is_hopeless { needs.groups[group].is_hopeless = true }
       needs.all.push(Need {
         order: at,
+        position,
         group,
         product: item.product,
         size,

@@ -163,7 +163,9 @@ test "a search that's short of steps keeps the rules, and leaves nothing useful 
   ratings = old_ratings(wave)
   before = old_allocation(wave)
   after = reallocate(wave, ratings, before, problem_limit: 1)
-  expect check_stock(wave, after) and check_items(wave, ratings, after) and check_ties(wave, after)
+  expect check_stock(wave, ratings, after)
+    and check_items(wave, ratings, after)
+    and check_ties(wave, after)
   expect complete_baskets(after) >= complete_baskets(before)
 
   left = left_after(wave, after)
