@@ -3,8 +3,9 @@ import ./allocation { Allocation, complete_baskets }
 import ./legacy { old_allocation, old_ratings }
 import ./rules { check_items, check_stock, is_within_stock, suits_shoppers }
 import ./search/search { reallocate }
+import ./sound_items { check_sound_items, keeps_sound_items }
 import ./ties { check_ties, keeps_all_ties }
-import ./totes { is_joined, is_still_due, still_due, with_sound_items }
+import ./totes { is_joined, is_sound, is_still_due, still_due, with_sound_items }
 import ./wave { Ratings, Wave }
 
 pub type Plan {
@@ -19,6 +20,7 @@ spec fn keeps_rules(wave: Wave, ratings: Ratings, before: Allocation, after: All
   suits_shoppers(wave, ratings, after)
     and is_within_stock(wave, ratings, after)
     and keeps_all_ties(wave, after)
+    and keeps_sound_items(wave, ratings, after)
     and complete_baskets(after) >= complete_baskets(before)
 }
 
@@ -46,6 +48,21 @@ pub proof fn no_item_is_more_than_six_packs(plan: Plan, order: Size, item: Size)
   claim plan.after[order][item].sum(pick => Int(pick.count)) <= 6
 }
 
+// The harm behind rule 7: nobody has to undo a good pick, while anything tied to it is supplied.
+pub proof fn a_sound_item_leaves_only_with_its_whole_set(plan: Plan, at: Size, position: Size) {
+  require at < plan.wave.orders.size and position < plan.wave.orders[at].items.size
+
+  spec order = plan.wave.orders[at]
+  spec item = order.items[position]
+
+  require is_sound(plan.wave, plan.ratings, order, item)
+
+  claim plan.after[at][position] == item.picked
+    or (item.tie is some(tie) and every other, member in order.items {
+      if member.tie == tie { plan.after[at][other].size == 0 }
+    })
+}
+
 fn Plan.checked(
   take wave: Wave,
   take ratings: Ratings,
@@ -63,6 +80,7 @@ fn Plan.checked(
   if not check_items(wave, ratings, after) { return none }
   if not check_stock(wave, ratings, after) { return none }
   if not check_ties(wave, after) { return none }
+  if not check_sound_items(wave, ratings, after) { return none }
   if complete_baskets(after) < complete_baskets(before) { return none }
   Plan { wave, ratings, before, after }
 }

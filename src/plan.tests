@@ -24,6 +24,12 @@ test "a proposal that breaks any one rule isn't a plan" {
   expect Plan.checked(wave, ratings, before, [[[], []], [[]]]) is none
 }
 
+test "a proposal that empties a tote for nothing isn't a plan" {
+  wave = Wave { products: [yogurt(500, 0)], orders: [order_of([picked(tied(0), [0])])] }
+  expect Plan.checked(wave, Map(), [[[]]], [[one_pack(0)]]) is not none
+  expect Plan.checked(wave, Map(), [[[]]], [[[]]]) is none
+}
+
 test "half of a tied set is put back" {
   plan = plan_wave(Wave { products: [yogurt(500, 1)], orders: [order_of([tied(0), tied(0)])] })
   expect plan.before == [[one_pack(0), []]] and plan.after == [[[], []]]
