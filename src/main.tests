@@ -370,6 +370,87 @@ test "an item that would take too many packs leaves its tied set out" with scena
   })
 }
 
+test "a picked substitute isn't taken for a later shopper" with scenarios {
+  input = `
+    {"products": [
+      {"sku": "greek-500", "category": "yogurt", "brand": "Dale", "variety": "greek", "size": 500,
+       "unit": "g", "price": 500, "stock": 0, "contains": ["milk"]},
+      {"sku": "plain-500", "category": "yogurt", "brand": "Dale", "variety": "plain", "size": 500,
+       "unit": "g", "price": 500, "stock": 0, "contains": ["milk"]},
+      {"sku": "hazelnut-500", "category": "yogurt", "brand": "Dale", "variety": "hazelnut",
+       "size": 500, "unit": "g", "price": 500, "stock": 1, "contains": ["milk", "nuts"]},
+      {"sku": "greek-250", "category": "yogurt", "brand": "Dale", "variety": "greek", "size": 250,
+       "unit": "g", "price": 250, "stock": 2, "contains": ["milk"]}],
+     "orders": [
+      {"id": "ann", "lines": [{"sku": "greek-500", "picked": [["plain-500"]]}]},
+      {"id": "bo", "exclude": ["nuts"], "lines": [{"sku": "greek-500", "quantity": 2}]}]}
+    `
+
+  expected = """
+    Picking changes (pick everything else still due as ordered)
+    Order  Still due      Pick                      Old allocation
+    bo     2 x greek-500  2 x greek-250, 1 missing  2 missing
+
+                      Old  New
+    Complete baskets    1    1
+    Missing items       2    1
+
+    """
+
+  with_tool(() => {
+    expect run_command("-", input: input) == CommandResult { stdout: expected }
+  })
+}
+
+test "what stays in its tote needs no row" with scenarios {
+  input = `
+    {"products": [
+      {"sku": "greek-500", "category": "yogurt", "brand": "Dale", "variety": "greek", "size": 500,
+       "unit": "g", "price": 500, "stock": 3, "contains": ["milk"]},
+      {"sku": "plain-500", "category": "yogurt", "brand": "Dale", "variety": "plain", "size": 500,
+       "unit": "g", "price": 500, "stock": 0, "contains": ["milk"]},
+      {"sku": "greek-250", "category": "yogurt", "brand": "Dale", "variety": "greek", "size": 250,
+       "unit": "g", "price": 250, "stock": 0, "contains": ["milk"]}],
+     "orders": [
+      {"id": "ann", "lines": [
+        {"sku": "greek-500", "quantity": 3, "picked": [["greek-250", "greek-250"], ["plain-500"]]}]},
+      {"id": "bo", "lines": [{"sku": "greek-500", "picked": []}]},
+      {"id": "cy", "lines": [
+        {"sku": "greek-500", "quantity": 2, "picked": [["greek-500"], ["greek-500"]]}]}]}
+    `
+
+  expected = """
+    No picking changes: pick everything still due as ordered.
+
+                      Old  New
+    Complete baskets    3    3
+    Missing items       0    0
+
+    """
+
+  with_tool(() => {
+    expect run_command("-", input: input) == CommandResult { stdout: expected }
+  })
+}
+
+test "more picked than ordered makes the wave invalid" with scenarios {
+  input = `
+    {"products": [
+      {"sku": "greek-500", "category": "yogurt", "brand": "Dale", "variety": "greek", "size": 500,
+       "unit": "g", "price": 500, "stock": 5, "contains": ["milk"]}],
+     "orders": [
+      {"id": "ann", "lines": [{"sku": "greek-500", "picked": [["greek-500"]]}]},
+      {"id": "gwen", "lines": [{"sku": "greek-500", "picked": [["greek-500"], ["greek-500"]]}]}]}
+    `
+
+  with_tool(() => {
+    expect run_command("-", input: input) == CommandResult {
+      exit_code: 1,
+      stderr: "substitutes: the order \"gwen\" has more of \"greek-500\" picked than ordered\n",
+    }
+  })
+}
+
 test "the README's example" with scenarios {
   expected = """
     Picking changes (pick everything else as ordered)

@@ -4,20 +4,41 @@ import unicode
 import ./allocation { Basket, Bundle, complete_baskets, is_complete, missing_items, one_pack }
 import ./plan { Plan }
 import ./rules { packs_in }
+import ./totes { is_sound, may_stay }
 import ./wave { Item, Order, Product, ProductId }
 
 pub fn report(plan: Plan) -> Text {
   "{picking_changes(plan)}\n{comparison(plan)}{setbacks(plan)}"
 }
 
-// Has a row for each product in an order that either allocation doesn't simply supply.
+// Says which of an order's items stay in its tote, just as they were picked.
+fn staying_items(plan: Plan, at: Size) -> List<Bool> {
+  require at < plan.wave.orders.size
+  claim result.size == plan.wave.orders[at].items.size
+  claim every position, item in plan.wave.orders[at].items {
+    result[position]
+      == (is_sound(plan.wave, plan.ratings, plan.wave.orders[at], item)
+        and plan.after[at][position] == item.picked)
+  }
+
+  order = plan.wave.orders[at]
+  List.filled_by(order.items.size, position => {
+    not plan.after[at][position].is_empty()
+      and may_stay(plan.wave, plan.ratings, order, order.items[position])
+  })
+}
+
+// Has a row for each product in an order that either allocation doesn't simply supply, or that had
+// an item put back.
 fn picking_changes(plan: Plan) -> Text {
   products = plan.wave.products
-  var rows: List<List<Text>> = [["Order", "Ordered", "Pick", "Old allocation"]]
+  is_under_way = plan.wave.orders.any(order => order.items.any(item => not item.picked.is_empty()))
+  (heading, due) = if is_under_way { ("Still due", " still due") } else { ("Ordered", "") }
+  var rows: List<List<Text>> = [["Order", heading, "Pick", "Old allocation"]]
   for at, order in plan.wave.orders {
     before = plan.before[at]
     after = plan.after[at]
-    for wanted, items in changed_products(order, before, after) {
+    for wanted, items in changed_products(order, before, after, staying_items(plan, at)) {
       rows.push([
         order.id,
         packs(items.size, products[wanted]),
@@ -27,58 +48,75 @@ fn picking_changes(plan: Plan) -> Text {
     }
   }
 
-  if rows.size == 1 { return "No picking changes: pick everything as ordered.\n" }
-  "Picking changes (pick everything else as ordered)\n{unicode.format_table(rows, [])}"
+  if rows.size == 1 {
+    return "No picking changes: pick everything{due} as ordered.\n"
+  }
+
+  "Picking changes (pick everything else{due} as ordered)\n{unicode.format_table(rows, [])}"
 }
 
-// Where a product is among an order's first `count` items.
-spec fn positions_of(order: Order, product: Int, count: Int) -> [Int] {
-  range_list(0, count).filter(at => order.items.get(at)?.product == product)
+// Where a product is among an order's first `count` items, apart from those that stay.
+spec fn positions_of(order: Order, stays: [Bool], product: Int, count: Int) -> [Int] {
+  range_list(0, count)
+    .filter(at => order.items.get(at)?.product == product and stays.get(at) == false)
 }
 
 spec fn is_as_ordered(item: Item, bundle: Bundle) -> Bool {
   bundle.size == 1 and bundle[0].product == item.product and bundle[0].count == 1
 }
 
-// Returns the products that need a row, each with the positions of all its items. A picker takes
-// whatever has no row as ordered, so a row that's left out would overdraw the stock.
-fn changed_products(order: Order, before: Basket, after: Basket) -> Map<ProductId, List<Int>> {
+// Returns the products that need a row, each with the positions of its items that don't stay. A
+// picker takes whatever has no row as ordered, so a row that's left out would overdraw the stock.
+fn changed_products(
+  order: Order,
+  before: Basket,
+  after: Basket,
+  stays: [Bool],
+) -> Map<ProductId, List<Int>> {
   require before.size == order.items.size and after.size == order.items.size
+  require stays.size == order.items.size
   claim every id: ProductId {
     result.has(id) == any at, item in order.items {
       item.product == id
-        and not (is_as_ordered(item, before[at]) and is_as_ordered(item, after[at]))
+        and not stays[at]
+        and (item.picked.size > 0
+          or not (is_as_ordered(item, before[at]) and is_as_ordered(item, after[at])))
     }
   }
 
-  claim every id, items in result { items == positions_of(order, id, order.items.size) }
+  claim every id, items in result { items == positions_of(order, stays, id, order.items.size) }
 
-  var changed = items_by_product(order)
+  var changed = items_by_product(order, stays)
   changed.retain((wanted, items) => {
     as_ordered = one_pack(wanted)
-    items.any(item => before[item] != as_ordered or after[item] != as_ordered)
+    items.any(item => {
+      not order.items[item].picked.is_empty()
+        or before[item] != as_ordered
+        or after[item] != as_ordered
+    })
   })
 
   changed
 }
 
-fn items_by_product(order: Order) -> Map<ProductId, List<Int>> {
+fn items_by_product(order: Order, stays: [Bool]) -> Map<ProductId, List<Int>> {
+  require stays.size == order.items.size
   claim every id: ProductId {
-    result.has(id) == any item in order.items { item.product == id }
+    result.has(id) == any at, item in order.items { item.product == id and not stays[at] }
   }
 
-  claim every id, items in result { items == positions_of(order, id, order.items.size) }
+  claim every id, items in result { items == positions_of(order, stays, id, order.items.size) }
 
   var positions = Map<ProductId, List<Int>>()
   for at, item in order.items {
     invariant every id: ProductId {
       match positions.get(id) {
-        some(found) => found == positions_of(order, id, at)
-        none => positions_of(order, id, at).size == 0
+        some(found) => found == positions_of(order, stays, id, at)
+        none => positions_of(order, stays, id, at).size == 0
       }
     }
 
-    positions.get_or_insert(item.product, []).push(at)
+    if not stays[at] { positions.get_or_insert(item.product, []).push(at) }
   }
 
   positions
