@@ -451,6 +451,179 @@ test "more picked than ordered makes the wave invalid" with scenarios {
   })
 }
 
+test "an excluded substitute is put back, and nobody gets it in this run" with scenarios {
+  input = `
+    {"products": [
+      {"sku": "greek-500", "category": "yogurt", "brand": "Dale", "variety": "greek", "size": 500,
+       "unit": "g", "price": 500, "stock": 1, "contains": ["milk"]},
+      {"sku": "almond-500", "category": "yogurt", "brand": "Dale", "variety": "almond",
+       "size": 500, "unit": "g", "price": 500, "stock": 0, "contains": ["milk", "tree nuts"]}],
+     "orders": [
+      {"id": "bo", "exclude": ["nuts"], "lines": [
+        {"sku": "greek-500", "picked": [["almond-500"]]}]},
+      {"id": "di", "lines": [{"sku": "almond-500", "substitutes": false}]},
+      {"id": "ed", "exclude": ["nuts"], "lines": [
+        {"sku": "almond-500", "picked": [["almond-500"]]}]}]}
+    `
+
+  expected = """
+    Put back
+    Order  Picked for  Packs           Why
+    bo     greek-500   1 x almond-500  excluded
+
+    Picking changes (pick everything else still due as ordered)
+    Order  Still due       Pick           Old allocation
+    bo     1 x greek-500   1 x greek-500  1 x greek-500
+    di     1 x almond-500  1 missing      1 missing
+
+                      Old  New
+    Complete baskets    2    2
+    Missing items       1    1
+
+    """
+
+  with_tool(() => {
+    expect run_command("-", input: input) == CommandResult { stdout: expected }
+  })
+}
+
+test "each wrong item is listed with the first reason that applies" with scenarios {
+  input = `
+    {"products": [
+      {"sku": "greek-500", "category": "yogurt", "brand": "Dale", "variety": "greek", "size": 500,
+       "unit": "g", "price": 500, "stock": 7, "contains": ["milk"]},
+      {"sku": "plain-500", "category": "yogurt", "brand": "Dale", "variety": "plain", "size": 500,
+       "unit": "g", "price": 500, "stock": 0, "contains": ["milk"]},
+      {"sku": "greek-250", "category": "yogurt", "brand": "Dale", "variety": "greek", "size": 250,
+       "unit": "g", "price": 250, "stock": 0, "contains": ["milk"]},
+      {"sku": "greek-75", "category": "yogurt", "brand": "Dale", "variety": "greek", "size": 75,
+       "unit": "g", "price": 75, "stock": 0, "contains": ["milk"]},
+      {"sku": "almond-125", "category": "yogurt", "brand": "Dale", "variety": "almond",
+       "size": 125, "unit": "g", "price": 125, "stock": 0, "contains": ["milk", "nuts"]},
+      {"sku": "salsa", "category": "dip", "size": 300, "unit": "g", "price": 300, "stock": 0,
+       "contains": []}],
+     "orders": [
+      {"id": "ann", "lines": [
+        {"sku": "greek-500", "substitutes": false, "picked": [["plain-500"]]}]},
+      {"id": "bo", "lines": [
+        {"sku": "greek-500", "quantity": 4, "picked": [["greek-250"], ["greek-500"],
+         ["greek-500", "greek-500"],
+         ["greek-75", "greek-75", "greek-75", "greek-75", "greek-75", "greek-75", "greek-75"]]}]},
+      {"id": "cy", "exclude": ["nuts"], "lines": [
+        {"sku": "greek-500", "quantity": 2, "picked": [["salsa"], ["salsa", "almond-125"]]}]},
+      {"id": "di", "lines": [
+        {"sku": "greek-500",
+         "picked": [["greek-75", "greek-250", "greek-75", "greek-75", "greek-75"]]}]}]}
+    `
+
+  expected = """
+    Put back
+    Order  Picked for  Packs                      Why
+    ann    greek-500   1 x plain-500              not accepted
+    bo     greek-500   1 x greek-250              too little
+    bo     greek-500   2 x greek-500              too many packs
+    bo     greek-500   7 x greek-75               too many packs
+    cy     greek-500   1 x salsa                  not accepted
+    cy     greek-500   1 x almond-125, 1 x salsa  excluded
+
+    Picking changes (pick everything else still due as ordered)
+    Order  Still due      Pick           Old allocation
+    ann    1 x greek-500  1 x greek-500  1 x greek-500
+    bo     3 x greek-500  3 x greek-500  3 x greek-500
+    cy     2 x greek-500  2 x greek-500  2 x greek-500
+
+                      Old  New
+    Complete baskets    4    4
+    Missing items       0    0
+
+    """
+
+  with_tool(() => {
+    expect run_command("-", input: input) == CommandResult { stdout: expected }
+  })
+}
+
+test "a tied set that can't be finished is put back" with scenarios {
+  input = `
+    {"products": [
+      {"sku": "taco-shells", "category": "shells", "size": 12, "unit": "each", "price": 200,
+       "stock": 0, "contains": []},
+      {"sku": "salsa", "category": "dip", "size": 300, "unit": "g", "price": 300, "stock": 0,
+       "contains": []},
+      {"sku": "greek-500", "category": "yogurt", "brand": "Dale", "variety": "greek", "size": 500,
+       "unit": "g", "price": 500, "stock": 0, "contains": ["milk"]}],
+     "orders": [
+      {"id": "cy", "lines": [
+        {"sku": "taco-shells", "quantity": 2, "tie": "tacos", "picked": [["taco-shells"],
+         ["taco-shells"]]},
+        {"sku": "salsa", "tie": "tacos"},
+        {"sku": "greek-500", "picked": [["greek-500"]]}]},
+      {"id": "di", "lines": [{"sku": "taco-shells"}]}]}
+    `
+
+  expected = """
+    Put back
+    Order  Picked for   Packs            Why
+    cy     taco-shells  1 x taco-shells  tie: tacos
+    cy     taco-shells  1 x taco-shells  tie: tacos
+
+    Picking changes (pick everything else still due as ordered)
+    Order  Still due        Pick                    Old allocation
+    cy     2 x taco-shells  2 missing (tie: tacos)  2 x taco-shells
+    cy     1 x salsa        1 missing (tie: tacos)  1 missing
+    di     1 x taco-shells  1 missing               1 missing
+
+                      Old  New
+    Complete baskets    0    0
+    Missing items       2    4
+
+    """
+
+  with_tool(() => {
+    expect run_command("-", input: input) == CommandResult { stdout: expected }
+  })
+}
+
+test "a partly picked set is put back to complete another basket" with scenarios {
+  input = `
+    {"products": [
+      {"sku": "taco-shells", "category": "shells", "size": 12, "unit": "each", "price": 200,
+       "stock": 0, "contains": []},
+      {"sku": "salsa", "category": "dip", "size": 300, "unit": "g", "price": 300, "stock": 1,
+       "contains": []},
+      {"sku": "greek-500", "category": "yogurt", "brand": "Dale", "variety": "greek", "size": 500,
+       "unit": "g", "price": 500, "stock": 0, "contains": ["milk"]}],
+     "orders": [
+      {"id": "cy", "lines": [
+        {"sku": "taco-shells", "tie": "tacos", "picked": [["taco-shells"]]},
+        {"sku": "salsa", "tie": "tacos"},
+        {"sku": "greek-500"}]},
+      {"id": "di", "lines": [{"sku": "greek-500", "picked": [["greek-500"]]}, {"sku": "salsa"}]}]}
+    `
+
+  expected = """
+    Put back
+    Order  Picked for   Packs            Why
+    cy     taco-shells  1 x taco-shells  tie: tacos
+
+    Picking changes (pick everything else still due as ordered)
+    Order  Still due        Pick                    Old allocation
+    cy     1 x taco-shells  1 missing (tie: tacos)  1 x taco-shells
+    cy     1 x salsa        1 missing (tie: tacos)  1 x salsa
+    cy     1 x greek-500    1 missing               1 missing
+    di     1 x salsa        1 x salsa               1 missing
+
+                      Old  New
+    Complete baskets    0    1
+    Missing items       2    3
+
+    """
+
+  with_tool(() => {
+    expect run_command("-", input: input) == CommandResult { stdout: expected }
+  })
+}
+
 test "the README's example" with scenarios {
   expected = """
     Picking changes (pick everything else as ordered)

@@ -4,28 +4,71 @@ import unicode
 import ./allocation { Basket, Bundle, complete_baskets, is_complete, missing_items, one_pack }
 import ./plan { Plan }
 import ./rules { packs_in }
-import ./totes { is_sound, may_stay }
+import ./totes { find_fault, is_sound, may_stay }
 import ./wave { Item, Order, Product, ProductId }
 
 pub fn report(plan: Plan) -> Text {
-  "{picking_changes(plan)}\n{comparison(plan)}{setbacks(plan)}"
+  "{put_back(plan)}{picking_changes(plan)}\n{comparison(plan)}{setbacks(plan)}"
+}
+
+spec fn stays_as_picked(plan: Plan, at: Int, position: Int) -> Bool {
+  plan.wave.orders.get(at) is some(order)
+    and order.items.get(position) is some(item)
+    and is_sound(plan.wave, plan.ratings, order, item)
+    and plan.after[at][position] == item.picked
 }
 
 // Says which of an order's items stay in its tote, just as they were picked.
 fn staying_items(plan: Plan, at: Size) -> List<Bool> {
   require at < plan.wave.orders.size
   claim result.size == plan.wave.orders[at].items.size
-  claim every position, item in plan.wave.orders[at].items {
-    result[position]
-      == (is_sound(plan.wave, plan.ratings, plan.wave.orders[at], item)
-        and plan.after[at][position] == item.picked)
-  }
+  claim every position, stays in result { stays == stays_as_picked(plan, at, position) }
 
   order = plan.wave.orders[at]
   List.filled_by(order.items.size, position => {
     not plan.after[at][position].is_empty()
       and may_stay(plan.wave, plan.ratings, order, order.items[position])
   })
+}
+
+fn put_back(plan: Plan) -> Text {
+  products = plan.wave.products
+  var rows: List<List<Text>> = [["Order", "Picked for", "Packs", "Why"]]
+  for at, order in plan.wave.orders {
+    for position in leaving_items(plan, at) {
+      item = order.items[position]
+      rows.push([
+        order.id,
+        products[item.product].sku,
+        describe(products, [item.picked], [0]),
+        why_put_back(plan, order, item),
+      ])
+    }
+  }
+
+  if rows.size == 1 { "" } else { "Put back\n{unicode.format_table(rows, [])}\n" }
+}
+
+// Returns the positions of an order's items that have to leave its tote.
+fn leaving_items(plan: Plan, at: Size) -> List<Int> {
+  require at < plan.wave.orders.size
+  claim result == range_list(0, plan.wave.orders[at].items.size).filter(position => {
+    plan.wave.orders[at].items[position].picked.size > 0 and not stays_as_picked(plan, at, position)
+  })
+
+  stays = staying_items(plan, at)
+  var positions = List<Int>()
+  for position, item in plan.wave.orders[at].items {
+    if not item.picked.is_empty() and not stays[position] { positions.push(position) }
+  }
+
+  positions
+}
+
+fn why_put_back(plan: Plan, order: Order, item: Item) -> Text {
+  if find_fault(plan.wave, plan.ratings, order, item) is some(fault) { return fault.reason }
+  tie = item.tie else panic("a sound item is only put back with its tied set")
+  "tie: {tie}"
 }
 
 // Has a row for each product in an order that either allocation doesn't simply supply, or that had

@@ -63,3 +63,25 @@ pub fn busy_wave(seed: Int, sizes: [u32] = usual_sizes) -> Wave {
 
   Wave { products, orders }
 }
+
+// Puts something in the tote for about half of the items. Many of those are wrong.
+pub fn partly_picked(take wave: Wave, seed: Int) -> Wave {
+  var rng = random.new(seed ^ 1)
+  for edit shopper in wave.orders {
+    for edit item in shopper.items {
+      if rng.chance(0.5) { continue }
+      if rng.chance(0.5) {
+        item.picked = one_pack(item.product)
+        continue
+      }
+
+      for _ in 0..if rng.chance(0.7) { 1 } else { 2 } {
+        id = rng.below(wave.products.size)
+        enough = Int(wave.products[item.product].size).ceil_div(wave.products[id].size)
+        for _ in 0..if rng.chance(0.7) { enough } else { 1 } { item.picked += one_pack(id) }
+      }
+    }
+  }
+
+  wave
+}
