@@ -624,6 +624,42 @@ test "a partly picked set is put back to complete another basket" with scenarios
   })
 }
 
+test "the last pack goes to the set that's partly picked" with scenarios {
+  input = `
+    {"products": [
+      {"sku": "taco-shells", "category": "shells", "size": 12, "unit": "each", "price": 200,
+       "stock": 1, "contains": []},
+      {"sku": "salsa", "category": "dip", "size": 300, "unit": "g", "price": 300, "stock": 1,
+       "contains": []}],
+     "orders": [
+      {"id": "ann", "lines": [
+        {"sku": "taco-shells", "tie": "tacos"},
+        {"sku": "salsa", "tie": "tacos"}]},
+      {"id": "cy", "lines": [
+        {"sku": "taco-shells", "tie": "tacos", "picked": [["taco-shells"]]},
+        {"sku": "salsa", "tie": "tacos"}]}]}
+    `
+
+  expected = """
+    Picking changes (pick everything else still due as ordered)
+    Order  Still due        Pick                    Old allocation
+    ann    1 x taco-shells  1 missing (tie: tacos)  1 x taco-shells
+    ann    1 x salsa        1 missing (tie: tacos)  1 x salsa
+    cy     1 x salsa        1 x salsa               1 missing
+
+                      Old  New
+    Complete baskets    1    1
+    Missing items       1    2
+
+    No longer complete: ann
+
+    """
+
+  with_tool(() => {
+    expect run_command("-", input: input) == CommandResult { stdout: expected }
+  })
+}
+
 test "the README's example" with scenarios {
   expected = """
     Picking changes (pick everything else as ordered)

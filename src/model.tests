@@ -3,7 +3,7 @@
 import random
 import ./allocation { Allocation, Bundle }
 import ./plan { Plan, plan_wave }
-import ./samples { yogurt }
+import ./samples { partly_picked, yogurt }
 import ./wave { Item, Order, Product, Ratings, Wave }
 
 const usual_sizes: List<u32> = [200, 300, 500, 500, 800]
@@ -58,6 +58,18 @@ fn ways(wave: Wave, ratings: Ratings, order: Order, item: Item, stock: Counts) -
   })
 }
 
+// A picked item is sound if it's one of the ways to supply it.
+fn is_sound(plan: Plan, order: Order, item: Item) -> Bool {
+  packs = counts_of(plan.wave, item.picked)
+  ways(plan.wave, plan.ratings, order, item, packs).has(packs)
+}
+
+// Lists what an item could end up with, apart from nothing, and the stock that each would leave.
+fn choices(plan: Plan, order: Order, item: Item, stock: Counts) -> List<(Counts, Counts)> {
+  if is_sound(plan, order, item) { return [(counts_of(plan.wave, item.picked), stock)] }
+  ways(plan.wave, plan.ratings, order, item, stock).map(way => (way, minus(stock, way)))
+}
+
 fn minus(stock: Counts, taken: Counts) -> Counts {
   List.filled_by(stock.size, id => stock[id] - taken[id])
 }
@@ -72,10 +84,11 @@ fn splits_a_set(order: Order, supplied: [Bool]) -> Bool {
 
 fn full_stock(wave: Wave) -> Counts { wave.products.map(product => Int(product.stock)) }
 
-// The README's four aims, most important first. Less is better in each.
+// The README's five aims, most important first. Less is better in each.
 data Totals {
   incomplete_baskets: Int = 0,
   missing_items: Int = 0,
+  put_back: Int = 0,
   lost_rating: Int = 0,
   changed_items: Int = 0,
 }
@@ -83,7 +96,14 @@ data Totals {
 Totals is Ordered
 
 // Adds an item that's given these packs, where the old allocation gave it `had`.
-fn Totals.with_item(self, plan: Plan, item: Item, taken: Counts, had: Bundle) -> Totals {
+fn Totals.with_item(
+  self,
+  plan: Plan,
+  order: Order,
+  item: Item,
+  taken: Counts,
+  had: Bundle,
+) -> Totals {
   var lost_rating = 0
   for id, count in taken {
     if count > 0 and id != item.product {
@@ -91,9 +111,11 @@ fn Totals.with_item(self, plan: Plan, item: Item, taken: Counts, had: Bundle) ->
     }
   }
 
+  goes_back = not item.picked.is_empty() and (taken.sum() == 0 or not is_sound(plan, order, item))
   Totals {
     ..self,
     missing_items: @missing_items + if taken.sum() == 0 { 1 } else { 0 },
+    put_back: @put_back + if goes_back { 1 } else { 0 },
     lost_rating: @lost_rating + lost_rating,
     changed_items: @changed_items + if taken == counts_of(plan.wave, had) { 0 } else { 1 },
   }
@@ -138,11 +160,11 @@ fn baskets(plan: Plan, at: Int, start: Map<Counts, Totals>) -> Map<(Counts, List
   for position, item in order.items {
     var next = Map<(Counts, List<Bool>), Totals>()
     for (left, supplied), totals in best {
-      for way in ways(plan.wave, plan.ratings, order, item, left) + [nothing] {
+      for (way, rest) in choices(plan, order, item, left) + [(nothing, left)] {
         keep_best(
           edit next,
-          (minus(left, way), supplied + [way != nothing]),
-          totals.with_item(plan, item, way, plan.before[at][position]),
+          (rest, supplied + [way != nothing]),
+          totals.with_item(plan, order, item, way, plan.before[at][position]),
         )
       }
     }
@@ -159,7 +181,7 @@ fn totals_of(plan: Plan, allocation: Allocation) -> Totals {
     if basket.any(bundle => bundle.is_empty()) { totals.incomplete_baskets += 1 }
     for position, item in plan.wave.orders[at].items {
       taken = counts_of(plan.wave, basket[position])
-      totals = totals.with_item(plan, item, taken, plan.before[at][position])
+      totals = totals.with_item(plan, plan.wave.orders[at], item, taken, plan.before[at][position])
     }
   }
 
@@ -174,21 +196,35 @@ fn pick_by_the_rules(plan: Plan) -> Counts {
     for position, bundle in plan.after[at] {
       if bundle.is_empty() { continue }
       taken = counts_of(plan.wave, bundle)
-      expect ways(plan.wave, plan.ratings, order, order.items[position], stock).has(taken)
-      stock = minus(stock, taken)
+      options = Map.of_pairs(choices(plan, order, order.items[position], stock))
+      expect options.has(taken)
+      stock = options[taken]
     }
   }
 
   stock
 }
 
+// Says whether a tied set lacks more of some product than is left.
+fn is_short(plan: Plan, order: Order, tie: Text?, left: Counts) -> Bool {
+  lacking = order.items.filter(item => item.tie == tie and not is_sound(plan, order, item))
+  tie is not none and any id, count in left { lacking.count(item => item.product == id) > count }
+}
+
 test "a plan keeps the rules, and wastes nothing that a shopper is waiting for" (seed: Int) {
-  plan = plan_wave(small_wave(seed, each(usual_sizes, far_apart_sizes)))
+  wave = small_wave(seed, each(usual_sizes, far_apart_sizes))
+  plan = plan_wave(each(wave, partly_picked(wave, seed)))
   left = pick_by_the_rules(plan)
   expect totals_of(plan, plan.after).incomplete_baskets
     <= totals_of(plan, plan.before).incomplete_baskets
   for at, order in plan.wave.orders {
     for position, item in order.items {
+      if is_sound(plan, order, item) {
+        expect plan.before[at][position] == item.picked
+        if plan.after[at][position].is_empty() { expect is_short(plan, order, item.tie, left) }
+        continue
+      }
+
       if plan.after[at][position].is_empty() and item.tie is none {
         expect ways(plan.wave, plan.ratings, order, item, left).is_empty()
       }
@@ -208,6 +244,19 @@ test "the search finds the best possible totals for 300 small waves" {
 
 test "the search finds the best possible totals for 100 small waves with very small packs" {
   plan = plan_wave(small_wave(each(0..100), far_apart_sizes))
+  expect totals_of(plan, plan.after) == best_possible(plan)
+}
+
+// Most items are tied, so that there's often a choice of which set to put back.
+fn small_wave_under_way(seed: Int) -> Wave {
+  var wave = small_wave(seed, if seed % 4 == 0 { far_apart_sizes } else { usual_sizes })
+  for edit order in wave.orders { order.items.push(Item { product: seed % 4, tie: "set" }) }
+
+  partly_picked(wave, seed)
+}
+
+test "the search finds the best possible totals for 300 small waves that are partly picked" {
+  plan = plan_wave(small_wave_under_way(each(0..300)))
   expect totals_of(plan, plan.after) == best_possible(plan)
 }
 

@@ -9,6 +9,7 @@ import ./offers { penalty_of }
 pub data Cost {
   incomplete_baskets: Int = 0,
   missing_items: Int = 0,
+  put_back: Int = 0,  // Only the sound items, since the wrong ones go back in any case.
   penalty: Int = 0,
   changed_items: Int = 0,  // Those that differ from the old allocation.
 }
@@ -26,6 +27,7 @@ pub fn Board.new(wave: Wave, needs: [Need], start: Allocation) -> Board {
   var missing = List.filled(wave.orders.size, 0)
   for need in needs { missing[need.order] += 1 }
 
+  sound_count = needs.sum(need => need.sound.count)
   var board = Board {
     bundles: List.filled(needs.size, Bundle()),
     left: wave.products.map(product => Int(product.stock)),
@@ -33,7 +35,8 @@ pub fn Board.new(wave: Wave, needs: [Need], start: Allocation) -> Board {
     missing,
     cost: Cost {
       incomplete_baskets: missing.count(count => count > 0),
-      missing_items: needs.size,
+      missing_items: needs.size + sound_count,
+      put_back: sound_count,
       changed_items: needs.count(need => not need.old_bundle.is_empty()),
     },
   }
@@ -84,8 +87,9 @@ fn Board.account_for(edit self, need: Need, id: NeedId, sign: Int) {
   @missing[need.order] -= sign
   if @missing[need.order] == 0 { @cost.incomplete_baskets -= 1 }
 
-  @cost.missing_items -= sign
-  @cost.penalty += sign * penalty_of(@bundles[id], need.offers)
+  @cost.missing_items -= sign * (1 + need.sound.count)
+  @cost.put_back -= sign * need.sound.count
+  @cost.penalty += sign * (penalty_of(@bundles[id], need.offers) + need.sound.penalty)
 }
 
 // The sound items stay as picked, unless the rest of their tied set is missing.

@@ -247,5 +247,5 @@ fn Mover.likely_loss(self, needs: Needs, holder: NeedId) -> Loss {
   }
 
   if @board.missing[need.order] == 0 { return :basket }
-  if needs.groups[need.group].needs.size > 1 { :tied_set } else { :item }
+  if needs.item_count(need.group) > 1 { :tied_set } else { :item }
 }

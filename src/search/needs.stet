@@ -3,7 +3,7 @@
 import ../allocation { Allocation, Bundle }
 import ../totes { may_stay }
 import ../wave { ProductId, Ratings, Wave }
-import ./offers { Offer, make_bundle, offers_for }
+import ./offers { Offer, make_bundle, offers_for, penalty_as_picked }
 
 pub type NeedId = Int
 pub type GroupId = Int
@@ -16,7 +16,13 @@ pub data Need {
   size: Int,
   offers: Frozen<List<Offer>>,
   old_bundle: Bundle,
+
+  // A group stands or falls as one, so its first need answers for its sound items.
+  sound: SoundItems = SoundItems {},
 }
+
+// The part of a tied set that's already in its tote, and goes back if the rest is left out.
+pub data SoundItems { count: Int = 0, penalty: Int = 0 }
 
 // Items that are supplied or left out as one: a tied set, or a single item with no tie.
 pub data Group {
@@ -34,9 +40,14 @@ pub fn Needs.of(wave: Wave, ratings: Ratings, before: Allocation) -> Needs {
   stock = wave.products.map(product => Int(product.stock))
   for at, order in wave.orders {
     needs.groups_by_order.push([])
-    var ties = Map<Text, GroupId>()
+    var ties = Map<Text, GroupId>(), sound_by_tie = Map<Text, SoundItems>()
     for position, item in order.items {
-      if may_stay(wave, ratings, order, item) { continue }
+      if may_stay(wave, ratings, order, item) {
+        edit sound = sound_by_tie.get_or_insert(item.tie else continue, SoundItems {})
+        sound.count += 1
+        sound.penalty += penalty_as_picked(ratings, item)
+        continue
+      }
 
       size = wave.products[item.product].size
       (offers, is_hopeless) = known_offers.get_or_insert_by(
@@ -64,6 +75,10 @@ pub fn Needs.of(wave: Wave, ratings: Ratings, before: Allocation) -> Needs {
         old_bundle: before[at][position],
       })
     }
+
+    for tie, sound in sound_by_tie {
+      if ties.get(tie) is some(group) { needs.all[needs.groups[group].needs[0]].sound = sound }
+    }
   }
 
   needs
@@ -71,6 +86,14 @@ pub fn Needs.of(wave: Wave, ratings: Ratings, before: Allocation) -> Needs {
 
 pub fn Needs.of_order(self, order: Int) -> List<NeedId> {
   @groups_by_order[order].flat_map(group => @groups[group].needs)
+}
+
+// How many items are put back if the group is left out.
+pub fn Needs.sound_count(self, group: GroupId) -> Int { @all[@groups[group].needs[0]].sound.count }
+
+// How many items are missing if the group is left out.
+pub fn Needs.item_count(self, group: GroupId) -> Int {
+  @groups[group].needs.size + @sound_count(group)
 }
 
 fn Needs.add_group(edit self, order: Int) -> GroupId {

@@ -1,7 +1,7 @@
 // What an item could be supplied with, and how smaller packs combine to make it up.
 import ../allocation { Bundle, Pick, is_within_pack_limit, max_packs, one_pack }
 import ../rules { may_pick }
-import ../wave { Item, Order, ProductId, Ratings, Wave }
+import ../wave { Item, Order, ProductId, Ratings, Score, Wave }
 
 // The penalty is 0 for the product that was ordered, and grows as the old module's score falls.
 pub data Offer { product: ProductId, size: Int, penalty: Int }
@@ -10,7 +10,7 @@ pub data Offer { product: ProductId, size: Int, penalty: Int }
 pub fn offers_for(wave: Wave, ratings: Ratings, order: Order, item: Item) -> List<Offer> {
   var penalties = Map<ProductId, Int>()
   if ratings.get(item.product) is some(scores) {
-    for product, score in scores { penalties[product] = 101 - score }
+    for product, score in scores { penalties[product] = penalty_for(score) }
   }
 
   penalties[item.product] = 0
@@ -23,6 +23,14 @@ pub fn offers_for(wave: Wave, ratings: Ratings, order: Order, item: Item) -> Lis
   }
 
   offers.sorted_by(offer => (offer.penalty, -offer.size, offer.product))
+}
+
+fn penalty_for(score: Score) -> Int { 101 - score }
+
+// A sound item's packs needn't be among the offers, since their shelves may be empty by now.
+pub fn penalty_as_picked(ratings: Ratings, item: Item) -> Int {
+  substitutes = item.picked.filter(pick => pick.product != item.product)
+  substitutes.map(pick => penalty_for(ratings[item.product][pick.product])).max() else 0
 }
 
 // A bundle is only as good as its worst pack.

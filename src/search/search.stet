@@ -21,13 +21,13 @@ table Stage | steps_per_problem: Int {
   changes   | 40
 }
 
-fn Stage.rank(self, cost: Cost) -> (Int, Int, Int, Int) {
+fn Stage.rank(self, cost: Cost) -> (Int, Int, Int, Int, Int) {
   match self {
-    :baskets => (cost.incomplete_baskets, 0, 0, 0)
-    :items => (cost.incomplete_baskets, cost.missing_items, 0, 0)
-    :ratings => (cost.incomplete_baskets, cost.missing_items, cost.penalty, 0)
+    :baskets => (cost.incomplete_baskets, 0, 0, 0, 0)
+    :items => (cost.incomplete_baskets, cost.missing_items, 0, 0, 0)
+    :ratings => (cost.incomplete_baskets, cost.missing_items, cost.put_back, cost.penalty, 0)
     :all_aims | :changes =>
-      (cost.incomplete_baskets, cost.missing_items, cost.penalty, cost.changed_items)
+      (cost.incomplete_baskets, cost.missing_items, cost.put_back, cost.penalty, cost.changed_items)
   }
 }
 

@@ -53,11 +53,13 @@ fn try_to_complete(needs: Needs, edit board: Board, edit spare: [Int], order: In
   board.keep()
 }
 
-// Takes overdrawn products back from these orders: single items before tied sets, and later
-// shoppers before earlier ones.
+// Takes overdrawn products back from these orders: single items before tied sets, sets with less
+// to put back before those with more, and later shoppers before earlier ones.
 fn cover_overdrafts(needs: Needs, edit board: Board, orders: [Int]) {
   groups = orders.flat_map(order => needs.groups_by_order[order])
-  for group in groups.sorted_by(group => (needs.groups[group].needs.size, -group)) {
+  for group in groups.sorted_by(
+    group => (needs.item_count(group), needs.sound_count(group), -group)
+  ) {
     ids = needs.groups[group].needs
     if ids.any(id => board.bundles[id].any(pick => board.left[pick.product] < 0)) {
       for id in ids { board.give(needs.all, id, []) }
