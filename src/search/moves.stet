@@ -11,6 +11,10 @@ import ./offers { Offer, make_bundle, penalty_of, size_to_beat }
 // A move has at most this many tries to find a holder who'd lose little.
 const max_holder_samples = 12
 
+// For a set that's partly picked, each of those tries may compare this many holders' totes.
+const max_totes_compared = 64
+const totes_per_step = 16
+
 // A move offers each freed product to at most this many of the groups that wait for it.
 const max_waiting_samples = 4
 
@@ -178,7 +182,7 @@ fn Mover.seize(edit self, needs: Needs, id: NeedId, offers: [Offer]) -> Bool {
   while not @take_from_shelves(needs, id, offers) {
     on_shelves = offers.sum(offer => @board.left[offer.product])
     if on_shelves >= max_packs { return @seize_larger(needs, id, offers) }
-    if not @displace(needs, offers) { return false }
+    if not @displace(needs, id, offers) { return false }
   }
 
   true
@@ -195,14 +199,22 @@ fn Mover.seize_larger(edit self, needs: Needs, id: NeedId, offers: [Offer]) -> B
     @work += 2 * (1 + offers.size / entries_per_step)
     too_small = size_to_beat(offers, @board.left)
     larger = offers.filter(offer => offer.size > too_small)
-    if not @displace(needs, larger, is_sharing) { return false }
+    if not @displace(needs, id, larger, is_sharing) { return false }
     if @take_from_shelves(needs, id, preferred) { return true }
   }
 }
 
 // Takes the packs from one holder of an offered product. Returns false if there's no holder.
-fn Mover.displace(edit self, needs: Needs, offers: [Offer], is_sharing: Bool = false) -> Bool {
-  holder = @choose_holder(needs, offers, is_sharing) else return false
+fn Mover.displace(
+  edit self,
+  needs: Needs,
+  taker: NeedId,
+  offers: [Offer],
+  is_sharing: Bool = false,
+) -> Bool {
+  // In a long queue, few of the holders may have less to put back than the taker has.
+  totes = if items_at_stake(needs, taker) > 0 and @rng.chance(0.5) { max_totes_compared } else { 1 }
+  holder = @choose_holder(needs, offers, is_sharing, totes) else return false
   @release(needs, holder)
   @displaced.push(holder)
   true
@@ -214,26 +226,49 @@ fn Mover.release(edit self, needs: Needs, id: NeedId) {
   @board.give(needs.all, id, [])
 }
 
-// Samples the holders of the offered products, and returns the one who'd lose least. If the
-// packs are to be shared, a tie goes to whoever holds the largest amount.
-fn Mover.choose_holder(edit self, needs: Needs, offers: [Offer], is_sharing: Bool) -> NeedId? {
+// Samples the holders of the offered products, and returns the one who'd lose least. A tie
+// goes to whoever has least to put back, and then, if the packs are to be shared, to whoever holds
+// the largest amount.
+fn Mover.choose_holder(
+  edit self,
+  needs: Needs,
+  offers: [Offer],
+  is_sharing: Bool,
+  totes: Int,
+) -> NeedId? {
   held = offers.filter(offer => not @board.holders[offer.product].is_empty())
   if held.is_empty() { return none }
 
   samples = List.filled_by(1 + @rng.below(max_holder_samples), _ => {
     offer = held[@rng.below(held.size)]
-    holders = @board.holders[offer.product]
-    (holders.key_at(@rng.below(holders.size)), offer)
+    (@draw_holder(needs, offer.product, totes), offer)
   })
 
   for (holder, _) in samples { @work += needs.all[holder].offers.size / entries_per_step }
   (chosen, _) = try samples.min_by(((holder, offer)) => {
     shared = if is_sharing { offer.size * @board.packs_held(holder, offer.product) } else { 0 }
-    (Int(@likely_loss(needs, holder)), -shared)
+    (Int(@likely_loss(needs, holder)), items_at_stake(needs, holder), -shared)
   })
 
   chosen
 }
+
+// Draws up to this many holders of the product, and returns the one with least to put back.
+fn Mover.draw_holder(edit self, needs: Needs, product: ProductId, totes: Int) -> NeedId {
+  holders = @board.holders[product]
+  count = min(totes, holders.size)
+  @work += count / totes_per_step
+  var best = holders.key_at(@rng.below(holders.size))
+  for _ in 1..count {
+    other = holders.key_at(@rng.below(holders.size))
+    if items_at_stake(needs, other) < items_at_stake(needs, best) { best = other }
+  }
+
+  best
+}
+
+// How many sound items are put back if this one is left out.
+fn items_at_stake(needs: Needs, id: NeedId) -> Int { needs.sound_count(needs.all[id].group) }
 
 // From least to most.
 type Loss = nothing | substitution | item | tied_set | basket | this_move

@@ -3,7 +3,7 @@ import ../legacy { old_allocation, old_ratings }
 import ../plan { plan_wave }
 import ../rules { check_items, check_stock, may_pick }
 import ../ties { check_ties }
-import ../samples { busy_wave, far_apart_sizes, order, order_of, tied, usual_sizes, yogurt }
+import ../samples { busy_wave, far_apart_sizes, order, order_of, picked, tied, usual_sizes, yogurt }
 import ../wave { Item, Order, Product }
 
 fn allocate(products: [Product], orders: [Order]) -> Allocation {
@@ -67,6 +67,24 @@ test "where nothing can be gained, the earlier shoppers keep what they had" {
   tub = one_pack(0)
   expect allocate([yogurt(500, 3)], List.filled(6, order([0])))
     == [[tub], [tub], [tub], [[]], [[]], [[]]]
+}
+
+test "in a queue for the rest of a set, those with the most in their totes are served" {
+  // Half of the shoppers can be served. The later ones have more of their three boxes picked.
+  quarter = each(1, 50)
+  box = tied(0)
+  orders = List.filled_by(4 * quarter, at => {
+    order_of(
+      List.filled_by(3, n => if n < at / quarter { picked(box, [0]) } else { box }) + [tied(1)]
+    )
+  })
+
+  after = allocate(
+    [Product { ..yogurt(500, 9999), category: "shells" }, yogurt(500, 2 * quarter)],
+    orders,
+  )
+  expect after.map(basket => is_complete(basket))
+    == List.filled_by(4 * quarter, at => at >= 2 * quarter)
 }
 
 // Shares out a shelf of tubs. Two more shoppers gain by a swap of creams, so that the search can't
