@@ -1,5 +1,6 @@
 // These tests call the real Go module.
-import ./samples { busy_wave, order, order_of, tied, yogurt }
+import ./samples { busy_wave, order, order_of, partly_picked, tied, yogurt }
+import ./totes { may_stay, still_due, with_sound_items }
 import ./wave { Item }
 
 fn score(other: Product, wanted: Product = yogurt(500, 0)) -> Int? {
@@ -90,17 +91,18 @@ fn first_choice(wave: Wave, ratings: Ratings, order: Order, item: Item, left: [I
   try usable.min_by(id => (-scores[id], id))
 }
 
-test "the old allocation is the same as serving each item in turn" (seed: Int) {
-  wave = busy_wave(seed)
+test "the old allocation is the same as serving each item that's due in turn" (seed: Int) {
+  wave = each(busy_wave(seed), partly_picked(busy_wave(seed), seed))
   ratings = old_ratings(wave)
   var left = wave.products.map(product => Int(product.stock))
   expected = wave.orders.map(order => order.items.map(item => {
+    if may_stay(wave, ratings, order, item) { return item.picked }
     id = first_choice(wave, ratings, order, item, left) else return Bundle()
     left[id] -= 1
     one_pack(id)
   }))
 
-  expect old_allocation(wave) == expected
+  expect with_sound_items(wave, ratings, old_allocation(still_due(wave, ratings))) == expected
 }
 
 test "a product is rated in a large catalog as it is by itself" (seed: Int) {

@@ -2,8 +2,12 @@ import ../allocation { Basket, Pick, complete_baskets, is_complete, one_pack }
 import ../legacy { old_allocation, old_ratings }
 import ../plan { plan_wave }
 import ../rules { check_items, check_stock, may_pick }
+import ../sound_items { check_sound_items }
 import ../ties { check_ties }
-import ../samples { busy_wave, far_apart_sizes, order, order_of, picked, tied, usual_sizes, yogurt }
+import ../totes { may_stay, still_due, with_sound_items }
+import ../samples {
+  busy_wave, far_apart_sizes, order, order_of, partly_picked, picked, tied, usual_sizes, yogurt,
+}
 import ../wave { Item, Order, Product }
 
 fn allocate(products: [Product], orders: [Order]) -> Allocation {
@@ -173,19 +177,37 @@ test "leftovers are used until nobody can gain from them" {
   expect mover.board.allocation(wave, needs.all) == [[one_pack(0)], [one_pack(1)], [one_pack(2)]]
 }
 
-// The low limit leaves the search as short of steps as it is on a huge wave.
+fn any_busy_wave(seed: Int) -> Wave {
+  wave = busy_wave(seed, each(usual_sizes, far_apart_sizes))
+  each(wave, partly_picked(wave, seed))
+}
+
+// Checks the rules on the whole wave, and returns what's still due and what that's given. The low
+// limit leaves the search as short of steps as it is on a huge wave.
+fn search_in_haste(wave: Wave, ratings: Ratings) -> (Wave, Allocation) {
+  due = still_due(wave, ratings)
+  before = with_sound_items(wave, ratings, old_allocation(due))
+  after = reallocate(wave, ratings, before, problem_limit: 1)
+  expect check_items(wave, ratings, after) and check_stock(wave, ratings, after)
+  expect check_ties(wave, after) and check_sound_items(wave, ratings, after)
+  expect complete_baskets(after) >= complete_baskets(before)
+
+  var given = List.filled(wave.orders.size, List<Bundle>())
+  for at, shopper in wave.orders {
+    for position, item in shopper.items {
+      if not may_stay(wave, ratings, shopper, item) { given[at].push(after[at][position]) }
+    }
+  }
+
+  (due, given)
+}
+
 test "a search that's short of steps keeps the rules, and leaves nothing useful behind" (
   seed: Int,
 ) {
-  wave = busy_wave(seed, each(usual_sizes, far_apart_sizes))
-  ratings = old_ratings(wave)
-  before = old_allocation(wave)
-  after = reallocate(wave, ratings, before, problem_limit: 1)
-  expect check_stock(wave, ratings, after)
-    and check_items(wave, ratings, after)
-    and check_ties(wave, after)
-  expect complete_baskets(after) >= complete_baskets(before)
-
+  whole = any_busy_wave(seed)
+  ratings = old_ratings(whole)
+  (wave, after) = search_in_haste(whole, ratings)
   left = left_after(wave, after)
   for at, shopper in wave.orders {
     for position, item in shopper.items {
@@ -220,9 +242,9 @@ fn usable_amount(wave: Wave, ratings: Ratings, shopper: Order, item: Item, packs
 }
 
 test "no basket is incomplete for want of packs that no complete basket uses" (seed: Int) {
-  wave = busy_wave(seed, each(usual_sizes, far_apart_sizes))
-  ratings = old_ratings(wave)
-  after = reallocate(wave, ratings, old_allocation(wave), problem_limit: 1)
+  whole = any_busy_wave(seed)
+  ratings = old_ratings(whole)
+  (wave, after) = search_in_haste(whole, ratings)
   complete = after.filter(basket => is_complete(basket))
   for at, shopper in wave.orders {
     var missing = List<Item>()
@@ -243,8 +265,8 @@ test "no basket is incomplete for want of packs that no complete basket uses" (s
 }
 
 test "no shoppers could all get what they ordered by passing their substitutes around" (seed: Int) {
-  wave = busy_wave(seed, each(usual_sizes, far_apart_sizes))
-  after = reallocate(wave, old_ratings(wave), old_allocation(wave), problem_limit: 1)
+  whole = any_busy_wave(seed)
+  (wave, after) = search_in_haste(whole, old_ratings(whole))
   var substitutions = Set<(Int, Int)>()
   for at, shopper in wave.orders {
     for position, item in shopper.items {
