@@ -1,5 +1,7 @@
 #!/usr/bin/env python3
 """Runs the built program on large waves, and checks the rules on the report that it prints."""
+import copy
+import hashlib
 import json
 import os
 import random
@@ -126,7 +128,7 @@ def pick_in_arrival_order(picker, order, line, cell):
 def check(wave, report):
     """Picks the wave both ways, as the report says. Returns the old and new counts of complete baskets."""
     changes, totals, *setbacks = report.split("\n\n")
-    rows = [re.split("  +", row) for row in changes.splitlines()[2:]]
+    rows = read_table(changes)
     cells = {(order, ordered): (pick, old_pick) for order, ordered, pick, old_pick in rows}
     assert len(cells) == len(rows)
 
@@ -174,6 +176,105 @@ def check(wave, report):
     return complete
 
 
+def read_table(section):
+    return [re.split("  +", row) for row in section.splitlines()[2:]]
+
+
+def half_picked(wave, report):
+    """Every other aisle is picked as the report says, with a few slips. Then 20 shelves turn out to be empty."""
+    wave, rng = copy.deepcopy(wave), random.Random(2)
+    products = {each["sku"]: each for each in wave["products"]}
+    cells = {(order, ordered): pick for order, ordered, pick, _ in read_table(report.split("\n\n")[0])}
+    waiting = [each for each in wave["products"] if int(each["category"][1:]) % 2]
+    aisles_left = {each["category"] for each in waiting}
+    for order in wave["orders"]:
+        for line in order["lines"]:
+            if products[line["sku"]]["category"] in aisles_left:
+                continue
+            ordered = f"{line['quantity']} x {line['sku']}"
+            line["picked"], item = [], []
+            for count, sku in re.findall(r"(\d+) x (\w+)", cells.get((order["id"], ordered), ordered)):
+                for _ in range(int(count)):
+                    products[sku]["stock"] -= 1
+                    item.append(sku)
+                    if sum(products[each]["size"] for each in item) >= products[line["sku"]]["size"]:
+                        slip = [f"p{int(line['sku'][1:]) ^ 1}"] * rng.choice([1, 2])
+                        line["picked"].append(slip if rng.random() < 0.01 else item)
+                        item = []
+            del line["picked"][line["quantity"]:]
+    for each in rng.sample(waiting, 20):
+        each["stock"] = 0
+    return wave
+
+
+def find_fault(picker, order, line, packs):
+    sizes = sorted(picker.products[sku]["size"] for sku in packs)
+    if any(set(picker.products[sku]["contains"]) & set(order["exclude"]) for sku in set(packs) - {line["sku"]}):
+        return "excluded"
+    if set(packs) - picker.acceptable(order, line):
+        return "not accepted"
+    if sum(sizes) < picker.size_of(line):
+        return "too little"
+    if len(sizes) > 6 or sum(sizes[1:]) >= picker.size_of(line):
+        return "too many packs"
+
+
+def check_second_run(wave, report):
+    """Puts back and picks as the report says. Returns the reasons that it gives for putting things back."""
+    put_back, changes, totals, *_ = report.split("\n\n")
+    cells = {(order, due.split()[-1]): (due, pick, old_pick) for order, due, pick, old_pick in read_table(changes)}
+    left_out = {(order, tie) for (order, _), row in cells.items() for tie in re.findall(r"tie: (\w+)", row[1])}
+
+    old, new, expected, lacking, emptied = Picker(wave), Picker(wave), [], defaultdict(Counter), set()
+    for order in wave["orders"]:
+        for line in order["lines"]:
+            tied_set, sound, is_put_back = (order["id"], line.get("tie")), 0, False
+            for packs in line.get("picked", []):
+                fault = find_fault(new, order, line, packs)
+                sound += not fault
+                if fault or tied_set in left_out:
+                    is_put_back = True
+                    counts = Counter(sorted(packs, key=lambda sku: int(sku[1:])))
+                    listed = ", ".join(f"{count} x {sku}" for sku, count in counts.items())
+                    expected.append([order["id"], line["sku"], listed, fault or f"tie: {line['tie']}"])
+
+            unpicked = line["quantity"] - sound
+            due = line["quantity"] if tied_set in left_out else unpicked
+            as_ordered = f"{due} x {line['sku']}"
+            assert (order["id"], line["sku"]) in cells or not is_put_back, (order["id"], line)
+            heading, pick, old_pick = cells.pop((order["id"], line["sku"]), (as_ordered,) * 3)
+            assert heading == as_ordered, (order["id"], line)
+            _, gaps = new.pick(order, line | dict(quantity=due), pick)
+            if "tie" in line:
+                assert gaps == (due if tied_set in left_out else 0), (order["id"], pick)
+            if tied_set in left_out and sound:
+                # The old allocation keeps these items, so they don't come from its shelves.
+                emptied.add(tied_set)
+                for packs in line["picked"]:
+                    for sku in packs:
+                        old.left[sku] += not find_fault(new, order, line, packs)
+            old.pick(order, line | dict(quantity=due), old_pick)
+            lacking[tied_set][line["sku"]] += unpicked
+
+    assert not cells, cells
+    assert read_table(put_back) == expected
+    for tied_set in emptied:
+        assert any(count > new.left[sku] for sku, count in lacking[tied_set].items()), tied_set
+    complete = [len(wave["orders"]) - len(picker.incomplete) for picker in (old, new)]
+    assert list(map(int, re.findall(r"\d+", totals))) == [*complete, old.missing, new.missing]
+    assert complete[1] > complete[0]
+    return {row[-1].split(":")[0] for row in expected}
+
+
+def queue_for_salsa():
+    """There's salsa for half of 5,000 shoppers, and it's the later half whose shells are picked."""
+    return dict(
+        products=[product("shells", "shells", 1, 2500), product("salsa", "dip", 1, 2500)],
+        orders=[dict(id=f"o{n}", lines=[dict(sku="shells", tie="tacos", picked=[["shells"]] * (n >= 2500)),
+                                        dict(sku="salsa", tie="tacos")]) for n in range(5000)],
+    )
+
+
 busy, storm, largest, queue = busy_day(), busy_day(short_products=2400), largest_quantities(), long_queue()
 sachets = busy_day(sizes=(4, 30, 100, 150, 500, 1000))
 with ThreadPoolExecutor() as pool:
@@ -191,3 +292,15 @@ assert after >= before * 1.2
 assert check(largest, largest_report) == (0, 101)
 assert check(queue, queue_report) == (5001, 5003)
 assert "No longer complete" not in queue_report
+
+# Rule 9: these are the digests of what the program printed before lines could have `picked`.
+reports = [busy_report, storm_report, sachets_report, largest_report, queue_report]
+assert [hashlib.sha256(report.encode()).hexdigest()[:12] for report in reports] == [
+    "f71595c6d5af", "fbc25c388999", "6789c2ba3838", "9fdaf856c4a6", "79c9490c6676"]
+
+under_way = half_picked(busy, busy_report)
+with ThreadPoolExecutor() as pool:
+    second_report, salsa_report = pool.map(run, [under_way, queue_for_salsa()])
+
+assert check_second_run(under_way, second_report) == {"excluded", "not accepted", "too little", "too many packs", "tie"}
+assert "Put back" not in salsa_report

@@ -56,6 +56,15 @@ def sugar(kinds, stock, bag_size, shoppers, quantity):
         orders=[dict(id=f"o{n}", lines=[dict(sku="bag", quantity=quantity)]) for n in range(shoppers)])
 
 
+def partly_picked(wave, packs, share):
+    """Puts these packs in the tote for a share of each line's rolls."""
+    for order in wave["orders"]:
+        for line in order["lines"]:
+            if line["sku"] == "roll0":
+                line["picked"] = [packs] * round(line["quantity"] * share)
+    return wave
+
+
 def finishes(wave):
     run = subprocess.run([os.environ["PROGRAM"], "-"], input=json.dumps(wave), text=True, stdout=subprocess.PIPE)
     return run.returncode == 0 and "Complete baskets" in run.stdout
@@ -72,6 +81,14 @@ waves = {
 # Few or many substitutes, small or huge orders, with or without ties and a shortage.
 for shape in itertools.product([1, 1000], [3, 60000], [False, True], [10000, 60000]):
     waves["kinds {}, quantity {}, tied {}, stock {}".format(*shape)] = rolls_and_milk(*shape)
+
+# The same shapes with two thirds picked. The shelves have enough for only half of the rest.
+for kinds, quantity, tied in itertools.product([1, 1000], [3, 60000], [False, True]):
+    waves[f"partly picked: kinds {kinds}, quantity {quantity}, tied {tied}"] = partly_picked(
+        rolls_and_milk(kinds, quantity, tied, 10000), [f"roll{kinds - 1}"], 2 / 3)
+
+waves["the longest line, all picked wrongly"] = partly_picked(one_line(2000, quantity=65535), ["roll1"] * 7, 1)
+waves["one item of a million packs"] = partly_picked(one_line(2000, quantity=1), ["roll1", "roll2"] * 500000, 1)
 
 with ThreadPoolExecutor(os.cpu_count()) as pool:
     failed = [name for name, finished in zip(waves, pool.map(finishes, waves.values())) if not finished]
