@@ -27,7 +27,7 @@ pub fn Board.new(wave: Wave, needs: [Need], start: Allocation) -> Board {
   var missing = List.filled(wave.orders.size, 0)
   for need in needs { missing[need.order] += 1 }
 
-  sound_count = needs.sum(need => need.sound.count)
+  sound_count = needs.sum(need => if need.leads_group { need.sound.count } else { 0 })
   var board = Board {
     bundles: List.filled(needs.size, Bundle()),
     left: wave.products.map(product => Int(product.stock)),
@@ -87,9 +87,13 @@ fn Board.account_for(edit self, need: Need, id: NeedId, sign: Int) {
   @missing[need.order] -= sign
   if @missing[need.order] == 0 { @cost.incomplete_baskets -= 1 }
 
-  @cost.missing_items -= sign * (1 + need.sound.count)
-  @cost.put_back -= sign * need.sound.count
-  @cost.penalty += sign * (penalty_of(@bundles[id], need.offers) + need.sound.penalty)
+  @cost.missing_items -= sign
+  @cost.penalty += sign * penalty_of(@bundles[id], need.offers)
+  if need.leads_group {
+    @cost.missing_items -= sign * need.sound.count
+    @cost.put_back -= sign * need.sound.count
+    @cost.penalty += sign * need.sound.penalty
+  }
 }
 
 // The sound items stay as picked, unless the rest of their tied set is missing.

@@ -213,7 +213,7 @@ fn Mover.displace(
   is_sharing: Bool = false,
 ) -> Bool {
   // In a long queue, few of the holders may have less to put back than the taker has.
-  totes = if items_at_stake(needs, taker) > 0 and @rng.chance(0.5) { max_totes_compared } else { 1 }
+  totes = if needs.all[taker].sound.count > 0 and @rng.chance(0.5) { max_totes_compared } else { 1 }
   holder = @choose_holder(needs, offers, is_sharing, totes) else return false
   @release(needs, holder)
   @displaced.push(holder)
@@ -247,7 +247,7 @@ fn Mover.choose_holder(
   for (holder, _) in samples { @work += needs.all[holder].offers.size / entries_per_step }
   (chosen, _) = try samples.min_by(((holder, offer)) => {
     shared = if is_sharing { offer.size * @board.packs_held(holder, offer.product) } else { 0 }
-    (Int(@likely_loss(needs, holder)), items_at_stake(needs, holder), -shared)
+    (Int(@likely_loss(needs, holder)), needs.all[holder].sound.count, -shared)
   })
 
   chosen
@@ -261,14 +261,11 @@ fn Mover.draw_holder(edit self, needs: Needs, product: ProductId, totes: Int) ->
   var best = holders.key_at(@rng.below(holders.size))
   for _ in 1..count {
     other = holders.key_at(@rng.below(holders.size))
-    if items_at_stake(needs, other) < items_at_stake(needs, best) { best = other }
+    if needs.all[other].sound.count < needs.all[best].sound.count { best = other }
   }
 
   best
 }
-
-// How many sound items are put back if this one is left out.
-fn items_at_stake(needs: Needs, id: NeedId) -> Int { needs.sound_count(needs.all[id].group) }
 
 // From least to most.
 type Loss = nothing | substitution | item | tied_set | basket | this_move
@@ -282,5 +279,5 @@ fn Mover.likely_loss(self, needs: Needs, holder: NeedId) -> Loss {
   }
 
   if @board.missing[need.order] == 0 { return :basket }
-  if needs.item_count(need.group) > 1 { :tied_set } else { :item }
+  if needs.groups[need.group].needs.size > 1 or need.sound.count > 0 { :tied_set } else { :item }
 }

@@ -16,9 +16,8 @@ pub data Need {
   size: Int,
   offers: Frozen<List<Offer>>,
   old_bundle: Bundle,
-
-  // A group stands or falls as one, so its first need answers for its sound items.
-  sound: SoundItems = SoundItems {},
+  sound: SoundItems = SoundItems {},  // Its group's. They're here since each move looks at many.
+  leads_group: Bool,  // A group stands or falls as one, so only this need accounts for those.
 }
 
 // The part of a tied set that's already in its tote, and goes back if the rest is left out.
@@ -73,11 +72,13 @@ pub fn Needs.of(wave: Wave, ratings: Ratings, before: Allocation) -> Needs {
         size,
         offers,
         old_bundle: before[at][position],
+        leads_group: needs.groups[group].needs.size == 1,
       })
     }
 
     for tie, sound in sound_by_tie {
-      if ties.get(tie) is some(group) { needs.all[needs.groups[group].needs[0]].sound = sound }
+      group = ties.get(tie) else continue  // The set lacks nothing, so it stays.
+      for id in needs.groups[group].needs { needs.all[id].sound = sound }
     }
   }
 
@@ -86,14 +87,6 @@ pub fn Needs.of(wave: Wave, ratings: Ratings, before: Allocation) -> Needs {
 
 pub fn Needs.of_order(self, order: Int) -> List<NeedId> {
   @groups_by_order[order].flat_map(group => @groups[group].needs)
-}
-
-// How many items are put back if the group is left out.
-pub fn Needs.sound_count(self, group: GroupId) -> Int { @all[@groups[group].needs[0]].sound.count }
-
-// How many items are missing if the group is left out.
-pub fn Needs.item_count(self, group: GroupId) -> Int {
-  @groups[group].needs.size + @sound_count(group)
 }
 
 fn Needs.add_group(edit self, order: Int) -> GroupId {

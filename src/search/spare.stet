@@ -57,9 +57,13 @@ fn try_to_complete(needs: Needs, edit board: Board, edit spare: [Int], order: In
 // to put back before those with more, and later shoppers before earlier ones.
 fn cover_overdrafts(needs: Needs, edit board: Board, orders: [Int]) {
   groups = orders.flat_map(order => needs.groups_by_order[order])
-  for group in groups.sorted_by(
-    group => (needs.item_count(group), needs.sound_count(group), -group)
-  ) {
+  in_turn = groups.sorted_by(group => {
+    ids = needs.groups[group].needs
+    sound_count = needs.all[ids[0]].sound.count
+    (ids.size + sound_count, sound_count, -group)
+  })
+
+  for group in in_turn {
     ids = needs.groups[group].needs
     if ids.any(id => board.bundles[id].any(pick => board.left[pick.product] < 0)) {
       for id in ids { board.give(needs.all, id, []) }
