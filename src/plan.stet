@@ -1,7 +1,10 @@
 // A new allocation beside the old one. Only a Plan can be reported, and no Plan breaks a rule.
 import ./allocation { Allocation, complete_baskets }
 import ./legacy { old_allocation, old_ratings }
-import ./rules { check_items, check_stock, is_within_stock, suits_shoppers }
+import ./rules {
+  check_items, check_stock, is_within_stock, packs_in, promised, promised_covers_each_item,
+  suits_shoppers,
+}
 import ./search/search { reallocate }
 import ./sound_items { check_sound_items, keeps_sound_items }
 import ./ties { check_ties, keeps_all_ties }
@@ -38,8 +41,18 @@ pub proof fn nobody_gets_what_they_excluded(plan: Plan, order: Size, item: Size,
 // The harm behind rule 1: nobody is sent to an empty shelf.
 pub proof fn nothing_is_picked_from_an_empty_shelf(plan: Plan, order: Size, item: Size) {
   require order < plan.wave.orders.size and item < plan.wave.orders[order].items.size
-  claim plan.after[order][item] == plan.wave.orders[order].items[item].picked
+
+  spec shopper = plan.wave.orders[order]
+  claim is_sound(plan.wave, plan.ratings, shopper, shopper.items[item])
     or every pick in plan.after[order][item] { plan.wave.products[pick.product].stock > 0 }
+
+  if not is_sound(plan.wave, plan.ratings, shopper, shopper.items[item]) {
+    prove every id, _ in plan.wave.products {
+      packs_in(plan.after[order][item], id) <= promised(plan.wave, plan.ratings, plan.after, id)
+    } by {
+      promised_covers_each_item(plan.wave, plan.ratings, plan.after, order, item, id)
+    }
+  }
 }
 
 // The harm behind rule 6: nobody opens their bag to find a heap of sachets in place of one item.

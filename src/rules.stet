@@ -18,6 +18,8 @@ spec fn packs_to_fetch(
   basket: [Bundle],
   product: Int,
 ) -> Int {
+  claim result >= 0
+
   range_list(0, basket.size).sum(at => {
     if order.items.get(at) is some(item) and is_sound(wave, ratings, order, item) {
       0
@@ -35,6 +37,25 @@ pub spec fn promised(wave: Wave, ratings: Ratings, allocation: [Basket], product
       0
     }
   })
+}
+
+pub proof fn promised_covers_each_item(
+  wave: Wave,
+  ratings: Ratings,
+  allocation: Allocation,
+  at: Size,
+  position: Size,
+  product: Int,
+) {
+  require at < wave.orders.size and position < wave.orders[at].items.size
+  require at < allocation.size and position < allocation[at].size
+  require not is_sound(wave, ratings, wave.orders[at], wave.orders[at].items[position])
+  claim packs_in(allocation[at][position], product) <= promised(wave, ratings, allocation, product)
+
+  prove range_list(0, allocation[at].size)[position] == position
+  prove packs_in(allocation[at][position], product)
+    <= packs_to_fetch(wave, ratings, wave.orders[at], allocation[at], product)
+  prove range_list(0, allocation.size)[at] == at
 }
 
 pub spec fn is_within_stock(wave: Wave, ratings: Ratings, allocation: Allocation) -> Bool {

@@ -50,23 +50,50 @@ pub spec fn keeps_sound_items(wave: Wave, ratings: Ratings, allocation: Allocati
 }
 
 pub fn check_sound_items(wave: Wave, ratings: Ratings, allocation: Allocation) -> Bool {
+  require allocation.size == wave.orders.size
+  require every at, order in wave.orders { allocation[at].size == order.items.size }
   claim result == keeps_sound_items(wave, ratings, allocation)
 
   totals = count_promised(wave, ratings, allocation)
-  for at, order in wave.orders {
-    short = short_ties(wave, ratings, order, totals)
-    for position, item in order.items {
-      bundle = allocation[at][position]
-      if bundle == item.picked or not may_stay(wave, ratings, order, item) { continue }
-      if not (bundle.is_empty() and item.tie is some(tie) and short.has(tie)) { return false }
-    }
+  every at in 0..wave.orders.size { check_tote(wave, ratings, allocation, at, totals) }
+}
+
+fn check_tote(
+  wave: Wave,
+  ratings: Ratings,
+  allocation: Allocation,
+  at: Int,
+  totals: [Int],
+) -> Bool {
+  require 0 <= at < wave.orders.size and allocation.size == wave.orders.size
+  require allocation[at].size == wave.orders[at].items.size
+  proved require totals.size == wave.products.size
+  proved require every id, total in totals { total == promised(wave, ratings, allocation, id) }
+  claim result == keeps_tote(wave, ratings, allocation, at)
+
+  order = wave.orders[at]
+  basket = allocation[at]
+  short = short_ties(wave, ratings, order, totals)
+  prove every tie: Text {
+    short.has(tie) == is_short(wave, ratings, allocation, order, tie)
   }
 
-  true
+  every position, item in order.items {
+    basket[position] == item.picked
+      or not may_stay(wave, ratings, order, item)
+      or (basket[position].is_empty() and item.tie is some(tie) and short.has(tie))
+  }
 }
 
 // Returns the ties that lack more of some product than these totals leave on the shelves.
 fn short_ties(wave: Wave, ratings: Ratings, order: Order, totals: [Int]) -> Set<Text> {
+  require totals.size == wave.products.size
+  claim every tie: Text {
+    result.has(tie) == any id, product in wave.products {
+      lacking(wave, ratings, order, order.items, tie, id) > max(product.stock - totals[id], 0)
+    }
+  }
+
   var short = Set<Text>()
   for (tie, id), count in count_lacking(wave, ratings, order) {
     if count > wave.products[id].stock - totals[id] { short.add(tie) }
@@ -76,6 +103,13 @@ fn short_ties(wave: Wave, ratings: Ratings, order: Order, totals: [Int]) -> Set<
 }
 
 fn count_lacking(wave: Wave, ratings: Ratings, order: Order) -> Map<(Text, ProductId), Int> {
+  claim every _, count in result { count > 0 }
+  claim every tie: Text {
+    every id: ProductId {
+      (result.get((tie, id)) else 0) == lacking(wave, ratings, order, order.items, tie, id)
+    }
+  }
+
   var counts = Map<(Text, ProductId), Int>()
   for item in order.items {
     if item.tie is some(tie) and not may_stay(wave, ratings, order, item) {

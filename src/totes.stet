@@ -70,6 +70,19 @@ pub fn may_stay(wave: Wave, ratings: Ratings, order: Order, item: Item) -> Bool 
   not item.picked.is_empty() and find_fault(wave, ratings, order, item) is none
 }
 
+// The harm behind a fault: nobody is made to put back just what was ordered, whatever the
+// shopper's exclusions and the ratings say.
+pub proof fn what_was_ordered_is_never_wrong(
+  wave: Wave,
+  ratings: Ratings,
+  order: Order,
+  item: Item,
+) {
+  require item.product < wave.products.size
+  require item.picked is [pick] and pick.product == item.product and pick.count == 1
+  claim is_sound(wave, ratings, order, item)
+}
+
 spec fn due_items(wave: Wave, ratings: Ratings, order: Order, items: [Item]) -> [Item] {
   items.filter(item => not is_sound(wave, ratings, order, item))
 }
@@ -103,13 +116,25 @@ spec fn is_joined_basket(
   served: Basket,
   basket: Basket,
 ) -> Bool {
-  basket.size == order.items.size and every at, item in order.items {
-    if is_sound(wave, ratings, order, item) {
-      basket[at] == item.picked
+  basket.size == order.items.size
+    and every at in 0..basket.size { is_joined_at(wave, ratings, order, served, basket, at) }
+}
+
+spec fn is_joined_at(
+  wave: Wave,
+  ratings: Ratings,
+  order: Order,
+  served: Basket,
+  basket: Basket,
+  at: Int,
+) -> Bool {
+  order.items.get(at) is some(item)
+    and basket.get(at) is some(bundle)
+    and if is_sound(wave, ratings, order, item) {
+      bundle == item.picked
     } else {
-      served.get(due_items(wave, ratings, order, order.items[..at]).size) == basket[at]
+      served.get(due_items(wave, ratings, order, order.items[..at]).size) == bundle
     }
-  }
 }
 
 pub spec fn is_joined(wave: Wave, ratings: Ratings, served: Allocation, whole: Allocation) -> Bool {
@@ -132,7 +157,11 @@ fn join_basket(wave: Wave, ratings: Ratings, order: Order, served: Basket) -> Ba
   claim is_joined_basket(wave, ratings, order, served, result)
 
   var basket = List<Bundle>(), next = 0
-  for item in order.items {
+  for done, item in order.items {
+    invariant basket.size == done
+      and next == due_items(wave, ratings, order, order.items[..done]).size
+    invariant every at in 0..done { is_joined_at(wave, ratings, order, served, basket, at) }
+
     if may_stay(wave, ratings, order, item) {
       basket.push(item.picked)
     } else {
