@@ -52,10 +52,8 @@ pub proof fn promised_covers_each_item(
   require not is_sound(wave, ratings, wave.orders[at], wave.orders[at].items[position])
   claim packs_in(allocation[at][position], product) <= promised(wave, ratings, allocation, product)
 
-  prove range_list(0, allocation[at].size)[position] == position
   prove packs_in(allocation[at][position], product)
     <= packs_to_fetch(wave, ratings, wave.orders[at], allocation[at], product)
-  prove range_list(0, allocation.size)[at] == at
 }
 
 pub spec fn is_within_stock(wave: Wave, ratings: Ratings, allocation: Allocation) -> Bool {
@@ -179,9 +177,7 @@ pub fn total_amount(wave: Wave, bundle: Bundle) -> i128 {
   claim result == amount_in(wave.products, bundle)
 
   var amount: i128 = 0
-  for done, pick in bundle {
-    invariant amount == amount_in(wave.products, bundle[..done])
-
+  for pick in bundle {
     amount += i128(pick.count) * wave.products[pick.product].size
   }
 

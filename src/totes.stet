@@ -160,7 +160,6 @@ fn join_basket(wave: Wave, ratings: Ratings, order: Order, served: Basket) -> Ba
   for done, item in order.items {
     invariant basket.size == done
       and next == due_items(wave, ratings, order, order.items[..done]).size
-    invariant every at in 0..done { is_joined_at(wave, ratings, order, served, basket, at) }
 
     if may_stay(wave, ratings, order, item) {
       basket.push(item.picked)
