@@ -178,6 +178,7 @@ fn WaveEntry.to_wave(self) -> Wave {
   claim if succeeds { is_wave_for(self, result) }
 
   product_ids = index_by_sku(@products)
+  prove every sku: Text { product_ids.has(sku) == is_listed(@products, sku) }
   check_order_ids(@orders)
   exclusions = index_exclusions(@orders)
   Wave {
