@@ -24,10 +24,11 @@ Complete baskets    1    3
 Missing items       4    2
 ```
 
-It looks for the most complete baskets, then the fewest missing items, then the best-rated
-substitutes, and then the fewest changes from the old allocation. The same wave always gets the same
-answer. A wave of 1,000 orders takes about 5 seconds, and one of 5,000 about 10. Each ordered product
-is rated against its whole category, so a category of 5,000 takes about 25 seconds and 2.6 GB.
+It looks for the most complete baskets, then the fewest missing items, then the fewest items put
+back, then the best-rated substitutes, and then the fewest changes from the old allocation. The same
+wave always gets the same answer. A wave of 1,000 orders takes about 5 seconds, and one of 5,000
+about 10, or less when much of it is picked. Each ordered product is rated against its whole
+category, so a category of 5,000 takes about 25 seconds and 2.6 GB.
 
 It exits with 1 for an invalid wave, 2 for a wrong argument or an unreadable file, 3 if output was
 lost, and 4 if the old module's own allocation overdraws the stock or doesn't suit a shopper.
@@ -39,7 +40,7 @@ A JSON file, or `-` for standard input, with `products` and `orders`. Unknown fi
 |-|-|
 | `sku` | Its unique name |
 | `category`, `unit` | A substitute has to match both |
-| `size`, `price`, `stock` | Whole numbers below 2³²: units in a pack, cents for a pack, and packs in the store |
+| `size`, `price`, `stock` | Whole numbers below 2³²: units in a pack, cents for a pack, and packs still on the shelves |
 | `contains` | Entries such as allergens. Required, even if it's `[]` |
 | `brand`, `variety` | Optional. A difference lowers a substitute's rating |
 
@@ -47,7 +48,7 @@ A JSON file, or `-` for standard input, with `products` and `orders`. Unknown fi
 |-|-|
 | `id` | Its unique name. List the orders as they arrived |
 | `exclude` | Optional exclusions, which no substitute may match |
-| `lines` | Each has a `sku`, and may have a `quantity` (1 to 65,535), `"substitutes": false` and a `tie` |
+| `lines` | Each has a `sku`, and may have a `quantity` (1 to 65,535), `"substitutes": false`, a `tie` and `picked` |
 
 Each pack ordered is one item. An order's items with the same `tie` are wanted only together.
 
@@ -69,33 +70,84 @@ Accents count, so "sesame" doesn't rule out "sésame".
 
 An exclusion that matches no product at all gets a warning on standard error, and the run goes on.
 
+## A second run
+To plan again during picking, give each line's `picked`, and count only the shelves in `stock`.
+`picked` lists the items in the tote, each as the skus of its packs, so
+`[["plain-500"], ["greek-250", "greek-250"]]` is two items. More items than the line's quantity, an
+item with no packs or an unknown sku makes the wave invalid.
+
+Here di's taco shells are picked, and so are two tubs for bo, but one of those has nuts in it.
+
+    tmp/main examples/yogurt-under-way.json
+
+```text
+Put back
+Order  Picked for  Packs             Why
+bo     greek-500   1 x hazelnut-500  excluded
+
+Picking changes (pick everything else still due as ordered)
+Order  Still due        Pick                    Old allocation
+ann    1 x greek-500    2 x greek-250           1 missing
+bo     1 x greek-500    1 missing               1 missing
+cy     1 x taco-shells  1 missing (tie: tacos)  1 missing
+cy     1 x salsa        1 missing (tie: tacos)  1 missing
+
+                  Old  New
+Complete baskets    1    2
+Missing items       4    3
+```
+
+A picked item is wrong, and is put back whole, for the first of these reasons that applies:
+
+| Why | |
+|-|-|
+| `excluded` | It has a substitute that its shopper excludes |
+| `not accepted` | It has a substitute that the old module doesn't accept, or the line allows none |
+| `too little` | It's less than the amount ordered |
+| `too many packs` | It has more than six, or one to spare |
+
+Both allocations treat a wrong item as not yet picked. Any other is sound, and stays as picked, even
+if the ordered product has turned up. The one exception is a tied set that's left out, whose sound
+items are put back and count as missing. The old allocation knows nothing of ties, so it keeps them.
+
+Packs that are put back aren't on the shelves yet, so nobody gets them in this run. The picking
+changes leave out what stays in the totes, but the totals cover whole orders.
+
 ## What's proved, checked and tested
 **Checked on every run.** The search isn't proved, so its answer is checked before it's printed, and
 the program panics if it breaks one of these rules:
-1. No product is promised beyond its stock.
+1. No product is promised beyond its stock. Sound items take nothing from it, and what's put back
+   adds nothing.
 2. Nobody gets a substitute that they excluded, or for a line that allows none.
 3. Items tied together are all supplied or all left out.
 4. There are at least as many complete baskets as in the old allocation.
 5. A supplied item is at least the amount ordered, made of the ordered product or of substitutes
    in the same unit that the old module accepts.
 6. No item is made up of more than six packs.
+7. A sound item stays as picked, unless its whole tied set is left out, and no such set is left out
+   while the leftover stock has, as ordered, all that it lacks.
 
 **Proved.** Each proof says where it stops.
 - That check accepts exactly the allocations that keep those rules. Apart from `--help`, the only
   thing on standard output is one report, of an allocation that passed, for the wave that was read.
-- The wave has all that the file says: every product, order, item, tie and exclusion, and exactly
-  which products each exclusion rules out. So in a plan that passed the check, no substitute has an
-  entry with all the words of one of its shopper's exclusions. A file that decodes is invalid only
-  for a repeated sku or id, or an unknown sku. This starts from the decoded JSON. Splitting text
-  into words and ignoring its case are only tested.
-- The old module is handed the whole wave, with its real stock, and the ratings and the old
-  allocation are just what it answered. This stops at the Go code, including src/legacy.go.
+- The wave has all that the file says: every product, order, item, picked pack, tie and exclusion,
+  and exactly which products each exclusion rules out. So in a plan that passed the check, no
+  substitute has an entry with all the words of one of its shopper's exclusions. A file that decodes
+  is invalid exactly when it has a repeated sku or id, an unknown sku, more picked than ordered or a
+  picked item with no packs. This starts from the decoded JSON. Splitting text into words and
+  ignoring its case are only tested.
+- A picked item is wrong for just the first of the four reasons that applies, given the old module's
+  ratings. One pack of what was ordered is never wrong.
+- The old module rates every ordered product, and is handed all that's still due, with the real
+  stock. The ratings are just what it answered, and the old allocation is its answer together with
+  the sound items. This stops at the Go code, including src/legacy.go.
 - Leaving out partly supplied tied sets never loses a complete basket, so rules 3 and 4 can't
   conflict.
-- The functions that feed the report find exactly the products that need a row, their packs, the
-  totals of complete baskets and missing items, and the shoppers whose baskets are no longer
-  complete. The same goes for the exclusions that match no product. Putting those into text is only
-  tested, as is each row's count of missing items and its ties.
+- The functions that feed the report find exactly the items to put back, which include every wrong
+  one, the products that need a row, their packs, the totals of complete baskets and missing items,
+  and the shoppers whose baskets are no longer complete. The same goes for the exclusions that match
+  no product. Putting those into text is only tested, as is each row's count of missing items, its
+  ties and its reason for putting an item back.
 
 **Only tested.**
 - The file's field names, defaults and ranges, and that words match whatever their case and whatever
@@ -108,8 +160,11 @@ the program panics if it breaks one of these rules:
   substitute with the product that was ordered. That covers every way within six packs.
 - That no basket stays incomplete while the products that it's missing are on the shelves or in
   other incomplete baskets, and that no shoppers could all get what they ordered by passing their
-  substitutes around.
-- That it takes seconds, even with huge orders, huge tied sets or a thousand substitutes for an item.
+  substitutes around. These promises, and those about the shelves, cover only what's still due.
+- That a wave with nothing picked gets the answer that it got before lines could have `picked`.
+- That it takes seconds, even with huge orders, huge tied sets or a thousand substitutes for an item,
+  whether or not it's partly picked.
 - That the search finds good answers. It isn't always the best answer, though it's the best possible
-  by all four aims on 400 small waves that are also solved exhaustively. In queues of up to 5,500
-  shoppers for one product, nobody loses a basket to a later shopper for no gain.
+  by all five aims on 700 small waves that are also solved exhaustively, 300 of them partly picked.
+  In queues of up to 5,500 shoppers for one product, nobody loses a basket to a later shopper for no
+  gain. In one of 5,000 for the rest of a tied set, nothing is put back that needn't be.

@@ -24,8 +24,8 @@ pub port Legacy {
   allocate(products: [LegacyProduct], orders: [LegacyOrder]) readonly -> List<List<ProductId?>>
 }
 
-// The old allocation is the bar that rule 4 sets, so the old module has to be given the whole wave
-// as it is, and its answer has to be taken as it is.
+// The old allocation is the bar that rule 4 sets, so the old module has to be given all that's
+// still due as it is, and its answer has to be taken as it is.
 
 spec fn is_same_product(product: Product, sent: LegacyProduct) -> Bool {
   sent.category == product.category

@@ -4,6 +4,7 @@ import server/scenarios { CommandResult, run_command }
 import ./legacy { Legacy }
 
 const example: [u8] = embed "../examples/yogurt.json"
+const example_under_way: [u8] = embed "../examples/yogurt-under-way.json"
 
 const breakfast = `
   {"products": [
@@ -678,6 +679,31 @@ test "the README's example" with scenarios {
 
   with_tool(() => {
     expect run_command("-", input: example.utf8_lossy()) == CommandResult { stdout: expected }
+  })
+}
+
+test "the README's second run" with scenarios {
+  expected = """
+    Put back
+    Order  Picked for  Packs             Why
+    bo     greek-500   1 x hazelnut-500  excluded
+
+    Picking changes (pick everything else still due as ordered)
+    Order  Still due        Pick                    Old allocation
+    ann    1 x greek-500    2 x greek-250           1 missing
+    bo     1 x greek-500    1 missing               1 missing
+    cy     1 x taco-shells  1 missing (tie: tacos)  1 missing
+    cy     1 x salsa        1 missing (tie: tacos)  1 missing
+
+                      Old  New
+    Complete baskets    1    2
+    Missing items       4    3
+
+    """
+
+  with_tool(() => {
+    expect run_command("-", input: example_under_way.utf8_lossy())
+      == CommandResult { stdout: expected }
   })
 }
 
