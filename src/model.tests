@@ -213,7 +213,7 @@ fn is_short(plan: Plan, order: Order, tie: Text?, left: Counts) -> Bool {
 
 test "a plan keeps the rules, and wastes nothing that a shopper is waiting for" (seed: Int) {
   wave = small_wave(seed, each(usual_sizes, far_apart_sizes))
-  plan = plan_wave(each(wave, partly_picked(wave, seed)))
+  plan = plan_wave(each(wave, partly_picked(wave, seed), small_wave_under_way(seed)))
   left = pick_by_the_rules(plan)
   expect totals_of(plan, plan.after).incomplete_baskets
     <= totals_of(plan, plan.before).incomplete_baskets
@@ -250,7 +250,9 @@ test "the search finds the best possible totals for 100 small waves with very sm
 // Most items are tied, so that there's often a choice of which set to put back.
 fn small_wave_under_way(seed: Int) -> Wave {
   var wave = small_wave(seed, if seed % 4 == 0 { far_apart_sizes } else { usual_sizes })
-  for edit order in wave.orders { order.items.push(Item { product: seed % 4, tie: "set" }) }
+  for edit order in wave.orders {
+    order.items.push(Item { product: seed.floor_mod(4), tie: "set" })
+  }
 
   partly_picked(wave, seed)
 }
