@@ -1,7 +1,10 @@
 # Notes
 
 ## Open questions
-None.
+- May a priority order ever take the number of complete baskets below the old allocation's? The
+  ticket makes priority the first aim, but SPEC.md says that this number never falls, and the ticket
+  doesn't lift that. So rule 4 wins. If bo and cy have the last yogurt and the last milk, a later
+  priority order for both goes without, unless a basket is gained elsewhere in the wave.
 
 ## Rules that always hold
 1. No product is promised beyond its stock: the pickers are never sent for more than is on the
@@ -9,18 +12,27 @@ None.
 2. Nobody gets a substitute that breaks their stated exclusions. So no substitute has an entry in
    `contains` with all the words of one of its shopper's exclusions.
 3. Items tied together are all supplied or all left out.
-4. The number of complete baskets never falls below the old allocation's.
+4. The number of complete baskets never falls below the old allocation's, even for the sake of
+   a priority order.
 5. Nobody is short-changed: a supplied item is at least the amount ordered, and every substitute
    in it is one that the old module rates as acceptable.
 6. No item is made up of more than six packs, counting all of its products together.
 7. A sound item stays in its tote exactly as picked, unless its whole tied set is left out. That
    never happens while the leftover stock has, as ordered, all that the set lacks.
 8. A wrong item never stays in its tote, and every pack that has to leave a tote is listed.
-9. A wave with nothing picked gets exactly the answer that it got before lines could have `picked`.
+9. A wave with no priority order gets exactly the answer that it got before orders could have
+   `priority`. If nothing is picked either, that's the one from before lines could have `picked`.
+10. The old allocation is the same whichever orders have priority.
+11. The report's line `Priority orders not complete` names every priority order that has an item
+    missing, and no other order.
 
 ## Other rules
 - The module in legacy/ stands as the old module. There's no other to supply.
-- Complete baskets come first, so one shopper may lose out for others, and missing items may rise.
+- The first aim is the fewest items missing from priority orders, counted over all of them together,
+  even those that can't be completed. So one priority order may lose out for another. The sound
+  items of a tied set that's left out count as missing here too.
+- Priority is only about what's missing. It gives no claim to a better substitute.
+- Complete baskets come next, so one shopper may lose out for others, and missing items may rise.
   Any item that's still due may move, even one that's in stock as ordered, and a whole tied set may
   be left out to complete one other basket, even if part of it is picked. The report names the
   baskets that are no longer complete.
@@ -41,7 +53,8 @@ None.
 - No untied item is missing while the leftover stock could supply it, and nobody has a substitute
   while the product that they ordered is left over.
 - No basket is incomplete while the products that it's missing are on the shelves or in other
-  incomplete baskets. If it's missing just one item, that goes for its substitutes too.
+  incomplete baskets without priority. If it's missing just one item, that goes for its substitutes
+  too.
 - Those two rules hold for every way to make up an item within six packs, whatever its mix of sizes.
 - No shoppers could all get what they ordered by passing their substitutes around.
 - Those promises about leftovers, incomplete baskets and passing substitutes around cover only the
