@@ -1,5 +1,5 @@
 // These tests call the real Go module.
-import ./samples { busy_wave, order, order_of, partly_picked, tied, yogurt }
+import ./samples { busy_wave, order, order_of, partly_picked, tied, with_priorities, yogurt }
 import ./totes { may_stay, still_due, with_sound_items }
 import ./wave { Item }
 
@@ -103,6 +103,15 @@ test "the old allocation is the same as serving each item that's due in turn" (s
   }))
 
   expect with_sound_items(wave, ratings, old_allocation(still_due(wave, ratings))) == expected
+}
+
+test "the old allocation is the same whichever orders have priority" (seed: Int) {
+  wave = each(busy_wave(seed), partly_picked(busy_wave(seed), seed))
+  ranked = with_priorities(wave, seed)
+  ratings = old_ratings(wave)
+  expect old_ratings(ranked) == ratings
+  expect with_sound_items(ranked, ratings, old_allocation(still_due(ranked, ratings)))
+    == with_sound_items(wave, ratings, old_allocation(still_due(wave, ratings)))
 }
 
 test "a product is rated in a large catalog as it is by itself" (seed: Int) {

@@ -661,6 +661,55 @@ test "the last pack goes to the set that's partly picked" with scenarios {
   })
 }
 
+test "an order whose priority is false gives way like any other" with scenarios {
+  input = `
+    {"products": [
+      {"sku": "greek-500", "category": "yogurt", "variety": "greek", "size": 500, "unit": "g",
+       "price": 500, "stock": 1, "contains": []},
+      {"sku": "oat-milk", "category": "milk", "size": 1000, "unit": "ml", "price": 1000,
+       "stock": 1, "contains": []}],
+     "orders": [
+      {"id": "ann", "priority": false, "lines": [{"sku": "greek-500"}, {"sku": "oat-milk"}]},
+      {"id": "bo", "lines": [{"sku": "greek-500"}]},
+      {"id": "cy", "lines": [{"sku": "oat-milk"}]}]}
+    `
+
+  expected = """
+    Picking changes (pick everything else as ordered)
+    Order  Ordered        Pick           Old allocation
+    ann    1 x greek-500  1 missing      1 x greek-500
+    ann    1 x oat-milk   1 missing      1 x oat-milk
+    bo     1 x greek-500  1 x greek-500  1 missing
+    cy     1 x oat-milk   1 x oat-milk   1 missing
+
+                      Old  New
+    Complete baskets    1    2
+    Missing items       2    2
+
+    No longer complete: ann
+
+    """
+
+  with_tool(() => {
+    expect run_command("-", input: input) == CommandResult { stdout: expected }
+  })
+}
+
+test "a priority that isn't true or false makes the wave invalid" with scenarios {
+  input = `
+    {"products": [
+      {"sku": "greek-500", "category": "yogurt", "variety": "greek", "size": 500, "unit": "g",
+       "price": 500, "stock": 1, "contains": []}],
+     "orders": [
+      {"id": "ann", "priority": "yes", "lines": [{"sku": "greek-500"}]}]}
+    `
+
+  with_tool(() => {
+    result = run_command("-", input: input)
+    expect result.exit_code == 1 and result.stdout == "" and result.stderr.contains("priority")
+  })
+}
+
 test "the README's example" with scenarios {
   expected = """
     Picking changes (pick everything else as ordered)

@@ -85,3 +85,11 @@ pub fn partly_picked(take wave: Wave, seed: Int) -> Wave {
 
   wave
 }
+
+// Gives priority to some of the orders. The seed decides whether that's few, most or all of them.
+pub fn with_priorities(take wave: Wave, seed: Int) -> Wave {
+  var rng = random.new(seed ^ 2)
+  share = [0.2, 0.4, 0.4, 0.6, 1.0][rng.below(5)]
+  for edit shopper in wave.orders { shopper.has_priority = rng.chance(share) }
+  wave
+}

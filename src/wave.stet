@@ -30,7 +30,7 @@ pub data Item {
   picked: Bundle = [],  // What's in the tote for it, if anything, right or wrong.
 }
 
-pub data Order { id: Text, exclusions: List<Text>, items: List<Item> }
+pub data Order { id: Text, has_priority: Bool = false, exclusions: List<Text>, items: List<Item> }
 
 pub fn Order.excludes(self, product: Product) -> Bool {
   @exclusions.any(word => product.labels.has(word))

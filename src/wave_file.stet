@@ -23,7 +23,12 @@ data ProductEntry {
   contains: List<Name>,  // This has no default, or a forgotten list would read as "no allergens".
 }
 
-data OrderEntry { id: Name, exclude: List<Name> = [], lines: List<LineEntry> }
+data OrderEntry {
+  id: Name,
+  priority: Bool = false,
+  exclude: List<Name> = [],
+  lines: List<LineEntry>,
+}
 
 data LineEntry {
   sku: Name,
@@ -83,6 +88,7 @@ spec fn lists_words_of(contains: [Name], key: Text) -> Bool {
 
 spec fn is_order_for(entry: OrderEntry, products: [ProductEntry], order: Order) -> Bool {
   order.id == entry.id
+    and order.has_priority == entry.priority
     and order.exclusions.size == entry.exclude.size
     and (every at, word in entry.exclude { order.exclusions[at] == unicode.name_key(word) })
     and are_items_for(entry.lines, products, order.items)
@@ -300,7 +306,8 @@ fn OrderEntry.to_order(self, product_ids: Map<Text, ProductId>) -> Order {
     items.append(line.to_items(@id, product_ids))
   }
 
-  Order { id: @id, exclusions: @exclude.map(word => unicode.name_key(word)), items }
+  exclusions = @exclude.map(word => unicode.name_key(word))
+  Order { id: @id, has_priority: @priority, exclusions, items }
 }
 
 // The items that are picked come first.

@@ -66,6 +66,17 @@ test refusal_of_picks {
   `[[""]]`                   => `the order "ann" has an unknown product, ""`
 }
 
+test "an order has priority only if it says so" {
+  expect read_wave(sample.replace(`"bo"`, `"bo", "priority": false`)) == read_wave(sample)
+  wave = read_wave(sample.replace(`"bo"`, `"bo", "priority": true`))
+  expect wave.orders.map(order => order.has_priority) == [false, true]
+}
+
+test "a priority that isn't true or false is refused" {
+  value = each("null", "1", "0", `"true"`, "[]")
+  expect refusal(`"bo"`, "\"bo\", \"priority\": {value}").contains("orders[1].priority")
+}
+
 test "a slip that could hide an allergen is refused" {
   expect refusal(`"exclude"`, `"excludes"`).contains("excludes isn't allowed here")
   expect refusal(`, "contains": ["Milk", " NUTS "]`, "").contains("products[0].contains")
