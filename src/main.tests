@@ -710,6 +710,40 @@ test "a priority that isn't true or false makes the wave invalid" with scenarios
   })
 }
 
+test "priority orders that aren't complete are named in the wave's order" with scenarios {
+  input = `
+    {"products": [
+      {"sku": "greek-500", "category": "yogurt", "variety": "greek", "size": 500, "unit": "g",
+       "price": 500, "stock": 1, "contains": []},
+      {"sku": "salsa", "category": "salsa", "size": 300, "unit": "g", "price": 300, "stock": 0,
+       "contains": []}],
+     "orders": [
+      {"id": "cy", "priority": true, "lines": [{"sku": "greek-500"}, {"sku": "salsa"}]},
+      {"id": "bo", "priority": true, "lines": [{"sku": "greek-500"}]},
+      {"id": "ann", "priority": true, "lines": [{"sku": "salsa"}]}]}
+    `
+
+  expected = """
+    Picking changes (pick everything else as ordered)
+    Order  Ordered        Pick           Old allocation
+    cy     1 x greek-500  1 missing      1 x greek-500
+    cy     1 x salsa      1 missing      1 missing
+    bo     1 x greek-500  1 x greek-500  1 missing
+    ann    1 x salsa      1 missing      1 missing
+
+                      Old  New
+    Complete baskets    0    1
+    Missing items       3    3
+
+    Priority orders not complete: cy, ann
+
+    """
+
+  with_tool(() => {
+    expect run_command("-", input: input) == CommandResult { stdout: expected }
+  })
+}
+
 test "the README's example" with scenarios {
   expected = """
     Picking changes (pick everything else as ordered)

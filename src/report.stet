@@ -8,7 +8,10 @@ import ./totes { find_fault, is_sound, may_stay }
 import ./wave { Item, Order, Product, ProductId }
 
 pub fn report(plan: Plan) -> Text {
-  "{put_back(plan)}{picking_changes(plan)}\n{comparison(plan)}{setbacks(plan)}"
+  // The totals alone would hide the shoppers who lost out, and those whom the store has to ring.
+  setbacks = name_orders("No longer complete", no_longer_complete(plan))
+  to_ring = name_orders("Priority orders not complete", incomplete_priority_orders(plan))
+  "{put_back(plan)}{picking_changes(plan)}\n{comparison(plan)}{setbacks}{to_ring}"
 }
 
 spec fn stays_as_picked(plan: Plan, at: Int, position: Int) -> Bool {
@@ -207,11 +210,9 @@ fn comparison(plan: Plan) -> Text {
   unicode.format_table(rows, [:left, :right, :right])
 }
 
-// Names the shoppers who lost out, since the totals alone would hide them.
-fn setbacks(plan: Plan) -> Text {
-  ids = no_longer_complete(plan)
+fn name_orders(heading: Str, ids: [Text]) -> Text {
   if ids.is_empty() { return "" }
-  "\nNo longer complete: {printf.replace_control_chars(ids.join(", "))}\n"
+  "\n{heading}: {printf.replace_control_chars(ids.join(", "))}\n"
 }
 
 spec fn has_lost_out(before: Basket, after: Basket) -> Bool {
@@ -227,6 +228,23 @@ fn no_longer_complete(plan: Plan) -> List<Text> {
   var ids = List<Text>()
   for at, order in plan.wave.orders {
     if is_complete(plan.before[at]) and not is_complete(plan.after[at]) { ids.push(order.id) }
+  }
+
+  ids
+}
+
+fn incomplete_priority_orders(plan: Plan) -> List<Text> {
+  claim result
+    == range_list(0, plan.wave.orders.size)
+      .filter(
+        at => plan.wave.orders[at].has_priority
+          and any bundle in plan.after[at] { bundle.size == 0 }
+      )
+      .map(at => plan.wave.orders[at].id)
+
+  var ids = List<Text>()
+  for at, order in plan.wave.orders {
+    if order.has_priority and not is_complete(plan.after[at]) { ids.push(order.id) }
   }
 
   ids

@@ -1,6 +1,8 @@
 import random
 import ./plan { plan_wave }
-import ./samples { order, order_of, partly_picked, picked, tied, yogurt }
+import ./samples {
+  order, order_of, partly_picked, picked, tied, with_priorities, with_priority, yogurt,
+}
 import ./wave { Wave }
 
 fn named(take products: List<Product>, take orders: List<Order>) -> Wave {
@@ -22,6 +24,12 @@ test "a name can't put control characters in the list of those who lost out" {
   orders = [Order { ..order([0, 0]), id: "a\n\x1b" }, order([0]), order([0])]
   expect report(plan_wave(Wave { products: [yogurt(500, 2)], orders }))
     .ends_with("\nNo longer complete: a\u{fffd}\u{fffd}\n")
+}
+
+test "a name can't put control characters in the list of priority orders" {
+  orders = [with_priority(Order { ..order([0]), id: "a\n\x1b" })]
+  expect report(plan_wave(Wave { products: [yogurt(500, 0)], orders }))
+    .ends_with("\n\nPriority orders not complete: a\u{fffd}\u{fffd}\n")
 }
 
 test "a name can't put control characters in the list of what's put back" {
@@ -138,9 +146,11 @@ fn cells(table: Str) -> List<List<Text>> {
 }
 
 test "the report says just what the plan does" (seed: Int) {
-  plan = plan_wave(each(short_wave(seed), partly_picked(short_wave(seed), seed)))
+  wave = each(short_wave(seed), partly_picked(short_wave(seed), seed))
+  plan = plan_wave(each(wave, with_priorities(wave, seed)))
   orders = plan.wave.orders
-  var sections = report(plan).split_text("\n\n").map(section => "{section}")
+  text = report(plan).strip_suffix("\n") else panic("the report ends its last line")
+  var sections = text.split_text("\n\n").map(section => "{section}")
 
   returns = expected_put_back(plan)
   if not returns.is_empty() { expect cells(sections.remove(0))[2..] == returns }
@@ -164,14 +174,17 @@ test "the report says just what the plan does" (seed: Int) {
     ["Missing items", "{old_gaps.sum()}", "{new_gaps.sum()}"],
   ]
 
-  var losers = List<Text>()
+  var losers = List<Text>(), to_ring = List<Text>()
   for at, order in orders {
     if old_gaps[at] == 0 and new_gaps[at] > 0 { losers.push(order.id) }
+    if order.has_priority and new_gaps[at] > 0 { to_ring.push(order.id) }
   }
 
-  if losers.is_empty() {
-    expect sections.size == 2
-  } else {
-    expect sections[2..] == ["No longer complete: {losers.join(", ")}\n"]
+  var endings = List<Text>()
+  if not losers.is_empty() { endings.push("No longer complete: {losers.join(", ")}") }
+  if not to_ring.is_empty() {
+    endings.push("Priority orders not complete: {to_ring.join(", ")}")
   }
+
+  expect sections[2..] == endings
 }

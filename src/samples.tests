@@ -30,6 +30,8 @@ pub fn picked(item: Item, packs: [ProductId]) -> Item {
 
 pub fn order_of(items: [Item]) -> Order { Order { id: "order", exclusions: [], items: copy items } }
 
+pub fn with_priority(shopper: Order) -> Order { Order { ..shopper, has_priority: true } }
+
 pub const usual_sizes: List<u32> = [250, 500, 500, 600, 1100]
 
 // With these, many items would take more than six packs, or can only be made up from a mix.
