@@ -744,6 +744,169 @@ test "priority orders that aren't complete are named in the wave's order" with s
   })
 }
 
+test "a priority order gets the last tub, though it came later" with scenarios {
+  input = `
+    {"products": [
+      {"sku": "greek-500", "category": "yogurt", "variety": "greek", "size": 500, "unit": "g",
+       "price": 500, "stock": 1, "contains": []}],
+     "orders": [
+      {"id": "ann", "lines": [{"sku": "greek-500"}]},
+      {"id": "bo", "priority": true, "lines": [{"sku": "greek-500"}]}]}
+    `
+
+  expected = """
+    Picking changes (pick everything else as ordered)
+    Order  Ordered        Pick           Old allocation
+    ann    1 x greek-500  1 missing      1 x greek-500
+    bo     1 x greek-500  1 x greek-500  1 missing
+
+                      Old  New
+    Complete baskets    1    1
+    Missing items       1    1
+
+    No longer complete: ann
+
+    """
+
+  with_tool(() => {
+    expect run_command("-", input: input) == CommandResult { stdout: expected }
+  })
+}
+
+test "one priority basket doesn't give way to two others" with scenarios {
+  input = `
+    {"products": [
+      {"sku": "greek-500", "category": "yogurt", "variety": "greek", "size": 500, "unit": "g",
+       "price": 500, "stock": 1, "contains": []},
+      {"sku": "oat-milk", "category": "milk", "size": 1000, "unit": "ml", "price": 1000,
+       "stock": 1, "contains": []}],
+     "orders": [
+      {"id": "ann", "priority": true, "lines": [{"sku": "greek-500"}, {"sku": "oat-milk"}]},
+      {"id": "bo", "lines": [{"sku": "greek-500"}]},
+      {"id": "cy", "lines": [{"sku": "oat-milk"}]}]}
+    `
+
+  expected = """
+    Picking changes (pick everything else as ordered)
+    Order  Ordered        Pick       Old allocation
+    bo     1 x greek-500  1 missing  1 missing
+    cy     1 x oat-milk   1 missing  1 missing
+
+                      Old  New
+    Complete baskets    1    1
+    Missing items       2    2
+
+    """
+
+  with_tool(() => {
+    expect run_command("-", input: input) == CommandResult { stdout: expected }
+  })
+}
+
+test "a priority order that can't be completed still keeps what it can have" with scenarios {
+  input = `
+    {"products": [
+      {"sku": "greek-500", "category": "yogurt", "variety": "greek", "size": 500, "unit": "g",
+       "price": 500, "stock": 1, "contains": []},
+      {"sku": "salsa", "category": "salsa", "size": 300, "unit": "g", "price": 300, "stock": 0,
+       "contains": []}],
+     "orders": [
+      {"id": "ann", "priority": true, "lines": [{"sku": "greek-500"}, {"sku": "salsa"}]},
+      {"id": "bo", "lines": [{"sku": "greek-500"}]}]}
+    `
+
+  expected = """
+    Picking changes (pick everything else as ordered)
+    Order  Ordered        Pick       Old allocation
+    ann    1 x salsa      1 missing  1 missing
+    bo     1 x greek-500  1 missing  1 missing
+
+                      Old  New
+    Complete baskets    0    0
+    Missing items       2    2
+
+    Priority orders not complete: ann
+
+    """
+
+  with_tool(() => {
+    expect run_command("-", input: input) == CommandResult { stdout: expected }
+  })
+}
+
+test "a priority shopper may get a substitute like anyone else" with scenarios {
+  input = `
+    {"products": [
+      {"sku": "greek-500", "category": "yogurt", "variety": "greek", "size": 500, "unit": "g",
+       "price": 500, "stock": 1, "contains": []},
+      {"sku": "plain-500", "category": "yogurt", "variety": "plain", "size": 500, "unit": "g",
+       "price": 500, "stock": 1, "contains": []}],
+     "orders": [
+      {"id": "ann", "priority": true, "lines": [{"sku": "greek-500"}]},
+      {"id": "bo", "lines": [{"sku": "greek-500", "substitutes": false}]}]}
+    `
+
+  expected = """
+    Picking changes (pick everything else as ordered)
+    Order  Ordered        Pick           Old allocation
+    ann    1 x greek-500  1 x plain-500  1 x greek-500
+    bo     1 x greek-500  1 x greek-500  1 missing
+
+                      Old  New
+    Complete baskets    1    2
+    Missing items       1    0
+
+    """
+
+  with_tool(() => {
+    expect run_command("-", input: input) == CommandResult { stdout: expected }
+  })
+}
+
+test "a partly picked set is put back for a priority order" with scenarios {
+  input = `
+    {"products": [
+      {"sku": "taco-shells", "category": "shells", "size": 150, "unit": "g", "price": 150,
+       "stock": 0, "contains": []},
+      {"sku": "salsa", "category": "salsa", "size": 300, "unit": "g", "price": 300, "stock": 1,
+       "contains": []},
+      {"sku": "oat-milk", "category": "milk", "size": 1000, "unit": "ml", "price": 1000,
+       "stock": 0, "contains": []}],
+     "orders": [
+      {"id": "cy", "lines": [
+        {"sku": "taco-shells", "tie": "tacos", "picked": [["taco-shells"]]},
+        {"sku": "salsa", "tie": "tacos"}]},
+      {"id": "di", "priority": true, "lines": [{"sku": "salsa"}]},
+      {"id": "ed", "priority": true, "lines": [{"sku": "oat-milk"}]}]}
+    `
+
+  expected = """
+    Put back
+    Order  Picked for   Packs            Why
+    cy     taco-shells  1 x taco-shells  tie: tacos
+
+    Picking changes (pick everything else still due as ordered)
+    Order  Still due        Pick                    Old allocation
+    cy     1 x taco-shells  1 missing (tie: tacos)  1 x taco-shells
+    cy     1 x salsa        1 missing (tie: tacos)  1 x salsa
+    di     1 x salsa        1 x salsa               1 missing
+    ed     1 x oat-milk     1 missing               1 missing
+
+                      Old  New
+    Complete baskets    1    1
+    Missing items       2    3
+
+    No longer complete: cy
+
+    Priority orders not complete: ed
+
+    """
+
+  with_tool(() => {
+    expect run_command("-", input: input) == CommandResult { stdout: expected }
+  })
+}
+
 test "the README's example" with scenarios {
   expected = """
     Picking changes (pick everything else as ordered)

@@ -3,7 +3,7 @@
 import random
 import ./allocation { Allocation, Bundle }
 import ./plan { Plan, plan_wave }
-import ./samples { partly_picked, yogurt }
+import ./samples { partly_picked, with_priorities, yogurt }
 import ./wave { Item, Order, Product, Ratings, Wave }
 
 const usual_sizes: List<u32> = [200, 300, 500, 500, 800]
@@ -84,8 +84,9 @@ fn splits_a_set(order: Order, supplied: [Bool]) -> Bool {
 
 fn full_stock(wave: Wave) -> Counts { wave.products.map(product => Int(product.stock)) }
 
-// The README's five aims, most important first. Less is better in each.
+// The README's six aims, most important first. Less is better in each.
 data Totals {
+  priority_missing: Int = 0,
   incomplete_baskets: Int = 0,
   missing_items: Int = 0,
   put_back: Int = 0,
@@ -114,6 +115,8 @@ fn Totals.with_item(
   goes_back = not item.picked.is_empty() and (taken.sum() == 0 or not is_sound(plan, order, item))
   Totals {
     ..self,
+    priority_missing: @priority_missing
+      + if order.has_priority and taken.sum() == 0 { 1 } else { 0 },
     missing_items: @missing_items + if taken.sum() == 0 { 1 } else { 0 },
     put_back: @put_back + if goes_back { 1 } else { 0 },
     lost_rating: @lost_rating + lost_rating,
@@ -133,22 +136,29 @@ fn keep_best<K: Key + Copy>(edit best: Map<K, Totals>, key: K, totals: Totals) {
   if best.get(key) is not some(known) or totals < known { best[key] = totals }
 }
 
-// Returns the best totals of any allocation. It doesn't look at the plan's new one.
+// Returns the best totals of any allocation that completes as many baskets as the old one. It
+// doesn't look at the plan's new one.
 fn best_possible(plan: Plan) -> Totals {
-  // For each stock that the orders so far could leave, the best totals that leave it.
-  var best = Map.of_pairs([(full_stock(plan.wave), Totals {})])
+  most_incomplete = totals_of(plan, plan.before).incomplete_baskets
+
+  // For each count of incomplete baskets among the orders so far, and each stock that they could
+  // leave, the best totals that leave it.
+  var best = List.filled(most_incomplete + 1, Map<Counts, Totals>())
+  best[0][full_stock(plan.wave)] = Totals {}
   for at, order in plan.wave.orders {
-    var next = Map<Counts, Totals>()
-    for (left, supplied), totals in baskets(plan, at, best) {
-      if splits_a_set(order, supplied) { continue }
-      incomplete_baskets = totals.incomplete_baskets + if supplied.has(false) { 1 } else { 0 }
-      keep_best(edit next, left, Totals { ..totals, incomplete_baskets })
+    var next = List.filled(best.size, Map<Counts, Totals>())
+    for start in best {
+      for (left, supplied), totals in baskets(plan, at, start) {
+        incomplete_baskets = totals.incomplete_baskets + if supplied.has(false) { 1 } else { 0 }
+        if splits_a_set(order, supplied) or incomplete_baskets > most_incomplete { continue }
+        keep_best(edit next[incomplete_baskets], left, Totals { ..totals, incomplete_baskets })
+      }
     }
 
     best = next
   }
 
-  best.values().sorted()[0]
+  best.flat_map(by_stock => by_stock.values()).sorted()[0]
 }
 
 // Finds the best totals for each stock that an order could leave, and each choice of items to
@@ -213,7 +223,8 @@ fn is_short(plan: Plan, order: Order, tie: Text?, left: Counts) -> Bool {
 
 test "a plan keeps the rules, and wastes nothing that a shopper is waiting for" (seed: Int) {
   wave = small_wave(seed, each(usual_sizes, far_apart_sizes))
-  plan = plan_wave(each(wave, partly_picked(wave, seed), small_wave_under_way(seed)))
+  picked = each(wave, partly_picked(wave, seed), small_wave_under_way(seed))
+  plan = plan_wave(each(picked, with_priorities(picked, seed)))
   left = pick_by_the_rules(plan)
   expect totals_of(plan, plan.after).incomplete_baskets
     <= totals_of(plan, plan.before).incomplete_baskets
@@ -264,5 +275,11 @@ test "the search finds the best possible totals for 300 small waves that are par
 
 test "a better rating is found when the way to it starts with a change that gains nothing" {
   plan = plan_wave(small_wave(each(761, 1155, 2616, 2659)))
+  expect totals_of(plan, plan.after) == best_possible(plan)
+}
+
+test "the search finds the best possible totals for 400 small waves with priority orders" {
+  seed = each(0..200)
+  plan = plan_wave(with_priorities(each(small_wave(seed), small_wave_under_way(seed)), seed))
   expect totals_of(plan, plan.after) == best_possible(plan)
 }

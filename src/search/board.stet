@@ -7,6 +7,7 @@ import ./offers { penalty_of }
 
 // What's wrong with an allocation, most important first.
 pub data Cost {
+  priority_missing: Int = 0,  // Items that are missing from priority orders.
   incomplete_baskets: Int = 0,
   missing_items: Int = 0,
   put_back: Int = 0,  // Only the sound items, since the wrong ones go back in any case.
@@ -14,12 +15,15 @@ pub data Cost {
   changed_items: Int = 0,  // Those that differ from the old allocation.
 }
 
+pub Cost is Ordered
+
 pub type Board {
   pub readonly bundles: List<Bundle>,       // By need.
   pub readonly left: List<Int>,             // By product.
   pub readonly holders: List<Set<NeedId>>,  // By product.
   pub readonly missing: List<Int>,          // By order.
   pub readonly cost: Cost,
+  incomplete_at_start: Int = 0,
   undo_log: List<(NeedId, Bundle)> = [],
 }
 
@@ -34,6 +38,11 @@ pub fn Board.new(wave: Wave, needs: [Need], start: Allocation) -> Board {
     holders: List.filled(wave.products.size, Set<NeedId>()),
     missing,
     cost: Cost {
+      priority_missing: needs.sum(need => if need.has_priority {
+        need.items_at_stake()
+      } else {
+        0
+      }),
       incomplete_baskets: missing.count(count => count > 0),
       missing_items: needs.size + sound_count,
       put_back: sound_count,
@@ -45,8 +54,12 @@ pub fn Board.new(wave: Wave, needs: [Need], start: Allocation) -> Board {
     _ = board.exchange(need, id, start[need.order][need.position])
   }
 
+  board.incomplete_at_start = board.cost.incomplete_baskets
   board
 }
+
+// How many more baskets are complete than at the start. Rule 4 is broken if this is below 0.
+pub fn Board.baskets_gained(self) -> Int { @incomplete_at_start - @cost.incomplete_baskets }
 
 pub fn Board.is_supplied(self, id: NeedId) -> Bool { not @bundles[id].is_empty() }
 
@@ -87,10 +100,10 @@ fn Board.account_for(edit self, need: Need, id: NeedId, sign: Int) {
   @missing[need.order] -= sign
   if @missing[need.order] == 0 { @cost.incomplete_baskets -= 1 }
 
-  @cost.missing_items -= sign
+  @cost.missing_items -= sign * need.items_at_stake()
+  if need.has_priority { @cost.priority_missing -= sign * need.items_at_stake() }
   @cost.penalty += sign * penalty_of(@bundles[id], need.offers)
   if need.leads_group {
-    @cost.missing_items -= sign * need.sound.count
     @cost.put_back -= sign * need.sound.count
     @cost.penalty += sign * need.sound.penalty
   }

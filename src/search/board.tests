@@ -1,5 +1,5 @@
 import ../allocation { Pick, one_pack }
-import ../samples { order, yogurt }
+import ../samples { order, order_of, picked, tied, with_priority, yogurt }
 import ../wave { Ratings }
 import ./needs { Needs }
 
@@ -27,4 +27,19 @@ test "the totals follow each change, and an undo restores what was last kept" {
 
   board.undo(needs)
   expect board == kept
+}
+
+test "a priority order's missing items include the sound ones of a set that's left out" {
+  orders = [order([0]), with_priority(order_of([picked(tied(0), [0]), tied(0), tied(0)]))]
+  wave = Wave { products: [yogurt(500, 2)], orders }
+  before: Allocation = [[one_pack(0)], [[], [], []]]
+  needs = Needs.of(wave, Map(), before).all
+  var board = Board.new(wave, needs, before)
+  expect board.cost.priority_missing == 3 and board.baskets_gained() == 0
+
+  board.give(needs, 0, [])
+  expect board.cost.priority_missing == 3 and board.baskets_gained() == -1
+
+  for id in [1, 2] { board.give(needs, id, one_pack(0)) }
+  expect board.cost.priority_missing == 0 and board.baskets_gained() == 0
 }

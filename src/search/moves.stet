@@ -247,7 +247,10 @@ fn Mover.choose_holder(
   for (holder, _) in samples { @work += needs.all[holder].offers.size / entries_per_step }
   (chosen, _) = try samples.min_by(((holder, offer)) => {
     shared = if is_sharing { offer.size * @board.packs_held(holder, offer.product) } else { 0 }
-    (Int(@likely_loss(needs, holder)), needs.all[holder].sound.count, -shared)
+    loss = @likely_loss(needs, holder)
+    sets_back_priority =
+      loss is :this_move or (needs.all[holder].has_priority and loss is :item | :tied_set | :basket)
+    (sets_back_priority, Int(loss), needs.all[holder].sound.count, -shared)
   })
 
   chosen

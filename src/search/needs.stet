@@ -10,7 +10,8 @@ pub type GroupId = Int
 
 pub data Need {
   order: Int,
-  position: Int,  // Among all of its order's items.
+  position: Int,       // Among all of its order's items.
+  has_priority: Bool,  // Its order's.
   group: GroupId,
   product: ProductId,  // The one that was ordered.
   size: Int,
@@ -18,6 +19,11 @@ pub data Need {
   old_bundle: Bundle,
   sound: SoundItems = SoundItems {},  // Its group's. They're here since each move looks at many.
   leads_group: Bool,  // A group stands or falls as one, so only this need accounts for those.
+}
+
+// How many items count as missing when this one is.
+pub fn Need.items_at_stake(self) -> Int {
+  if @leads_group { 1 + @sound.count } else { 1 }
 }
 
 // The part of a tied set that's already in its tote, and goes back if the rest is left out.
@@ -67,6 +73,7 @@ pub fn Needs.of(wave: Wave, ratings: Ratings, before: Allocation) -> Needs {
       needs.all.push(Need {
         order: at,
         position,
+        has_priority: order.has_priority,
         group,
         product: item.product,
         size,
@@ -87,6 +94,10 @@ pub fn Needs.of(wave: Wave, ratings: Ratings, before: Allocation) -> Needs {
 
 pub fn Needs.of_order(self, order: Int) -> List<NeedId> {
   @groups_by_order[order].flat_map(group => @groups[group].needs)
+}
+
+pub fn Needs.has_priority(self, group: GroupId) -> Bool {
+  @all[@groups[group].needs[0]].has_priority
 }
 
 fn Needs.add_group(edit self, order: Int) -> GroupId {

@@ -21,13 +21,13 @@ table Stage | steps_per_problem: Int {
   changes   | 40
 }
 
-fn Stage.rank(self, cost: Cost) -> (Int, Int, Int, Int, Int) {
+// Returns the cost without the parts that this stage ignores.
+fn Stage.rank(self, cost: Cost) -> Cost {
   match self {
-    :baskets => (cost.incomplete_baskets, 0, 0, 0, 0)
-    :items => (cost.incomplete_baskets, cost.missing_items, 0, 0, 0)
-    :ratings => (cost.incomplete_baskets, cost.missing_items, cost.put_back, cost.penalty, 0)
-    :all_aims | :changes =>
-      (cost.incomplete_baskets, cost.missing_items, cost.put_back, cost.penalty, cost.changed_items)
+    :baskets => Cost { ..cost, missing_items: 0, put_back: 0, penalty: 0, changed_items: 0 }
+    :items => Cost { ..cost, put_back: 0, penalty: 0, changed_items: 0 }
+    :ratings => Cost { ..cost, changed_items: 0 }
+    :all_aims | :changes => cost
   }
 }
 
@@ -61,8 +61,7 @@ pub fn reallocate(
   }
 
   // The early stages may have given up more than the later ones won back.
-  is_better = Stage.all_aims.rank(mover.board.cost) < Stage.all_aims.rank(start.cost)
-  (if is_better { mover.board } else { start }).allocation(wave, needs.all)
+  (if mover.board.cost < start.cost { mover.board } else { start }).allocation(wave, needs.all)
 }
 
 // Makes the gains that take no search, since random moves overlook many in a large wave. Each gain
@@ -99,7 +98,10 @@ fn run_stage(needs: Needs, edit mover: Mover, stage: Stage, problem_limit: Int) 
       }
 
       mover.pass_on_freed(needs, waiting)
-      if stage.rank(mover.board.cost) > rank { mover.board.undo(needs.all) }
+      if mover.board.baskets_gained() < 0 or stage.rank(mover.board.cost) > rank {
+        mover.board.undo(needs.all)
+      }
+
       mover.board.keep()
     }
   }
@@ -150,9 +152,11 @@ fn find_targets(needs: Needs, board: Board, stage: Stage, missing: [GroupId]) ->
     }
   }
 
-  if stage is :baskets { return targets }
-  for group in missing { targets.push(:group(group)) }
-  if stage is :items { return targets }
+  for group in missing {
+    if needs.has_priority(group) or stage is not :baskets { targets.push(:group(group)) }
+  }
+
+  if stage is :baskets | :items { return targets }
   for id, need in needs.all {
     if board.is_supplied(id) and not is_ideal(need, board.bundles[id]) {
       targets.push(:upgrade(id))

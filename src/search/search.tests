@@ -6,7 +6,8 @@ import ../sound_items { check_sound_items }
 import ../ties { check_ties }
 import ../totes { may_stay, still_due, with_sound_items }
 import ../samples {
-  busy_wave, far_apart_sizes, order, order_of, partly_picked, picked, tied, usual_sizes, yogurt,
+  busy_wave, far_apart_sizes, order, order_of, partly_picked, picked, tied, usual_sizes,
+  with_priorities, with_priority, yogurt,
 }
 import ../wave { Item, Order, Product }
 
@@ -89,6 +90,12 @@ test "in a queue for the rest of a set, those with the most in their totes are s
   )
   expect after.map(basket => is_complete(basket))
     == List.filled_by(4 * quarter, at => at >= 2 * quarter)
+}
+
+test "a priority order doesn't take the number of complete baskets below the old one" {
+  tub = one_pack(0)
+  expect allocate([yogurt(500, 2)], [order([0]), order([0]), with_priority(order([0, 0]))])
+    == [[tub], [tub], [[], []]]
 }
 
 // Shares out a shelf of tubs. Two more shoppers gain by a swap of creams, so that the search can't
@@ -179,7 +186,8 @@ test "leftovers are used until nobody can gain from them" {
 
 fn any_busy_wave(seed: Int) -> Wave {
   wave = busy_wave(seed, each(usual_sizes, far_apart_sizes))
-  each(wave, partly_picked(wave, seed))
+  under_way = each(wave, partly_picked(wave, seed))
+  each(under_way, with_priorities(under_way, seed))
 }
 
 // Checks the rules on the whole wave, and returns what's still due and what that's given. The low
@@ -241,11 +249,15 @@ fn usable_amount(wave: Wave, ratings: Ratings, shopper: Order, item: Item, packs
   usable.last_items(6).sum()
 }
 
-test "no basket is incomplete for want of packs that no complete basket uses" (seed: Int) {
+test "no basket is incomplete for want of packs that no complete or priority basket uses" (
+  seed: Int,
+) {
   whole = any_busy_wave(seed)
   ratings = old_ratings(whole)
   (wave, after) = search_in_haste(whole, ratings)
-  complete = after.filter(basket => is_complete(basket))
+  kept = List
+    .filled_by(after.size, at => at)
+    .filter(at => is_complete(after[at]) or wave.orders[at].has_priority)
   for at, shopper in wave.orders {
     var missing = List<Item>()
     for position, item in shopper.items {
@@ -253,7 +265,7 @@ test "no basket is incomplete for want of packs that no complete basket uses" (s
     }
 
     if missing.is_empty() { continue }
-    spare = left_after(wave, complete + [after[at]])
+    spare = left_after(wave, Set.of(kept + [at]).map(holder => after[holder]))
     expect missing.any(item => {
       spare[item.product] < missing.count(other => other.product == item.product)
     })

@@ -1,24 +1,28 @@
 // Completes baskets with spare packs: those on the shelves, and those in baskets that are
-// incomplete anyway. Taking them can't cost anyone a complete basket.
+// incomplete anyway and have no priority. Taking them can't cost anyone a complete basket.
 import ../allocation { Bundle }
 import ./board { Board }
-import ./needs { Needs }
+import ./needs { NeedId, Needs }
 import ./offers { make_bundle }
 
-// Those with the fewest items missing go first. The board must have no tentative changes.
+// Priority orders go first, and then those with the fewest items missing. The board must have no
+// tentative changes.
 pub fn complete_with_spare_packs(needs: Needs, edit board: Board) {
   incomplete =
     List.filled_by(board.missing.size, order => order).filter(order => board.missing[order] > 0)
+  in_turn = incomplete.sorted_by(order => board.missing[order])
+  ordinary = in_turn.filter(order => not needs.has_priority(needs.groups_by_order[order][0]))
   var spare = copy board.left
-  for id in incomplete.flat_map(order => needs.of_order(order)) {
+  for id in ordinary.flat_map(order => needs.of_order(order)) {
     add_packs(edit spare, board.bundles[id], 1)
   }
 
-  for order in incomplete.sorted_by(order => board.missing[order]) {
-    try_to_complete(needs, edit board, edit spare, order)
+  for order in in_turn.filter(order => needs.has_priority(needs.groups_by_order[order][0])) {
+    _ = try_to_supply(needs, edit board, edit spare, needs.of_order(order))
   }
 
-  cover_overdrafts(needs, edit board, incomplete.filter(order => board.missing[order] > 0))
+  for order in ordinary { try_to_complete(needs, edit board, edit spare, order) }
+  cover_overdrafts(needs, edit board, ordinary.filter(order => board.missing[order] > 0))
   board.keep()
 }
 
@@ -26,11 +30,11 @@ fn add_packs(edit spare: [Int], bundle: Bundle, sign: Int) {
   for pick in bundle { spare[pick.product] += sign * pick.count }
 }
 
-// This overdraws the shelves by the packs that other baskets will have to give up.
+// Completes a basket whose own packs are among the spare ones, if it can.
 fn try_to_complete(needs: Needs, edit board: Board, edit spare: [Int], order: Int) {
   ids = needs.of_order(order)
 
-  // The basket keeps what it has, unless that has just gone to complete another.
+  // The basket keeps what it has, unless that has just gone to another.
   for id in ids {
     if board.bundles[id].any(pick => spare[pick.product] < pick.count) {
       board.give(needs.all, id, [])
@@ -39,11 +43,19 @@ fn try_to_complete(needs: Needs, edit board: Board, edit spare: [Int], order: In
     add_packs(edit spare, board.bundles[id], -1)
   }
 
-  for id in ids.filter(id => not board.is_supplied(id)) {
+  held = ids.flat_map(id => board.bundles[id])
+  if not try_to_supply(needs, edit board, edit spare, ids) { add_packs(edit spare, held, 1) }
+}
+
+// Supplies all of these items that are missing, or else undoes every tentative change. This
+// overdraws the shelves by the packs that other baskets will have to give up.
+fn try_to_supply(needs: Needs, edit board: Board, edit spare: [Int], ids: [NeedId]) -> Bool {
+  missing = ids.filter(id => not board.is_supplied(id))
+  for id in missing {
     bundle = make_bundle(needs.all[id].size, needs.all[id].offers, spare) else {
-      for each in ids { add_packs(edit spare, board.bundles[each], 1) }
+      for each in missing { add_packs(edit spare, board.bundles[each], 1) }
       board.undo(needs.all)
-      return
+      return false
     }
 
     add_packs(edit spare, bundle, -1)
@@ -51,6 +63,7 @@ fn try_to_complete(needs: Needs, edit board: Board, edit spare: [Int], order: In
   }
 
   board.keep()
+  true
 }
 
 // Takes overdrawn products back from these orders: single items before tied sets, sets with less
