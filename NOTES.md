@@ -55,7 +55,9 @@
 - No basket is incomplete while the products that it's missing are on the shelves or in other
   incomplete baskets without priority. If it's missing just one item, that goes for its substitutes
   too.
-- Those two rules hold for every way to make up an item within six packs, whatever its mix of sizes.
+- No untied item of a priority order is missing while the shelves and the incomplete baskets without
+  priority could supply it.
+- Those three rules hold for every way to make up an item within six packs, whatever its mix of sizes.
 - No shoppers could all get what they ordered by passing their substitutes around.
 - Those promises about leftovers, incomplete baskets and passing substitutes around cover only the
   items that are still due. A wrong item is still due, and so is what a tied set lacks.

@@ -9,7 +9,7 @@ import ./board { Board, Cost }
 import ./moves { Mover }
 import ./needs { GroupId, Need, NeedId, Needs }
 import ./rings { undo_rings }
-import ./spare { complete_with_spare_packs }
+import ./spare { share_out_spare_packs }
 
 // The early stages ignore the lesser costs, so that those can't block a move that leads on to a
 // gain. They also leave changes that gained nothing, which the last stage takes back.
@@ -69,7 +69,7 @@ pub fn reallocate(
 fn make_sure_gains(needs: Needs, edit mover: Mover) {
   loop {
     cost = mover.board.cost
-    complete_with_spare_packs(needs, edit mover.board)
+    share_out_spare_packs(needs, edit mover.board)
     undo_rings(needs, edit mover.board)
     for group in 0..needs.groups.size { mover.supply_from_shelves(needs, group) }
     for id in 0..needs.all.size { mover.upgrade_from_shelves(needs, id) }

@@ -249,15 +249,19 @@ fn usable_amount(wave: Wave, ratings: Ratings, shopper: Order, item: Item, packs
   usable.last_items(6).sum()
 }
 
+fn baskets_that_keep_their_packs(wave: Wave, after: Allocation) -> List<Int> {
+  List
+    .filled_by(after.size, at => at)
+    .filter(at => is_complete(after[at]) or wave.orders[at].has_priority)
+}
+
 test "no basket is incomplete for want of packs that no complete or priority basket uses" (
   seed: Int,
 ) {
   whole = any_busy_wave(seed)
   ratings = old_ratings(whole)
   (wave, after) = search_in_haste(whole, ratings)
-  kept = List
-    .filled_by(after.size, at => at)
-    .filter(at => is_complete(after[at]) or wave.orders[at].has_priority)
+  kept = baskets_that_keep_their_packs(wave, after)
   for at, shopper in wave.orders {
     var missing = List<Item>()
     for position, item in shopper.items {
@@ -272,6 +276,20 @@ test "no basket is incomplete for want of packs that no complete or priority bas
 
     if missing is [item] {
       expect usable_amount(wave, ratings, shopper, item, spare) < wave.products[item.product].size
+    }
+  }
+}
+
+test "no untied priority item is missing for want of spare packs" (seed: Int) {
+  whole = any_busy_wave(seed)
+  ratings = old_ratings(whole)
+  (wave, after) = search_in_haste(whole, ratings)
+  spare = left_after(wave, baskets_that_keep_their_packs(wave, after).map(at => after[at]))
+  for at, shopper in wave.orders {
+    for position, item in shopper.items {
+      if shopper.has_priority and item.tie is none and after[at][position].is_empty() {
+        expect usable_amount(wave, ratings, shopper, item, spare) < wave.products[item.product].size
+      }
     }
   }
 }

@@ -1,5 +1,6 @@
-// Completes baskets with spare packs: those on the shelves, and those in baskets that are
-// incomplete anyway and have no priority. Taking them can't cost anyone a complete basket.
+// Completes baskets and supplies priority orders with spare packs: those on the shelves, and those
+// in baskets that are incomplete anyway and have no priority. Taking them can't cost anyone a
+// complete basket.
 import ../allocation { Bundle }
 import ./board { Board }
 import ./needs { NeedId, Needs }
@@ -7,7 +8,7 @@ import ./offers { make_bundle }
 
 // Priority orders go first, and then those with the fewest items missing. The board must have no
 // tentative changes.
-pub fn complete_with_spare_packs(needs: Needs, edit board: Board) {
+pub fn share_out_spare_packs(needs: Needs, edit board: Board) {
   incomplete =
     List.filled_by(board.missing.size, order => order).filter(order => board.missing[order] > 0)
   in_turn = incomplete.sorted_by(order => board.missing[order])
@@ -17,8 +18,14 @@ pub fn complete_with_spare_packs(needs: Needs, edit board: Board) {
     add_packs(edit spare, board.bundles[id], 1)
   }
 
-  for order in in_turn.filter(order => needs.has_priority(needs.groups_by_order[order][0])) {
+  // A priority order takes what it can, once those that can be completed have been.
+  priority = in_turn.filter(order => needs.has_priority(needs.groups_by_order[order][0]))
+  for order in priority {
     _ = try_to_supply(needs, edit board, edit spare, needs.of_order(order))
+  }
+
+  for group in priority.flat_map(order => needs.groups_by_order[order]) {
+    _ = try_to_supply(needs, edit board, edit spare, needs.groups[group].needs)
   }
 
   for order in ordinary { try_to_complete(needs, edit board, edit spare, order) }
