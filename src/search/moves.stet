@@ -21,6 +21,9 @@ const max_waiting_samples = 4
 // Looking through this many offers, holders or items counts as a step.
 const entries_per_step = 32
 
+// For each product, priority groups that could use it and lack just one item.
+pub type Queues = Map<ProductId, Deque<GroupId>>
+
 pub type Mover {
   pub board: Board,
   pub rng: Rng,
@@ -119,6 +122,34 @@ pub fn Mover.pass_on_freed(edit self, needs: Needs, waiting: Map<ProductId, List
       if asked.add(group) { @supply_from_shelves(needs, group) }
     }
   }
+}
+
+// Hands a basket's packs to the priority items that are waiting for them. The basket then makes do
+// with what's on the shelves. A group leaves a queue once it's found to have no use for the
+// product.
+pub fn Mover.give_way(edit self, needs: Needs, order: Int, edit queues: Queues) {
+  @begin()
+  @work += needs.groups_by_order[order].size / entries_per_step
+  groups = needs.groups_by_order[order].filter(group => {
+    needs.groups[group].needs.any(id => @board.bundles[id].any(pick => queues.has(pick.product)))
+  })
+
+  for id in groups.flat_map(group => needs.groups[group].needs) { @release(needs, id) }
+  for product in @freed.keys() {
+    edit queue = queues.get(product) else continue
+    for _ in 0..queue.size {
+      if @board.left[product] == 0 { break }
+      group = queue.pop_front() else panic("the loop ends before the queue does")
+      id = needs.groups[group].needs[0]
+      if not @board.is_supplied(id) and @take_from_shelves(needs, id, needs.all[id].offers) {
+        queue.push_back(group)  // The move may yet be undone.
+      }
+    }
+
+    if queue.is_empty() { queues.swap_remove(product) }
+  }
+
+  for group in groups { @supply_from_shelves(needs, group) }
 }
 
 // Supplies a missing group if the packs that nobody holds are enough for all of it.

@@ -6,7 +6,7 @@ import ../allocation { Allocation, Bundle }
 import ../ties { without_partial_sets }
 import ../wave { ProductId, Ratings, Wave }
 import ./board { Board, Cost }
-import ./moves { Mover }
+import ./moves { Mover, Queues }
 import ./needs { GroupId, Need, NeedId, Needs }
 import ./rings { undo_rings }
 import ./spare { share_out_spare_packs }
@@ -70,12 +70,59 @@ fn make_sure_gains(needs: Needs, edit mover: Mover) {
   loop {
     cost = mover.board.cost
     share_out_spare_packs(needs, edit mover.board)
+    give_way_in_turn(needs, edit mover)
     undo_rings(needs, edit mover.board)
     for group in 0..needs.groups.size { mover.supply_from_shelves(needs, group) }
     for id in 0..needs.all.size { mover.upgrade_from_shelves(needs, id) }
     mover.board.keep()
     if mover.board.cost == cost { return }
   }
+}
+
+// Asks each complete basket without priority to give way. Only so many can, so those with the most
+// items that are waited for go first, and then later shoppers before earlier ones.
+fn give_way_in_turn(needs: Needs, edit mover: Mover) {
+  var queues =
+    priority_queues(needs, mover.board, missing_groups(needs, mover.board), edit mover.rng)
+  in_turn =
+    baskets_in_the_way(needs, mover.board, queues).sorted_by(((order, count)) => (-count, -order))
+  for (order, _) in in_turn {
+    cost = mover.board.cost
+    mover.give_way(needs, order, edit queues)
+    if mover.board.baskets_gained() < 0
+        or mover.board.cost.priority_missing >= cost.priority_missing {
+      mover.board.undo(needs.all)
+    }
+
+    mover.board.keep()
+  }
+}
+
+// Those who are nearest to a complete basket are at the front.
+fn priority_queues(needs: Needs, board: Board, missing: [GroupId], edit rng: Rng) -> Queues {
+  groups =
+    missing.filter(group => needs.has_priority(group) and needs.groups[group].needs.size == 1)
+  var queues = Queues()
+  for product, waiting in waiting_lists(needs, groups, edit rng) {
+    for group in waiting.sorted_by(
+      group => board.missing[needs.all[needs.groups[group].needs[0]].order]
+    ) {
+      queues.get_or_insert(product, Deque()).push_back(group)
+    }
+  }
+
+  queues
+}
+
+// Returns each complete basket without priority that has items that are waited for, and how many.
+fn baskets_in_the_way(needs: Needs, board: Board, queues: Queues) -> List<(Int, Int)> {
+  var counts = Map<Int, Int>()
+  for id, need in needs.all {
+    if need.has_priority or board.missing[need.order] > 0 { continue }
+    if board.bundles[id].any(pick => queues.has(pick.product)) { counts.increment(need.order) }
+  }
+
+  counts.map((order, count) => (order, count))
 }
 
 fn run_stage(needs: Needs, edit mover: Mover, stage: Stage, problem_limit: Int) {

@@ -98,6 +98,27 @@ test "a priority order doesn't take the number of complete baskets below the old
     == [[tub], [tub], [[], []]]
 }
 
+test "in a queue, priority shoppers take the places of the last who were served" {
+  third = each(1, 100)
+  tub = one_pack(0)
+  orders = List.filled(2 * third, order([0])) + List.filled(third, with_priority(order([0])))
+  after = allocate([yogurt(500, 2 * third)], orders)
+  expect after[2 * third..].all(basket => basket == [tub])
+  expect after[..third].all(basket => basket == [tub])
+}
+
+test "a priority order that can't be completed takes no basket that the wave hasn't gained" {
+  // The last shopper can be served with small tubs, so one basket can go. The second has most.
+  tub = one_pack(0)
+  strict = Item { product: 0, allows_substitutes: false }
+  home = with_priority(order_of(List.filled(9, strict)))
+  orders =
+    List.filled_by(3, at => order_of(List.filled([1, 3, 2][at], strict))) + [home, order([0])]
+  after = allocate([yogurt(500, 6), yogurt(250, 2)], orders)
+  expect after.map(basket => basket.count(bundle => bundle == tub)) == [1, 0, 2, 3, 0]
+  expect complete_baskets(after) == 3
+}
+
 // Shares out a shelf of tubs. Two more shoppers gain by a swap of creams, so that the search can't
 // just fall back on the old allocation.
 fn allocate_beside_a_gain(tubs: [Product], orders: [Order]) -> Allocation {
@@ -289,6 +310,32 @@ test "no untied priority item is missing for want of spare packs" (seed: Int) {
     for position, item in shopper.items {
       if shopper.has_priority and item.tie is none and after[at][position].is_empty() {
         expect usable_amount(wave, ratings, shopper, item, spare) < wave.products[item.product].size
+      }
+    }
+  }
+}
+
+test "while a basket can be spared, it keeps no pack that would supply an untied priority item" (
+  seed: Int,
+) {
+  whole = any_busy_wave(seed)
+  ratings = old_ratings(whole)
+  (wave, after) = search_in_haste(whole, ratings)
+  if complete_baskets(after) == complete_baskets(old_allocation(wave)) { return }
+
+  var held = Set<ProductId>()
+  for at, basket in after {
+    if wave.orders[at].has_priority { continue }
+    for pick in basket.flat_map(bundle => bundle) { held.add(pick.product) }
+  }
+
+  for at, shopper in wave.orders {
+    for position, item in shopper.items {
+      if shopper.has_priority and item.tie is none and after[at][position].is_empty() {
+        expect not held.any(
+          id => may_pick(wave, ratings, shopper, item, id)
+            and wave.products[id].size >= wave.products[item.product].size
+        )
       }
     }
   }
