@@ -283,3 +283,34 @@ test "the search finds the best possible totals for 400 small waves with priorit
   plan = plan_wave(with_priorities(each(small_wave(seed), small_wave_under_way(seed)), seed))
   expect totals_of(plan, plan.after) == best_possible(plan)
 }
+
+// Small orders come first, so the old allocation completes many, and rule 4 often holds back the
+// large priority orders that come last.
+fn small_wave_with_late_priority(seed: Int) -> Wave {
+  var rng = random.new(seed)
+  products = List.filled_by(4, _ => {
+    Product {
+      ..yogurt(usual_sizes[rng.below(5)], rng.below(5)),
+      category: "category{rng.below(3)}",
+    }
+  })
+
+  early = 3 + rng.below(4)
+  orders = List.filled_by(early + 1 + rng.below(2), at => Order {
+    id: "order",
+    has_priority: at >= early,
+    exclusions: [],
+    items: List.filled_by(if at < early { 1 + rng.below(3) } else { 3 + rng.below(3) }, _ => Item {
+      product: rng.below(4),
+      allows_substitutes: rng.chance(0.7),
+      tie: if rng.chance(0.2) { "set" } else { none },
+    }),
+  })
+
+  Wave { products, orders }
+}
+
+test "the search finds the best possible totals for 300 small waves whose priority orders come last" {
+  plan = plan_wave(small_wave_with_late_priority(each(0..300)))
+  expect totals_of(plan, plan.after) == best_possible(plan)
+}

@@ -279,9 +279,9 @@ fn Mover.choose_holder(
   (chosen, _) = try samples.min_by(((holder, offer)) => {
     shared = if is_sharing { offer.size * @board.packs_held(holder, offer.product) } else { 0 }
     loss = @likely_loss(needs, holder)
-    sets_back_priority =
-      loss is :this_move or (needs.all[holder].has_priority and loss is :item | :tied_set | :basket)
-    (sets_back_priority, Int(loss), needs.all[holder].sound.count, -shared)
+    must_keep = loss is :this_move or (loss is :basket and @board.baskets_gained() < 0)
+    sets_back_priority = needs.all[holder].has_priority and loss is :item | :tied_set | :basket
+    (must_keep, sets_back_priority, Int(loss), needs.all[holder].sound.count, -shared)
   })
 
   chosen

@@ -42,7 +42,12 @@ const max_problems = 1000
 const max_waiting_entries = 200_000
 
 // What a move sets out to improve.
-type Target = basket(order: Int) | group(GroupId) | upgrade(NeedId) | restore(GroupId)
+type Target =
+  | basket(order: Int)
+  | group(GroupId)
+  | give_way(order: Int)
+  | upgrade(NeedId)
+  | restore(GroupId)
 
 // With no clock and no fresh random numbers, the same wave always gets the same answer.
 pub fn reallocate(
@@ -130,9 +135,11 @@ fn run_stage(needs: Needs, edit mover: Mover, stage: Stage, problem_limit: Int) 
   var limit = mover.work
   for _ in 0..rounds_per_stage {
     missing = missing_groups(needs, mover.board)
-    targets = find_targets(needs, mover.board, stage, missing)
+    var queues = priority_queues(needs, mover.board, missing, edit mover.rng)
+    targets = find_targets(needs, mover.board, stage, missing, queues)
     if targets.is_empty() { return }
 
+    incomplete = completable_orders(needs, mover.board)
     waiting = waiting_lists(needs, missing, edit mover.rng)
     limit += stage.steps_per_problem * min(max(targets.size, missing.size), problem_limit)
     while mover.work < limit {
@@ -140,11 +147,23 @@ fn run_stage(needs: Needs, edit mover: Mover, stage: Stage, problem_limit: Int) 
       match targets[mover.rng.below(targets.size)] {
         :basket(order) => mover.supply(needs, needs.groups_by_order[order])
         :group(group) => mover.supply(needs, [group])
+        :give_way(order) => mover.give_way(needs, order, edit queues)
         :upgrade(id) => mover.upgrade(needs, id)
         :restore(group) => mover.restore(needs, group)
       }
 
       mover.pass_on_freed(needs, waiting)
+
+      // A move that serves priority orders may cost a basket too many, and another may win it back.
+      while mover.board.baskets_gained() < 0
+          and mover.board.cost.priority_missing < rank.priority_missing
+          and not incomplete.is_empty() {
+        gained = mover.board.baskets_gained()
+        mover.supply(needs, needs.groups_by_order[incomplete[mover.rng.below(incomplete.size)]])
+        mover.pass_on_freed(needs, waiting)
+        if mover.board.baskets_gained() <= gained { break }
+      }
+
       if mover.board.baskets_gained() < 0 or stage.rank(mover.board.cost) > rank {
         mover.board.undo(needs.all)
       }
@@ -181,7 +200,13 @@ fn waiting_lists(needs: Needs, missing: [GroupId], edit rng: Rng) -> Map<Product
   waiting
 }
 
-fn find_targets(needs: Needs, board: Board, stage: Stage, missing: [GroupId]) -> List<Target> {
+fn find_targets(
+  needs: Needs,
+  board: Board,
+  stage: Stage,
+  missing: [GroupId],
+  queues: Queues,
+) -> List<Target> {
   var targets = List<Target>()
   if stage is :changes {
     for id, group in needs.groups {
@@ -193,11 +218,8 @@ fn find_targets(needs: Needs, board: Board, stage: Stage, missing: [GroupId]) ->
     return targets
   }
 
-  for order, groups in needs.groups_by_order {
-    if board.missing[order] > 0 and not groups.any(group => needs.groups[group].is_hopeless) {
-      targets.push(:basket(order))
-    }
-  }
+  for order in completable_orders(needs, board) { targets.push(:basket(order)) }
+  for (order, _) in baskets_in_the_way(needs, board, queues) { targets.push(:give_way(order)) }
 
   for group in missing {
     if needs.has_priority(group) or stage is not :baskets { targets.push(:group(group)) }
@@ -211,6 +233,14 @@ fn find_targets(needs: Needs, board: Board, stage: Stage, missing: [GroupId]) ->
   }
 
   targets
+}
+
+// Returns the orders that are incomplete but needn't be.
+fn completable_orders(needs: Needs, board: Board) -> List<Int> {
+  List.filled_by(board.missing.size, order => order).filter(order => {
+    board.missing[order] > 0
+      and not needs.groups_by_order[order].any(group => needs.groups[group].is_hopeless)
+  })
 }
 
 // An item can't do better than its best offer, if that's also what the old allocation gave it.

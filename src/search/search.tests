@@ -142,6 +142,20 @@ test "a gain elsewhere doesn't move tubs from earlier shoppers to later ones" {
       + List.filled(late, wanted.map(_ => Bundle()))
 }
 
+test "a basket that's gained is spent on the shopper who has most for a priority order" {
+  // The creams gain one basket, which only random moves find. One shopper in the middle has five
+  // tubs, and the rest have one or two.
+  shoppers = each(5, 100)
+  orders = List.filled_by(
+    shoppers,
+    at => order(List.filled(if at == shoppers / 2 { 5 } else { 1 + at % 2 }, 0)),
+  )
+  stock = orders.sum(shopper => shopper.items.size)
+  home = with_priority(order(List.filled(stock, 0) + [1]))
+  after = allocate_beside_a_gain([yogurt(500, stock), yogurt(9, 0)], orders + [home])
+  expect after[shoppers].count(bundle => not bundle.is_empty()) == 5
+}
+
 test "the small tubs go to those who had nothing, and not to those who were served" {
   tubs = [yogurt(500, 100), yogurt(250, 20)]
   after = allocate_beside_a_gain(tubs, List.filled(120, order([0])))
