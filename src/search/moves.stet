@@ -21,8 +21,8 @@ const max_waiting_samples = 4
 // Looking through this many offers, holders or items counts as a step.
 const entries_per_step = 32
 
-// For each product, priority groups that could use it and lack just one item.
-pub type Queues = Map<ProductId, Deque<GroupId>>
+// For each product, priority groups that could use it and lack just one item. The last goes first.
+pub type Queues = Map<ProductId, List<GroupId>>
 
 pub type Mover {
   pub board: Board,
@@ -125,8 +125,7 @@ pub fn Mover.pass_on_freed(edit self, needs: Needs, waiting: Map<ProductId, List
 }
 
 // Hands a basket's packs to the priority items that are waiting for them. The basket then makes do
-// with what's on the shelves. A group leaves a queue once it's found to have no use for the
-// product.
+// with what's on the shelves.
 pub fn Mover.give_way(edit self, needs: Needs, order: Int, edit queues: Queues) {
   @begin()
   @work += needs.groups_by_order[order].size / entries_per_step
@@ -135,14 +134,17 @@ pub fn Mover.give_way(edit self, needs: Needs, order: Int, edit queues: Queues) 
   })
 
   for id in groups.flat_map(group => needs.groups[group].needs) { @release(needs, id) }
+
+  // A group stays in a queue only if it takes something now, since this move may yet be undone.
+  var asked = Set<GroupId>()
   for product in @freed.keys() {
     edit queue = queues.get(product) else continue
-    for _ in 0..queue.size {
+    for at in reverse 0..queue.size {
       if @board.left[product] == 0 { break }
-      group = queue.pop_front() else panic("the loop ends before the queue does")
-      id = needs.groups[group].needs[0]
-      if not @board.is_supplied(id) and @take_from_shelves(needs, id, needs.all[id].offers) {
-        queue.push_back(group)  // The move may yet be undone.
+      id = needs.groups[queue[at]].needs[0]
+      is_waiting = not @board.is_supplied(id) and asked.add(queue[at])
+      if not (is_waiting and @take_from_shelves(needs, id, needs.all[id].offers)) {
+        _ = queue.swap_remove(at)
       }
     }
 

@@ -41,6 +41,10 @@ const max_problems = 1000
 // they're made from a sample of those items.
 const max_waiting_entries = 200_000
 
+// Baskets are asked in turn to give way for this many steps between stages. Only a huge wave with
+// hundreds of substitutes needs more, and random moves do the rest.
+const max_steps_giving_way = 1_000_000
+
 // What a move sets out to improve.
 type Target =
   | basket(order: Int)
@@ -72,10 +76,11 @@ pub fn reallocate(
 // Makes the gains that take no search, since random moves overlook many in a large wave. Each gain
 // may free packs for another, so this repeats until there are none.
 fn make_sure_gains(needs: Needs, edit mover: Mover) {
+  work_limit = mover.work + max_steps_giving_way
   loop {
     cost = mover.board.cost
     share_out_spare_packs(needs, edit mover.board)
-    give_way_in_turn(needs, edit mover)
+    give_way_in_turn(needs, edit mover, work_limit)
     undo_rings(needs, edit mover.board)
     for group in 0..needs.groups.size { mover.supply_from_shelves(needs, group) }
     for id in 0..needs.all.size { mover.upgrade_from_shelves(needs, id) }
@@ -86,48 +91,38 @@ fn make_sure_gains(needs: Needs, edit mover: Mover) {
 
 // Asks each complete basket without priority to give way. Only so many can, so those with the most
 // items that are waited for go first, and then later shoppers before earlier ones.
-fn give_way_in_turn(needs: Needs, edit mover: Mover) {
-  var queues =
-    priority_queues(needs, mover.board, missing_groups(needs, mover.board), edit mover.rng)
-  in_turn =
-    baskets_in_the_way(needs, mover.board, queues).sorted_by(((order, count)) => (-count, -order))
-  for (order, _) in in_turn {
+fn give_way_in_turn(needs: Needs, edit mover: Mover, work_limit: Int) {
+  missing = missing_groups(needs, mover.board)
+  var queues = priority_queues(needs, mover.board, missing, edit mover.rng)
+  counts = baskets_in_the_way(needs, mover.board, queues)
+  for order in counts.keys().sorted_by(order => (-counts[order], -order)) {
+    if mover.work > work_limit { return }
     cost = mover.board.cost
     mover.give_way(needs, order, edit queues)
-    if mover.board.baskets_gained() < 0
-        or mover.board.cost.priority_missing >= cost.priority_missing {
-      mover.board.undo(needs.all)
-    }
-
+    helps = mover.board.cost.priority_missing < cost.priority_missing
+    if not helps or mover.board.baskets_gained() < 0 { mover.board.undo(needs.all) }
     mover.board.keep()
   }
 }
 
-// Those who are nearest to a complete basket are at the front.
+// Those who are nearest to a complete basket are served first, and then the earlier shoppers.
 fn priority_queues(needs: Needs, board: Board, missing: [GroupId], edit rng: Rng) -> Queues {
-  groups =
+  var groups =
     missing.filter(group => needs.has_priority(group) and needs.groups[group].needs.size == 1)
-  var queues = Queues()
-  for product, waiting in waiting_lists(needs, groups, edit rng) {
-    for group in waiting.sorted_by(
-      group => board.missing[needs.all[needs.groups[group].needs[0]].order]
-    ) {
-      queues.get_or_insert(product, Deque()).push_back(group)
-    }
-  }
-
-  queues
+  groups.sort_by_int(group => board.missing[needs.all[needs.groups[group].needs[0]].order])
+  waiting_lists(needs, groups.reversed(), edit rng)
 }
 
-// Returns each complete basket without priority that has items that are waited for, and how many.
-fn baskets_in_the_way(needs: Needs, board: Board, queues: Queues) -> List<(Int, Int)> {
+// For each complete basket without priority, counts its items whose packs are waited for, if any.
+fn baskets_in_the_way(needs: Needs, board: Board, queues: Queues) -> Map<Int, Int> {
   var counts = Map<Int, Int>()
+  if queues.is_empty() { return counts }
   for id, need in needs.all {
     if need.has_priority or board.missing[need.order] > 0 { continue }
     if board.bundles[id].any(pick => queues.has(pick.product)) { counts.increment(need.order) }
   }
 
-  counts.map((order, count) => (order, count))
+  counts
 }
 
 fn run_stage(needs: Needs, edit mover: Mover, stage: Stage, problem_limit: Int) {
@@ -219,7 +214,7 @@ fn find_targets(
   }
 
   for order in completable_orders(needs, board) { targets.push(:basket(order)) }
-  for (order, _) in baskets_in_the_way(needs, board, queues) { targets.push(:give_way(order)) }
+  for order, _ in baskets_in_the_way(needs, board, queues) { targets.push(:give_way(order)) }
 
   for group in missing {
     if needs.has_priority(group) or stage is not :baskets { targets.push(:group(group)) }
