@@ -62,6 +62,16 @@ def long_queue():
     )
 
 
+def with_priority(wave, has_priority):
+    """Gives priority to the orders whose positions pass the test."""
+    return wave | dict(orders=[order | dict(priority=has_priority(at)) for at, order in enumerate(wave["orders"])])
+
+
+def smallest_first(wave):
+    """The old allocation then completes so many baskets that few can be spared for later orders."""
+    return wave | dict(orders=sorted(wave["orders"], key=lambda order: len(order["lines"])))
+
+
 def run(wave):
     return subprocess.run([os.environ["PROGRAM"], "-"], input=json.dumps(wave), text=True,
                           stdout=subprocess.PIPE, check=True).stdout
@@ -127,7 +137,7 @@ def pick_in_arrival_order(picker, order, line, cell):
 
 def check(wave, report):
     """Picks the wave both ways, as the report says. Returns the old and new counts of complete baskets."""
-    changes, totals, *setbacks = report.split("\n\n")
+    changes, totals, *endings = report.removesuffix("\n").split("\n\n")
     rows = read_table(changes)
     cells = {(order, ordered): (pick, old_pick) for order, ordered, pick, old_pick in rows}
     assert len(cells) == len(rows)
@@ -153,12 +163,13 @@ def check(wave, report):
         if gaps and "tie" not in line:
             assert new.most_left(order, line) < new.size_of(line), (order["id"], line)
 
-    # No basket is incomplete for want of packs that no complete basket uses.
+    # No basket is incomplete for want of packs that no complete or priority basket uses.
     spare, own, wanted = Counter(new.left), defaultdict(Counter), defaultdict(Counter)
     for order, line, packs, gaps in picked:
         if order["id"] in new.incomplete:
-            spare.update(packs)
-            own[order["id"]].update(packs)
+            if not order.get("priority"):
+                spare.update(packs)
+                own[order["id"]].update(packs)
             wanted[order["id"]][line["sku"]] += gaps
     for each in new.incomplete:
         assert any(spare[sku] - own[each][sku] < gaps for sku, gaps in wanted[each].items()), each
@@ -172,8 +183,16 @@ def check(wave, report):
     complete = len(ids) - len(old.incomplete), len(ids) - len(new.incomplete)
     assert tuple(map(int, re.findall(r"\d+", totals))) == (*complete, old.missing, new.missing)
     losers = [each for each in ids if each in new.incomplete and each not in old.incomplete]
-    assert setbacks == ([f"No longer complete: {', '.join(losers)}\n"] if losers else [])
+    to_ring = [order["id"] for order in wave["orders"] if order.get("priority") and order["id"] in new.incomplete]
+    named = [("No longer complete", losers), ("Priority orders not complete", to_ring)]
+    assert report.endswith("\n") and endings == [f"{heading}: {', '.join(names)}" for heading, names in named if names]
     return complete
+
+
+def priority_missing(wave, report):
+    ids = {order["id"] for order in wave["orders"] if order.get("priority")}
+    picks = [pick for order, _, pick, _ in read_table(report.split("\n\n")[0]) if order in ids]
+    return sum(int(count) for pick in picks for count in re.findall(r"(\d+) missing", pick))
 
 
 def read_table(section):
@@ -299,8 +318,30 @@ assert [hashlib.sha256(report.encode()).hexdigest()[:12] for report in reports] 
     "f71595c6d5af", "fbc25c388999", "6789c2ba3838", "9fdaf856c4a6", "79c9490c6676"]
 
 under_way = half_picked(busy, busy_report)
+some, everyone = with_priority(busy, lambda at: at % 10 == 0), with_priority(storm, lambda at: True)
+largest_half = with_priority(smallest_first(storm), lambda at: at >= 500)
+latecomers = with_priority(queue, lambda at: at >= 3000)
 with ThreadPoolExecutor() as pool:
-    second_report, salsa_report = pool.map(run, [under_way, queue_for_salsa()])
+    second_report, salsa_report, some_report, everyone_report, largest_half_report, latecomers_report = pool.map(
+        run, [under_way, queue_for_salsa(), some, everyone, largest_half, latecomers])
 
 assert check_second_run(under_way, second_report) == {"excluded", "not accepted", "too little", "too many packs", "tie"}
 assert "Put back" not in salsa_report
+
+# Rule 9 again: this is the digest of what the program printed before orders could have `priority`.
+assert hashlib.sha256(second_report.encode()).hexdigest()[:12] == "9484eb62cd9b"
+
+# A few priority orders get everything, and nearly as many baskets are complete as without them.
+before, after = check(some, some_report)
+assert priority_missing(some, some_report) == 0 < priority_missing(some, busy_report)
+assert after >= before * 1.2
+before, after = check(everyone, everyone_report)
+assert priority_missing(everyone, everyone_report) < 0.92 * priority_missing(everyone, storm_report)
+assert after >= before * 1.2
+
+# Rule 4 holds these back. The old allocation leaves them about 6,000 items short.
+before, after = check(largest_half, largest_half_report)
+assert priority_missing(largest_half, largest_half_report) < 1600
+assert after == before
+assert check(latecomers, latecomers_report) == (5001, 5003)
+assert priority_missing(latecomers, latecomers_report) == 0

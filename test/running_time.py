@@ -70,6 +70,13 @@ def finishes(wave):
     return run.returncode == 0 and "Complete baskets" in run.stdout
 
 
+def check_times(waves):
+    with ThreadPoolExecutor(os.cpu_count()) as pool:
+        failed = [name for name, finished in zip(waves, pool.map(finishes, waves.values())) if not finished]
+
+    assert not failed, f"these failed, or took over {MAX_SECONDS} s: {failed}"
+
+
 waves = {
     "the longest line, with 2,000 kinds": one_line(2000, quantity=65535),
     "a tied line that can't be supplied": one_line(300, quantity=4000, tie="all"),
@@ -90,7 +97,5 @@ for kinds, quantity, tied in itertools.product([1, 1000], [3, 60000], [False, Tr
 waves["the longest line, all picked wrongly"] = partly_picked(one_line(2000, quantity=65535), ["roll1"] * 7, 1)
 waves["one item of a million packs"] = partly_picked(one_line(2000, quantity=1), ["roll1", "roll2"] * 500000, 1)
 
-with ThreadPoolExecutor(os.cpu_count()) as pool:
-    failed = [name for name, finished in zip(waves, pool.map(finishes, waves.values())) if not finished]
-
-assert not failed, f"these failed, or took over {MAX_SECONDS} s: {failed}"
+if __name__ == "__main__":
+    check_times(waves)
