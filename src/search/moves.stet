@@ -21,7 +21,7 @@ const max_waiting_samples = 4
 // Looking through this many offers, holders or items counts as a step.
 const entries_per_step = 32
 
-// For each product, priority groups that could use it and lack just one item. The last goes first.
+// For each product, the missing priority groups that could use it. The last goes first.
 pub type Queues = Map<ProductId, List<GroupId>>
 
 pub type Mover {
@@ -141,11 +141,9 @@ pub fn Mover.give_way(edit self, needs: Needs, order: Int, edit queues: Queues) 
     edit queue = queues.get(product) else continue
     for at in reverse 0..queue.size {
       if @board.left[product] == 0 { break }
-      id = needs.groups[queue[at]].needs[0]
-      is_waiting = not @board.is_supplied(id) and asked.add(queue[at])
-      if not (is_waiting and @take_from_shelves(needs, id, needs.all[id].offers)) {
-        _ = queue.swap_remove(at)
-      }
+      missing = @board.cost.priority_missing
+      if asked.add(queue[at]) { @supply_from_shelves(needs, queue[at]) }
+      if @board.cost.priority_missing == missing { _ = queue.swap_remove(at) }
     }
 
     if queue.is_empty() { queues.swap_remove(product) }

@@ -107,8 +107,7 @@ fn give_way_in_turn(needs: Needs, edit mover: Mover, work_limit: Int) {
 
 // Those who are nearest to a complete basket are served first, and then the earlier shoppers.
 fn priority_queues(needs: Needs, board: Board, missing: [GroupId], edit rng: Rng) -> Queues {
-  var groups =
-    missing.filter(group => needs.has_priority(group) and needs.groups[group].needs.size == 1)
+  var groups = missing.filter(group => needs.has_priority(group))
   groups.sort_by_int(group => board.missing[needs.all[needs.groups[group].needs[0]].order])
   waiting_lists(needs, groups.reversed(), edit rng)
 }

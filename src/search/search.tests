@@ -107,6 +107,13 @@ test "in a queue, priority shoppers take the places of the last who were served"
   expect after[..third].all(basket => basket == [tub])
 }
 
+test "a priority order's tied set takes all of one basket, where no basket can be spared" {
+  orders = List.filled(200, order(List.filled(10, 0)))
+    + [with_priority(order_of(List.filled(10, tied(0))))]
+  after = allocate([yogurt(500, 2000)], orders)
+  expect after.map(basket => is_complete(basket)) == List.filled_by(201, at => at != 199)
+}
+
 test "a priority order that can't be completed takes no basket that the wave hasn't gained" {
   // The last shopper can be served with small tubs, so one basket can go. The second has most.
   tub = one_pack(0)
