@@ -248,7 +248,24 @@ fn Mover.displace(
   holder = @choose_holder(needs, offers, is_sharing, totes) else return false
   @release(needs, holder)
   @displaced.push(holder)
+  if needs.all[taker].has_priority { @displace_more(needs, taker, holder) }
   true
+}
+
+// Rule 4 may allow few baskets to be broken for a priority order's tied set. So one that has just
+// been broken gives up the rest of that line too, and takes back whatever the set leaves.
+fn Mover.displace_more(edit self, needs: Needs, taker: NeedId, holder: NeedId) {
+  wanted = needs.groups[needs.all[taker].group].needs.size - 1
+  need = needs.all[holder]
+  if wanted == 0 or need.has_priority or @board.missing[need.order] > 1 { return }
+
+  ids = needs.of_order(need.order)
+  @work += ids.size / entries_per_step
+  same = ids.filter(id => id != holder and needs.all[id].product == need.product)
+  for id in same.first_items(wanted) {
+    @release(needs, id)
+    @displaced.push(id)
+  }
 }
 
 fn Mover.release(edit self, needs: Needs, id: NeedId) {

@@ -114,6 +114,15 @@ test "a priority order's tied set takes all of one basket, where no basket can b
   expect after.map(basket => is_complete(basket)) == List.filled_by(201, at => at != 199)
 }
 
+test "a priority order's tied set empties as few baskets as it can, where few can be spared" {
+  // The small tubs gain nine baskets, and the set is a tenth.
+  strict = Item { product: 0, allows_substitutes: false }
+  home = with_priority(order_of(List.filled(40, Item { ..strict, tie: "set" })))
+  orders = List.filled(300, order_of(List.filled(4, strict))) + [home] + List.filled(9, order([0]))
+  after = allocate([yogurt(500, 1200), yogurt(250, 18)], orders)
+  expect is_complete(after[300]) and complete_baskets(after) == 300
+}
+
 test "a priority order that can't be completed takes no basket that the wave hasn't gained" {
   // The last shopper can be served with small tubs, so one basket can go. The second has most.
   tub = one_pack(0)
