@@ -32,6 +32,7 @@
   even those that can't be completed. So one priority order may lose out for another. The sound
   items of a tied set that's left out count as missing here too.
 - Priority is only about what's missing. It gives no claim to a better substitute.
+- Where the aims are met equally well, there's no promise about who gives way to a priority order.
 - Complete baskets come next, so one shopper may lose out for others, and missing items may rise.
   Any item that's still due may move, even one that's in stock as ordered, and a whole tied set may
   be left out to complete one other basket, even if part of it is picked. The report names the

@@ -24,11 +24,12 @@ Complete baskets    1    3
 Missing items       4    2
 ```
 
-It looks for the most complete baskets, then the fewest missing items, then the fewest items put
-back, then the best-rated substitutes, and then the fewest changes from the old allocation. The same
-wave always gets the same answer. A wave of 1,000 orders takes about 5 seconds, and one of 5,000
-about 10, or less when much of it is picked. Each ordered product is rated against its whole
-category, so a category of 5,000 takes about 25 seconds and 2.6 GB.
+It looks for the fewest items missing from priority orders, then the most complete baskets, then the
+fewest missing items, then the fewest items put back, then the best-rated substitutes, and then the
+fewest changes from the old allocation. The same wave always gets the same answer. A wave of 1,000
+orders takes about 5 seconds, and one of 5,000 about 10, however many have priority, or less when
+much of it is picked. Each ordered product is rated against its whole category, so a category of
+5,000 takes about 25 seconds and 2.6 GB.
 
 It exits with 1 for an invalid wave, 2 for a wrong argument or an unreadable file, 3 if output was
 lost, and 4 if the old module's own allocation overdraws the stock or doesn't suit a shopper.
@@ -47,6 +48,7 @@ A JSON file, or `-` for standard input, with `products` and `orders`. Unknown fi
 | An order's | |
 |-|-|
 | `id` | Its unique name. List the orders as they arrived |
+| `priority` | `true` or `false`, which is the default |
 | `exclude` | Optional exclusions, which no substitute may match |
 | `lines` | Each has a `sku`, and may have a `quantity` (1 to 65,535), `"substitutes": false`, a `tie` and `picked` |
 
@@ -69,6 +71,21 @@ An exclusion rules out a substitute, in both allocations, if either of these hol
 Accents count, so "sesame" doesn't rule out "sésame".
 
 An exclusion that matches no product at all gets a warning on standard error, and the run goes on.
+
+### Priority
+Give an order `"priority": true` if its shopper can't pop out for what's missing. The plan then aims
+first for the fewest items missing from all such orders together, even those that can't be
+completed, and other shoppers may lose their complete baskets for that. Priority is only about
+what's missing, so its shopper may get a substitute like anyone else. The old allocation ignores it.
+
+**There are never fewer complete baskets than in the old allocation, even for a priority order.** If
+two shoppers have the last yogurt and the last milk, a later priority order for both goes without,
+unless the plan gains a basket elsewhere.
+
+If any priority order has an item missing, the report ends by naming them in the wave's order, so
+that the store can ring them:
+
+    Priority orders not complete: cy, ann
 
 ## A second run
 To plan again during picking, give each line's `picked`, and count only the shelves in `stock`.
@@ -130,12 +147,12 @@ the program panics if it breaks one of these rules:
 **Proved.** Each proof says where it stops.
 - That check accepts exactly the allocations that keep those rules. Apart from `--help`, the only
   thing on standard output is one report, of an allocation that passed, for the wave that was read.
-- The wave has all that the file says: every product, order, item, picked pack, tie and exclusion,
-  and exactly which products each exclusion rules out. So in a plan that passed the check, no
-  substitute has an entry with all the words of one of its shopper's exclusions. A file that decodes
-  is invalid exactly when it has a repeated sku or id, an unknown sku, more picked than ordered or a
-  picked item with no packs. This starts from the decoded JSON. Splitting text into words and
-  ignoring its case are only tested.
+- The wave has all that the file says: every product, order, priority, item, picked pack, tie and
+  exclusion, and exactly which products each exclusion rules out. So in a plan that passed the check,
+  no substitute has an entry with all the words of one of its shopper's exclusions. A file that
+  decodes is invalid exactly when it has a repeated sku or id, an unknown sku, more picked than
+  ordered or a picked item with no packs. This starts from the decoded JSON. Splitting text into
+  words and ignoring its case are only tested.
 - A picked item is wrong for just the first of the four reasons that applies, given the old module's
   ratings. One pack of what was ordered is never wrong.
 - The old module rates every ordered product, and is handed all that's still due, with the real
@@ -145,9 +162,9 @@ the program panics if it breaks one of these rules:
   conflict.
 - The functions that feed the report find exactly the items to put back, which include every wrong
   one, the products that need a row, their packs, the totals of complete baskets and missing items,
-  and the shoppers whose baskets are no longer complete. The same goes for the exclusions that match
-  no product. Putting those into text is only tested, as is each row's count of missing items, its
-  ties and its reason for putting an item back.
+  the shoppers whose baskets are no longer complete, and the priority orders that have an item
+  missing. The same goes for the exclusions that match no product. Putting those into text is only
+  tested, as is each row's count of missing items, its ties and its reason for putting an item back.
 
 **Only tested.**
 - The file's field names, defaults and ranges, and that words match whatever their case and whatever
@@ -159,12 +176,16 @@ the program panics if it breaks one of these rules:
   could spare, and leaves nothing on the shelves that would supply an untied item or replace a
   substitute with the product that was ordered. That covers every way within six packs.
 - That no basket stays incomplete while the products that it's missing are on the shelves or in
-  other incomplete baskets, and that no shoppers could all get what they ordered by passing their
+  other incomplete baskets without priority, and that no untied priority item is missing while those
+  packs could supply it. Also that no shoppers could all get what they ordered by passing their
   substitutes around. These promises, and those about the shelves, cover only what's still due.
-- That a wave with nothing picked gets the answer that it got before lines could have `picked`.
+- That a wave with no priority order gets the answer that it got before orders could have
+  `priority`, and if nothing is picked, the one from before lines could have `picked`.
+- That the old allocation is the same whichever orders have priority.
 - That it takes seconds, even with huge orders, huge tied sets or a thousand substitutes for an item,
-  whether or not it's partly picked.
+  whether or not it's partly picked or has priority orders.
 - That the search finds good answers. It isn't always the best answer, though it's the best possible
-  by all five aims on 700 small waves that are also solved exhaustively, 300 of them partly picked.
-  In queues of up to 5,500 shoppers for one product, nobody loses a basket to a later shopper for no
-  gain. In one of 5,000 for the rest of a tied set, nothing is put back that needn't be.
+  by all six aims on 1,400 small waves that are also solved exhaustively. Of those, 500 are partly
+  picked and about 600 have priority orders. In queues of up to 5,500 shoppers for one product, nobody
+  loses a basket to a later shopper for no gain, and no priority shopper goes without for one who has
+  no priority. In one of 5,000 for the rest of a tied set, nothing is put back that needn't be.

@@ -278,7 +278,7 @@ test "a better rating is found when the way to it starts with a change that gain
   expect totals_of(plan, plan.after) == best_possible(plan)
 }
 
-test "the search finds the best possible totals for 400 small waves with priority orders" {
+test "the search finds the best possible totals for 400 small waves, most with priority orders" {
   seed = each(0..200)
   plan = plan_wave(with_priorities(each(small_wave(seed), small_wave_under_way(seed)), seed))
   expect totals_of(plan, plan.after) == best_possible(plan)
@@ -310,7 +310,7 @@ fn small_wave_with_late_priority(seed: Int) -> Wave {
   Wave { products, orders }
 }
 
-test "the search finds the best possible totals for 300 small waves whose priority orders come last" {
+test "the search finds the best possible totals for 300 small waves with late priority orders" {
   plan = plan_wave(small_wave_with_late_priority(each(0..300)))
   expect totals_of(plan, plan.after) == best_possible(plan)
 }
