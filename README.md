@@ -144,37 +144,47 @@ the program panics if it breaks one of these rules:
 7. A sound item stays as picked, unless its whole tied set is left out, and no such set is left out
    while the leftover stock has, as ordered, all that it lacks.
 
-**Proved.** Each proof says where it stops.
-- That check accepts exactly the allocations that keep those rules. Apart from `--help`, the only
-  thing on standard output is one report, of an allocation that passed, for the wave that was read.
-- The wave has all that the file says: every product, order, priority, item, picked pack, tie and
-  exclusion, and exactly which products each exclusion rules out. So in a plan that passed the check,
-  no substitute has an entry with all the words of one of its shopper's exclusions. A file that
-  decodes is invalid exactly when it has a repeated sku or id, an unknown sku, more picked than
-  ordered or a picked item with no packs. This starts from the decoded JSON. Splitting text into
-  words and ignoring its case are only tested.
-- A picked item is wrong for just the first of the four reasons that applies, given the old module's
-  ratings. One pack of what was ordered is never wrong.
-- The old module rates every ordered product, and is handed all that's still due, with the real
-  stock. The ratings are just what it answered, and the old allocation is its answer together with
-  the sound items. This stops at the Go code, including src/legacy.go.
+The check doesn't ask whether a better plan was possible. So the aims, including priority, are
+neither checked nor proved.
+
+**Proved.**
+- The check accepts exactly the allocations that keep those seven rules.
+- Apart from `--help`, the only thing on standard output is one report. It's made from an allocation
+  that passed the check, for the wave that was read.
+- Nothing in the file is lost or changed: no product, order, priority, item, picked pack, tie or
+  exclusion.
+- An exclusion rules out just the products that "Exclusions" above says. So no substitute in a plan
+  has an entry in `contains` with all the words of one of its shopper's exclusions.
+- If a file's fields are all well formed, it's invalid exactly when it has a repeated sku or id, an
+  unknown sku, more picked than ordered, or a picked item with no packs.
+- A picked item is wrong exactly when one of the four reasons applies, and the first of them is the
+  one that's found. One pack of what was ordered is never wrong.
+- The old module is asked to rate every ordered product, and to serve all that's still due from the
+  real stock. Its answers are used unchanged, and the sound items are added to its allocation.
 - Leaving out partly supplied tied sets never loses a complete basket, so rules 3 and 4 can't
   conflict.
-- The functions that feed the report find exactly the items to put back, which include every wrong
-  one, the products that need a row, their packs, the totals of complete baskets and missing items,
-  the shoppers whose baskets are no longer complete, and the priority orders that have an item
-  missing. The same goes for the exclusions that match no product. Putting those into text is only
-  tested, as is each row's count of missing items, its ties and its reason for putting an item back.
+- These are worked out exactly for the report:
+  - the items to put back, which include every wrong one
+  - the products that need a row, and the packs in each row
+  - the totals of complete baskets and missing items
+  - the baskets that are no longer complete, and the priority orders that have an item missing
+  - the exclusions that match no product, for the warnings
+
+The proofs start after the JSON's fields are read, and stop before the report is put together. So
+the rules are checked for the plan, but it's only tested that the printed rows and names match that
+plan. The proofs don't cover the Go code, splitting text into words, or ignoring its case.
 
 **Only tested.**
 - The file's field names, defaults and ranges, and that words match whatever their case and whatever
   separates them.
 - The Go code, and so that a substitute is in the same category. Its allocation is compared with a
   plain model on generated waves, and tried on stocks of up to 70,000 that run out.
-- The report's text, which is read back and compared with the plan, and the exit codes.
+- The report's text, which is read back and compared with the plan. That includes each row's count
+  of missing items, its ties and its reason for putting an item back. Also the exit codes.
 - That the search passes the check, gives the same answer each time, gives no pack that an item
   could spare, and leaves nothing on the shelves that would supply an untied item or replace a
-  substitute with the product that was ordered. That covers every way within six packs.
+  substitute with the product that was ordered. That covers every way within six packs, but for one
+  item at a time. Another mix of the same packs may supply more items.
 - That no basket stays incomplete while the products that it's missing are on the shelves or in
   other incomplete baskets without priority, and that no untied priority item is missing while those
   packs could supply it. Also that no shoppers could all get what they ordered by passing their
@@ -186,6 +196,8 @@ the program panics if it breaks one of these rules:
   whether or not it's partly picked or has priority orders.
 - That the search finds good answers. It isn't always the best answer, though it's the best possible
   by all six aims on 1,400 small waves that are also solved exhaustively. Of those, 500 are partly
-  picked and about 600 have priority orders. In queues of up to 5,500 shoppers for one product, nobody
-  loses a basket to a later shopper for no gain, and no priority shopper goes without for one who has
-  no priority. In one of 5,000 for the rest of a tied set, nothing is put back that needn't be.
+  picked and about 600 have priority orders. In the tested queues of up to 5,500 shoppers for one
+  product, nobody loses a basket to a later shopper for no gain, and no priority shopper goes without
+  for one who has no priority. In one of 5,000 for the rest of a tied set, nothing is put back that
+  needn't be. REVIEWS.md has waves where the search falls short: two with a single shopper, and a
+  queue with mixed quantities that leaves a priority order short.
