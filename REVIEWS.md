@@ -90,3 +90,87 @@ README.md or NOTES.md names or implies each of these gaps. I tried them, and eac
 - **A large category costs more than README.md says if there are also many orders.** For a category
   of 5,000, it says 25 s and 2.6 GB. Here that took 34 s and 2.4 GB with 1,000 orders, but 94 s and
   5.5 GB with 5,000, of which 30% had exclusions.
+
+## 2027-01-09, second review, at 3bc7a62
+The code is the same as in the review above, so its bugs and gaps still stand.
+
+### What I tried
+- Small waves with their orders or quantities multiplied by 4 to 1,000, compared with the small
+  wave's answer multiplied. Also lone orders built from a known answer, and short queues for one
+  product. These found the bugs below.
+- 1,200 waves without priority, against a build from before the ticket, at 16fa694. Every report was
+  the same. Giving one of the orders priority never left it more short, or changed what the old
+  allocation missed.
+- Up to 1,250 unrelated small waves joined into one. None did worse by the first four aims than alone.
+- Waves of up to 1,000 orders with packs of one size, built so that every basket could be complete.
+  Every basket was.
+- A second run after picking as the first one said, and categories of up to 10,000 products.
+- Running through a link, without main.foreign, or with input or output closed. A byte-order mark,
+  the same wave twice in one file, an empty wave, and control characters in a warning. All were fine.
+
+### Bugs, worst first
+README.md warns that the search isn't always best. But these waves are tiny, and anyone can see the
+better answer. Each run exits with 0 and no warning.
+
+**1. A lone order for three items is left short, though the shelves can supply all three.**
+
+```json
+{"products": [
+  {"sku": "kilo", "category": "rice", "size": 1000, "unit": "g", "price": 1000, "stock": 0, "contains": []},
+  {"sku": "quarter", "category": "rice", "size": 250, "unit": "g", "price": 250, "stock": 0, "contains": []},
+  {"sku": "half", "category": "rice", "size": 500, "unit": "g", "price": 500, "stock": 2, "contains": []},
+  {"sku": "own", "category": "rice", "brand": "own", "size": 250, "unit": "g", "price": 250, "stock": 2, "contains": []}],
+ "orders": [{"id": "ann", "lines": [{"sku": "quarter", "quantity": 2}, {"sku": "kilo"}]}]}
+```
+
+- Right: `2 x own` for the quarters, `2 x half` for the kilo, and a complete basket. That's what the
+  program does if ann has priority, which she shouldn't need. Complete baskets come before ratings.
+- The program: a 500 g pack for each 250 g item, the kilo missing, and no complete basket. Both 250 g
+  packs stay on the shelf.
+- It failed for 53 of the 56 orders of 2 to 8 quarters and 1 to 8 kilos, with just enough stock.
+  Unlike bug 1 above, no item needs a mix of sizes.
+
+**2. A priority order misses 48 items where it could miss 12, with no other shopper in the wave.**
+
+```json
+{"products": [
+  {"sku": "white", "category": "rolls", "size": 1, "unit": "each", "price": 30, "stock": 48, "contains": []}],
+ "orders": [{"id": "home", "priority": true, "lines": [
+  {"sku": "white", "quantity": 12},
+  {"sku": "white", "quantity": 48, "tie": "lunch"}]}]}
+```
+
+- Right: the 48 tied rolls, and 12 missing. The ticket's first aim is the fewest items missing from
+  priority orders, and no basket is at stake. With 6 and 24, the program does supply the tied set.
+- The program: 12 rolls and 48 missing, four times as many as in the old allocation. 36 rolls stay on
+  the shelf.
+- It's the same if the 12 are another priority order's. Unlike bug 2 above, it needs no substitutes.
+
+**3. Eight shoppers want one product, and the plan completes three baskets where four would fit.**
+
+```json
+{"products": [
+  {"sku": "milk", "category": "milk", "size": 1, "unit": "l", "price": 100, "stock": 16, "contains": []}],
+ "orders": [
+  {"id": "a", "lines": [{"sku": "milk", "quantity": 6}]}, {"id": "b", "lines": [{"sku": "milk", "quantity": 6}]},
+  {"id": "c", "lines": [{"sku": "milk", "quantity": 6}]}, {"id": "d", "lines": [{"sku": "milk", "quantity": 6}]},
+  {"id": "e", "lines": [{"sku": "milk", "quantity": 4}]}, {"id": "f", "lines": [{"sku": "milk", "quantity": 4}]},
+  {"id": "g", "lines": [{"sku": "milk", "quantity": 4}]}, {"id": "h", "lines": [{"sku": "milk", "quantity": 4}]}]}
+```
+
+- Right: e, f, g and h are served, for 4 complete baskets and 24 missing items. With no priority
+  order, complete baskets are the first aim, and NOTES.md lets one shopper lose out for others.
+- The program: a, b and e are served, for 3 complete baskets and the same 24 missing items.
+- It's the usual result in a long queue. With random quantities of 1 to 6, and stock for a third of
+  them, 19 of 20 queues of 300 or 1,000 shoppers had 1 to 10 baskets fewer than serving the smallest
+  orders first would give.
+
+### For the owner to decide
+- **A second run can undo good picking when nothing has changed.** It isn't told the first plan, and
+  may find a worse one. I ran `busy_day(2400)` from test/large_wave.py, picked half of the lines that
+  the plan supplied as ordered, and ran it again. It put back 51 sound items, for 3 fewer complete
+  baskets and 3 more missing items than carrying on would have given.
+- **No aim counts how much is given away.** For a 1,000 g item, it picks two 990 g packs though two
+  500 g packs with the same rating are on the shelf. That's nearly twice the goods that were ordered.
+- **A comma in an order's id makes the list to ring ambiguous.** The one order "Smith, Jo" gives
+  `Priority orders not complete: Smith, Jo`, just as the two orders "Smith" and "Jo" would.
