@@ -253,6 +253,73 @@ test "a brand, or an exclusion with no word in it, matches only as a whole" with
   })
 }
 
+test "a soft hyphen doesn't hide peanuts" with scenarios {
+  input = `
+    {"products": [
+      {"sku": "oat", "category": "bars", "size": 50, "unit": "g", "price": 50, "stock": 0,
+       "contains": []},
+      {"sku": "crunch", "category": "bars", "size": 50, "unit": "g", "price": 50, "stock": 2,
+       "contains": ["pea\u00adnuts"]},
+      {"sku": "plain", "category": "bars", "brand": "own", "size": 50, "unit": "g", "price": 50,
+       "stock": 1, "contains": []},
+      {"sku": "butter", "category": "spreads", "size": 340, "unit": "g", "price": 340, "stock": 5,
+       "contains": ["peanuts"]}],
+     "orders": [
+      {"id": "ann", "exclude": ["peanuts"], "lines": [{"sku": "oat"}]},
+      {"id": "bo", "lines": [{"sku": "oat"}]}]}
+    `
+
+  expected = """
+    Picking changes (pick everything else as ordered)
+    Order  Ordered  Pick        Old allocation
+    ann    1 x oat  1 x plain   1 x plain
+    bo     1 x oat  1 x crunch  1 x crunch
+
+                      Old  New
+    Complete baskets    2    2
+    Missing items       0    0
+
+    """
+
+  with_tool(() => {
+    expect run_command("-", input: input) == CommandResult { stdout: expected }
+  })
+}
+
+test "a character that doesn't show is both ignored and taken to separate words" with scenarios {
+  input = `
+    {"products": [
+      {"sku": "oat", "category": "bars", "size": 50, "unit": "g", "price": 50, "stock": 0,
+       "contains": []},
+      {"sku": "seed", "category": "bars", "size": 50, "unit": "g", "price": 50, "stock": 0,
+       "contains": ["sesame"]},
+      {"sku": "nutty", "category": "bars", "size": 50, "unit": "g", "price": 50, "stock": 1,
+       "contains": ["tree\u200bnuts"]}],
+     "orders": [
+      {"id": "ann", "exclude": ["ses\u200dame", "nuts"], "lines": [
+        {"sku": "oat", "picked": [["seed"]]}]}]}
+    `
+
+  expected = """
+    Put back
+    Order  Picked for  Packs     Why
+    ann    oat         1 x seed  excluded
+
+    Picking changes (pick everything else still due as ordered)
+    Order  Still due  Pick       Old allocation
+    ann    1 x oat    1 missing  1 missing
+
+                      Old  New
+    Complete baskets    0    0
+    Missing items       1    1
+
+    """
+
+  with_tool(() => {
+    expect run_command("-", input: input) == CommandResult { stdout: expected }
+  })
+}
+
 test "a bag of sugar isn't replaced by 250 sachets" with scenarios {
   input = `
     {"products": [
