@@ -4,7 +4,7 @@ import unicode
 import ./allocation { Bundle, Pick }
 import ./plan { Plan }
 import ./wave { Item, Order, PackSize, Product, ProductId, Wave }
-import ./words { ExclusionIndex, has_words_of }
+import ./words { ExclusionIndex, has_words_of, shown_key }
 
 type Name = Text where not unicode.trim(it).is_empty(), "can't be blank"
 type Quantity = u16 where it > 0, "must be more than 0"
@@ -163,6 +163,35 @@ pub proof fn no_substitute_contains_an_excluded_word(
           unicode.name_key(listed) != unicode.name_key(excluded)
             and not has_words_of(unicode.name_key(listed), unicode.name_key(excluded))
         }
+      }
+  }
+}
+
+// The same harm, as a shopper sees the words: characters that don't show can't hide a match, in the
+// exclusion or in any of the substitute's text.
+pub proof fn no_substitute_shows_an_excluded_word(
+  entry: WaveEntry,
+  plan: Plan,
+  order: Size,
+  item: Size,
+) {
+  require is_wave_for(entry, plan.wave)
+  require order < plan.wave.orders.size and item < plan.wave.orders[order].items.size
+
+  spec shopper = entry.orders[order]
+  claim every pick in plan.after[order][item] {
+    given = entry.products[pick.product]
+    given.sku == line_of_each_pack(shopper.lines)[item].0.sku
+      or every excluded in shopper.exclude {
+        shown = shown_key(excluded)
+        shown == ""
+          or (shown_key(given.sku) != shown
+            and shown_key(given.category) != shown
+            and shown_key(given.brand) != shown
+            and shown_key(given.variety) != shown
+            and every listed in given.contains {
+              shown_key(listed) != shown and not has_words_of(shown_key(listed), shown)
+            })
       }
   }
 }

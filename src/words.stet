@@ -2,6 +2,17 @@
 // as they please. All names here are in the form that `unicode.name_key` gives.
 import unicode
 
+// Returns the key that a name would have without the characters that don't show. They're taken out
+// first, since one may stand between a letter and its accent, or hide a space at either end.
+pub fn shown_key(name: Str) -> Text {
+  var shown = ""
+  for c in name.chars {
+    if not unicode.is_default_ignorable(c) { shown.push_char(c) }
+  }
+
+  unicode.name_key(shown)
+}
+
 // A word is a run of letters, with their accents, and digits. Anything else only separates words.
 pub fn words_of(name: Str) -> Set<Text> {
   var words = Set<Text>(), word = "", follows_letter = false

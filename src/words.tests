@@ -1,4 +1,4 @@
-// The proofs take `words_of` as it is, so these say what it has to do.
+// The proofs take `words_of` and `shown_key` as they are, so these say what they have to do.
 fn split(name: Str) -> List<Text> { words_of(name).keys() }
 
 test split {
@@ -11,4 +11,13 @@ test split {
   "\u{301}soy² 1\u{301}"           => ["soy", "1"]
   "* \u{2764}\u{fe0f}"             => []
   ""                               => []
+}
+
+test shown_key {
+  "Pea\u{ad}nuts"                  => "peanuts"
+  "\u{feff} tree nuts \u{200e}"    => "tree nuts"
+  "se\u{34f}\u{301}same"           => "s\u{e9}same"
+  "s\u{3164}o\u{e0041}y\u{fe0f}"   => "soy"
+  "tree-nuts,\u{a0}soy\u{2010}oil" => "tree-nuts,\u{a0}soy\u{2010}oil"
+  "\u{200b} \u{2060}"              => ""
 }
