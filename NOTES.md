@@ -10,7 +10,8 @@
 1. No product is promised beyond its stock: the pickers are never sent for more than is on the
    shelves. Packs that are put back aren't on the shelves yet.
 2. Nobody gets a substitute that breaks their stated exclusions. So no substitute has an entry in
-   `contains` with all the words of one of its shopper's exclusions.
+   `contains` with all the words of one of its shopper's exclusions, and none is given that would
+   be ruled out if the characters that don't show were taken out.
 3. Items tied together are all supplied or all left out.
 4. The number of complete baskets never falls below the old allocation's, even for the sake of
    a priority order.
@@ -50,7 +51,10 @@
 - Categories, brands, varieties, units and ties match as whole names, ignoring case and spaces at
   either end. A line's sku and an order's id have to match exactly.
 - In an exclusion or an entry, letters and digits may be of any script, and an accent counts however
-  it's typed: "sésame" isn't "sesame". A mark that's invisible, or isn't on a letter, separates words.
+  it's typed: "sésame" isn't "sesame". A mark that isn't on a letter separates words. So does
+  one that's invisible, when the text is matched as typed.
+- Characters that don't show are only taken out for exclusions. They still count when categories,
+  brands, varieties, units and ties are compared with each other.
 - No untied item is missing while the leftover stock could supply it, and nobody has a substitute
   while the product that they ordered is left over.
 - No basket is incomplete while the products that it's missing are on the shelves or in other

@@ -66,6 +66,10 @@ An exclusion rules out a substitute, in both allocations, if either of these hol
 - It's the whole of an entry, or of the sku, category, brand or variety. An exclusion with no word
   in it, such as "*", only matches in this way.
 
+It also rules out whatever it would if the characters that don't show were taken out of both it and
+the product's text. Those are the ones that Unicode calls default ignorable, such as a soft hyphen or
+a zero-width space. An exclusion with nothing else in it, but for spaces, only matches as it's typed.
+
 **This goes by spelling, and can't know what a word means.** "gluten" rules out "gluten free".
 "nuts" doesn't rule out "peanuts" or "almonds", and "tree nuts" doesn't rule out plain "nuts".
 Accents count, so "sesame" doesn't rule out "sésame".
@@ -154,7 +158,8 @@ neither checked nor proved.
 - Nothing in the file is lost or changed: no product, order, priority, item, picked pack, tie or
   exclusion.
 - An exclusion rules out just the products that "Exclusions" above says. So no substitute in a plan
-  has an entry in `contains` with all the words of one of its shopper's exclusions.
+  has an entry in `contains` with all the words of one of its shopper's exclusions, and none would
+  be ruled out if the characters that don't show were taken out.
 - If a file's fields are all well formed, it's invalid exactly when it has a repeated sku or id, an
   unknown sku, more picked than ordered, or a picked item with no packs.
 - A picked item is wrong exactly when one of the four reasons applies, and the first of them is the
@@ -172,11 +177,12 @@ neither checked nor proved.
 
 The proofs start after the JSON's fields are read, and stop before the report is put together. So
 the rules are checked for the plan, but it's only tested that the printed rows and names match that
-plan. The proofs don't cover the Go code, splitting text into words, or ignoring its case.
+plan. The proofs don't cover the Go code, splitting text into words, ignoring its case, or taking
+out the characters that don't show.
 
 **Only tested.**
 - The file's field names, defaults and ranges, and that words match whatever their case and whatever
-  separates them.
+  separates them. Also that just the characters that don't show are taken out.
 - The Go code, and so that a substitute is in the same category. Its allocation is compared with a
   plain model on generated waves, and tried on stocks of up to 70,000 that run out.
 - The report's text, which is read back and compared with the plan. That includes each row's count

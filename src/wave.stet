@@ -18,7 +18,8 @@ pub data Product {
   stock: Size,  // Only what's still on the shelves.
 
   // What a shopper can exclude this product by: its names, its entries in `contains`, and each of
-  // the wave's exclusions whose words are all in one of those entries.
+  // the wave's exclusions whose words are all in one of those entries, or that would match in
+  // either way without the characters that don't show.
   labels: Set<Text>,
 }
 

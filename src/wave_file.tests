@@ -130,6 +130,16 @@ test rules_out {
   "tree nuts", "nuts"            => false
 }
 
+test "characters that don't show hide no match, and take none away" {
+  expect rules_out("s\u{e9}same", "se\u{34f}\u{301}same")
+  expect rules_out("*", "\u{feff} *")
+  expect rules_out("nuts", "tree\u{200b}nuts") and rules_out("treenuts", "tree\u{200b}nuts")
+  expect rules_out("\u{200b}", "\u{200b}") and not rules_out("\u{200b}", "\u{ad}")
+
+  // The words differ with the characters in both, and with them out of both.
+  expect not rules_out("nu\u{ad}ts", "tree\u{200b}nuts")
+}
+
 test "the largest numbers are read as they are" {
   source = sample
     .replace(`"size": 500`, `"size": 4294967295`)

@@ -1,6 +1,17 @@
 // Compares an exclusion with an entry in `contains` word by word, since suppliers word those lists
-// as they please. All names here are in the form that `unicode.name_key` gives.
+// as they please.
 import unicode
+
+// An exclusion is matched twice: with all the text as it was typed, and with all of it as it shows.
+// Neither finds every match, since a character that doesn't show may or may not be between words.
+pub type Reading = typed | shown
+
+pub fn Reading.key(self, name: Str) -> Text {
+  match self {
+    :typed => unicode.name_key(name)
+    :shown => shown_key(name)
+  }
+}
 
 // Returns the key that a name would have without the characters that don't show. They're taken out
 // first, since one may stand between a letter and its accent, or hide a space at either end.
@@ -38,14 +49,29 @@ pub spec fn has_words_of(entry: Str, exclusion: Str) -> Bool {
   words_of(exclusion).size > 0 and every word in words_of(exclusion) { words_of(entry).has(word) }
 }
 
-// Finds the exclusions that match an entry without trying them all, since a large wave may have
-// thousands of each.
-pub type ExclusionIndex {
-  pub readonly words: Map<Text, Set<Text>>,  // By exclusion.
-  by_rarest_word: Map<Text, Set<Text>>,
+pub spec fn Reading.is_whole_of(self, text: Str, exclusion: Str) -> Bool {
+  opaque
+  @key(text) == @key(exclusion)
 }
-  claim every exclusion, own in @words { identical(own, words_of(exclusion)) }
+
+pub spec fn Reading.is_among(self, entry: Str, exclusion: Str) -> Bool {
+  opaque
+  has_words_of(@key(entry), @key(exclusion))
+}
+
+// Finds the exclusions that match a product's text in one reading, without trying them all, since a
+// large wave may have thousands of each.
+pub type ExclusionIndex {
+  pub readonly reading: Reading,
+  pub readonly words: Map<Text, Set<Text>>,  // By exclusion, as it is in the file.
+  by_rarest_word: Map<Text, Set<Text>>,
+  by_key: Map<Text, Set<Text>>,
+}
+  claim every exclusion, own in @words { identical(own, words_of(@reading.key(exclusion))) }
   claim files_all(@words, @by_rarest_word)
+  claim every key: Text, name: Text {
+    is_filed_under(@by_key, key, name) == (@words.has(name) and @reading.key(name) == key)
+  }
 
 spec fn is_filed_under(by_word: Map<Text, Set<Text>>, word: Text, exclusion: Text) -> Bool {
   by_word.get(word) is some(filed) and filed.has(exclusion)
@@ -57,12 +83,31 @@ spec fn files_all(words: Map<Text, Set<Text>>, by_word: Map<Text, Set<Text>>) ->
   }
 }
 
-pub fn ExclusionIndex.of(exclusions: [Text]) -> ExclusionIndex {
+pub fn ExclusionIndex.of(exclusions: [Text], reading: Reading) -> ExclusionIndex {
+  claim result.reading == reading
   claim every name: Text { result.words.has(name) == exclusions.has(name) }
 
-  words = Map.of(exclusions, exclusion => (exclusion, words_of(exclusion)))
+  words = Map.of(exclusions, exclusion => (exclusion, words_of(reading.key(exclusion))))
   by_rarest_word = file_by_rarest_word(words)
-  ExclusionIndex { words, by_rarest_word }
+  ExclusionIndex { reading, words, by_rarest_word, by_key: file_by_key(exclusions, reading) }
+}
+
+fn file_by_key(exclusions: [Text], reading: Reading) -> Map<Text, Set<Text>> {
+  claim every key: Text, name: Text {
+    is_filed_under(result, key, name) == (exclusions.has(name) and reading.key(name) == key)
+  }
+
+  var by_key = Map<Text, Set<Text>>()
+  for done, exclusion in exclusions {
+    invariant every key: Text, name: Text {
+      is_filed_under(by_key, key, name)
+        == (exclusions[..done].has(name) and reading.key(name) == key)
+    }
+
+    by_key.get_or_insert(reading.key(exclusion), Set()).add(exclusion)
+  }
+
+  by_key
 }
 
 fn file_by_rarest_word(words: Map<Text, Set<Text>>) -> Map<Text, Set<Text>> {
@@ -88,12 +133,40 @@ fn file_by_rarest_word(words: Map<Text, Set<Text>>) -> Map<Text, Set<Text>> {
   by_word
 }
 
-pub fn ExclusionIndex.matching(self, entry: Str) -> Set<Text> {
+// Returns the exclusions that are the whole of this text.
+pub fn ExclusionIndex.same_as(self, text: Str) -> Set<Text> {
   claim every name: Text {
-    result.has(name) == (@words.has(name) and has_words_of(entry, name))
+    result.has(name) == (@words.has(name) and @reading.is_whole_of(text, name))
   }
 
-  listed = words_of(entry)
+  key = @reading.key(text)
+  prove every name: Text {
+    is_filed_under(@by_key, key, name) == (@words.has(name) and @reading.key(name) == key)
+  }
+
+  if @by_key.get(key) is some(filed) { copy filed } else { Set() }
+}
+
+// Returns the exclusions whose words are all in this entry.
+pub fn ExclusionIndex.matching(self, entry: Str) -> Set<Text> {
+  claim every name: Text {
+    result.has(name) == (@words.has(name) and @reading.is_among(entry, name))
+  }
+
+  listed = words_of(@reading.key(entry))
+  prove every name, own in @words {
+    @reading.is_among(entry, name) == (own.size > 0 and every word in own { listed.has(word) })
+  }
+
+  @within(listed)
+}
+
+fn ExclusionIndex.within(self, listed: Set<Text>) -> Set<Text> {
+  claim every name: Text {
+    result.has(name)
+      == (@words.get(name) is some(own) and own.size > 0 and every word in own { listed.has(word) })
+  }
+
   @filed_under(listed).filter(exclusion => {
     @words.get(exclusion) is some(own) and not own.is_empty() and listed.has_all(own)
   })
