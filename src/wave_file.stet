@@ -189,10 +189,8 @@ proof fn no_substitute_is_a_match(entry: WaveEntry, plan: Plan, order: Size, ite
     given = entry.products[pick.product]
     if given.sku != line_of_each_pack(shopper.lines)[item].0.sku {
       labels = plan.wave.products[pick.product].labels
-      prove are_labels_for(given, entry.orders, labels)
       prove every name in shopper.exclude { not labels.has(unicode.name_key(name)) }
       prove every name in shopper.exclude { not is_ruled_out(given, entry.orders, name) }
-      prove every name in shopper.exclude { is_excluded(entry.orders, name) }
     }
   }
 }

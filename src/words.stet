@@ -139,12 +139,7 @@ pub fn ExclusionIndex.same_as(self, text: Str) -> Set<Text> {
     result.has(name) == (@words.has(name) and @reading.is_whole_of(text, name))
   }
 
-  key = @reading.key(text)
-  prove every name: Text {
-    is_filed_under(@by_key, key, name) == (@words.has(name) and @reading.key(name) == key)
-  }
-
-  if @by_key.get(key) is some(filed) { copy filed } else { Set() }
+  if @by_key.get(@reading.key(text)) is some(filed) { copy filed } else { Set() }
 }
 
 // Returns the exclusions whose words are all in this entry.
@@ -153,12 +148,7 @@ pub fn ExclusionIndex.matching(self, entry: Str) -> Set<Text> {
     result.has(name) == (@words.has(name) and @reading.is_among(entry, name))
   }
 
-  listed = words_of(@reading.key(entry))
-  prove every name, own in @words {
-    @reading.is_among(entry, name) == (own.size > 0 and every word in own { listed.has(word) })
-  }
-
-  @within(listed)
+  @within(words_of(@reading.key(entry)))
 }
 
 fn ExclusionIndex.within(self, listed: Set<Text>) -> Set<Text> {
