@@ -974,6 +974,39 @@ test "a partly picked set is put back for a priority order" with scenarios {
   })
 }
 
+test "a large tied set is supplied, though one line's best substitute is the other's product"
+    with scenarios {
+  input = `
+    {"products": [
+      {"sku": "white", "category": "rolls", "size": 1, "unit": "each", "price": 30, "stock": 0,
+       "contains": []},
+      {"sku": "soft", "category": "rolls", "size": 1, "unit": "each", "price": 30, "stock": 24,
+       "contains": []},
+      {"sku": "seeded", "category": "rolls", "variety": "seeded", "size": 1, "unit": "each",
+       "price": 30, "stock": 24, "contains": []}],
+     "orders": [
+      {"id": "home", "lines": [
+        {"sku": "white", "quantity": 24, "tie": "lunch"},
+        {"sku": "soft", "quantity": 24, "tie": "lunch", "substitutes": false}]}]}
+    `
+
+  expected = """
+    Picking changes (pick everything else as ordered)
+    Order  Ordered     Pick         Old allocation
+    home   24 x white  24 x seeded  24 x soft
+    home   24 x soft   24 x soft    24 missing
+
+                      Old  New
+    Complete baskets    0    1
+    Missing items      24    0
+
+    """
+
+  with_tool(() => {
+    expect run_command("-", input: input) == CommandResult { stdout: expected }
+  })
+}
+
 test "the README's example" with scenarios {
   expected = """
     Picking changes (pick everything else as ordered)

@@ -59,6 +59,15 @@ test "tubs that can complete a basket don't go to baskets that are incomplete an
   expect complete_baskets(after) == 2001
 }
 
+test "a tied set of any size leaves the soft rolls to the line that allows no substitute" {
+  count = each(16, 17, 32, 100)
+  products = [yogurt(1, 0), yogurt(1, count), Product { ..yogurt(1, count), variety: "seeded" }]
+  soft = Item { ..tied(1), allows_substitutes: false }
+  home = order_of(List.filled(count, tied(0)) + List.filled(count, soft))
+  expect allocate(products, [each(home, with_priority(home))])
+    == [List.filled(count, one_pack(2)) + List.filled(count, one_pack(1))]
+}
+
 test "a tied set gives way to a larger one" {
   products = [yogurt(500, 3), yogurt(9, 0)]
   orders = [
