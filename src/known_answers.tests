@@ -1,0 +1,60 @@
+// Builds waves backwards: each line is given packs first, and the shelves then get just those. So
+// the answer is known, however large the wave is, with no model to solve it.
+import random { Rng }
+import ./allocation { Bundle, is_complete, one_pack }
+import ./legacy { old_ratings }
+import ./plan { plan_wave }
+import ./rules { may_pick }
+import ./samples { order, order_of, picked, yogurt }
+import ./wave { Item, Order, Product, ProductId, Ratings, Wave }
+
+// The shelves are empty so far.
+type Store { products: List<Product>, ratings: Ratings }
+
+fn draw_store(edit rng: Rng, count: Int, sizes: [u32]) -> Store {
+  products = List.filled_by(count, _ => Product {
+    ..yogurt(sizes[rng.below(sizes.size)], 0, contains: ["tag{rng.below(6)}"]),
+    variety: "variety{rng.below(2)}",
+    brand: "brand{rng.below(2)}",
+  })
+
+  everything = order(List.filled_by(count, id => id))
+  Store { ratings: old_ratings(Wave { products, orders: [everything] }), products }
+}
+
+fn Store.usable(self, shopper: Order, item: Item) -> List<Int> {
+  wave = Wave { products: @products, orders: [] }
+  List.filled_by(@products.size, id => id).filter(id => may_pick(wave, @ratings, shopper, item, id))
+}
+
+fn Store.draw_pack(self, edit rng: Rng, shopper: Order, item: Item) -> ProductId {
+  enough = @usable(shopper, item).filter(id => @products[id].size >= @products[item.product].size)
+  enough[rng.below(enough.size)]
+}
+
+fn Store.shelve(edit self, bundle: Bundle, times: Int) {
+  for pick in bundle { @products[pick.product].stock += times * pick.count }
+}
+
+test "a lone order is completed if the shelves have one pack for each item that's due" (seed: Int) {
+  var rng = random.new(seed)
+  var store = draw_store(edit rng, 2 + rng.below(12), [250, 250, 400, 500, 500, 900])
+  var shopper = Order { ..order([], excludes: ["tag0"]), has_priority: rng.chance(0.3) }
+  tied_share = each(0.0, 0.5, 1.0)
+  for _ in 0..1 + rng.below(12) {
+    item = Item {
+      product: rng.below(store.products.size),
+      allows_substitutes: rng.chance(0.7),
+      tie: if rng.chance(tied_share) { "set{rng.below(2)}" } else { none },
+    }
+
+    // A sound item needs nothing more, and a wrong one is still due.
+    if rng.chance(0.2) { shopper.items.push(picked(item, [item.product])) }
+    due = if rng.chance(0.2) { picked(item, [item.product, item.product]) } else { item }
+    quantity = 1 + rng.below(100)
+    shopper.items.grow_by(quantity, due)
+    store.shelve(one_pack(store.draw_pack(edit rng, shopper, item)), quantity)
+  }
+
+  expect is_complete(plan_wave(Wave { products: store.products, orders: [shopper] }).after[0])
+}
