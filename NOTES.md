@@ -21,8 +21,8 @@
 7. A sound item stays in its tote exactly as picked, unless its whole tied set is left out. That
    never happens while the leftover stock has, as ordered, all that the set lacks.
 8. A wrong item never stays in its tote, and every pack that has to leave a tote is listed.
-9. A wave with no priority order gets exactly the answer that it got before orders could have
-   `priority`. If nothing is picked either, that's the one from before lines could have `picked`.
+9. An order that's alone in its wave is completed whenever the shelves can supply all that's still
+   due at one pack an item, however large its lines or tied sets.
 10. The old allocation is the same whichever orders have priority.
 11. The report's line `Priority orders not complete` names every priority order that has an item
     missing, and no other order.
@@ -63,6 +63,8 @@
 - No untied item of a priority order is missing while the shelves and the incomplete baskets without
   priority could supply it.
 - Those three rules hold for every way to make up an item within six packs, whatever its mix of sizes.
+- In a wave of any size, no basket is incomplete while its own packs and the leftover stock could
+  supply all of it at one pack an item.
 - No shoppers could all get what they ordered by passing their substitutes around.
 - Those promises about leftovers, incomplete baskets and passing substitutes around cover only the
   items that are still due. A wrong item is still due, and so is what a tied set lacks.

@@ -195,8 +195,8 @@ out the characters that don't show.
   other incomplete baskets without priority, and that no untied priority item is missing while those
   packs could supply it. Also that no shoppers could all get what they ordered by passing their
   substitutes around. These promises, and those about the shelves, cover only what's still due.
-- That a wave with no priority order gets the answer that it got before orders could have
-  `priority`, and if nothing is picked, the one from before lines could have `picked`.
+- That an order that's alone in its wave is completed whenever the shelves can supply all that's
+  still due at one pack an item. It's tried on generated orders, and on tied lines of 65,535.
 - That the old allocation is the same whichever orders have priority.
 - That it takes seconds, even with huge orders, huge tied sets or a thousand substitutes for an item,
   whether or not it's partly picked or has priority orders.

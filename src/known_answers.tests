@@ -1,11 +1,11 @@
 // Builds waves backwards: each line is given packs first, and the shelves then get just those. So
 // the answer is known, however large the wave is, with no model to solve it.
 import random { Rng }
-import ./allocation { Bundle, is_complete, one_pack }
+import ./allocation { Allocation, Bundle, is_complete, one_pack }
 import ./legacy { old_ratings }
-import ./plan { plan_wave }
 import ./rules { may_pick }
 import ./samples { order, order_of, picked, yogurt }
+import ./search/haste { search_in_haste }
 import ./wave { Item, Order, Product, ProductId, Ratings, Wave }
 
 // The shelves are empty so far.
@@ -36,6 +36,11 @@ fn Store.shelve(edit self, bundle: Bundle, times: Int) {
   for pick in bundle { @products[pick.product].stock += times * pick.count }
 }
 
+// Returns what's given for the items that are still due.
+fn Store.serve(self, orders: [Order]) -> Allocation {
+  search_in_haste(Wave { products: @products, orders: copy orders }, @ratings).1
+}
+
 test "a lone order is completed if the shelves have one pack for each item that's due" (seed: Int) {
   var rng = random.new(seed)
   var store = draw_store(edit rng, 2 + rng.below(12), [250, 250, 400, 500, 500, 900])
@@ -56,5 +61,5 @@ test "a lone order is completed if the shelves have one pack for each item that'
     store.shelve(one_pack(store.draw_pack(edit rng, shopper, item)), quantity)
   }
 
-  expect is_complete(plan_wave(Wave { products: store.products, orders: [shopper] }).after[0])
+  expect is_complete(store.serve([shopper])[0])
 }

@@ -115,3 +115,8 @@ pub fn Board.allocation(self, wave: Wave, needs: [Need]) -> Allocation {
   for id, need in needs { baskets[need.order][need.position] = @bundles[id] }
   without_partial_sets(wave, baskets)
 }
+
+// Adds the bundle to a count of each product's packs if `sign` is 1, or takes it away if that's -1.
+pub fn add_packs(edit counts: [Int], bundle: Bundle, sign: Int) {
+  for pick in bundle { counts[pick.product] += sign * pick.count }
+}

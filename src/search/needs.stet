@@ -8,12 +8,16 @@ import ./offers { Offer, make_bundle, offers_for, penalty_as_picked }
 pub type NeedId = Int
 pub type GroupId = Int
 
+// Items of one kind have the same size and offers, so they could all be given the same packs.
+pub type Kind = Int
+
 pub data Need {
   order: Int,
   position: Int,       // Among all of its order's items.
   has_priority: Bool,  // Its order's.
   group: GroupId,
   product: ProductId,  // The one that was ordered.
+  kind: Kind,
   size: Int,
   offers: Frozen<List<Offer>>,
   old_bundle: Bundle,
@@ -41,7 +45,7 @@ pub fn Needs.of(wave: Wave, ratings: Ratings, before: Allocation) -> Needs {
   var needs = Needs { all: [], groups: [], groups_by_order: [] }
 
   // Most items have the same offers as many others, so those are worked out once and shared.
-  var known_offers = Map<(ProductId, Bool, List<Text>), (Frozen<List<Offer>>, Bool)>()
+  var known_offers = Map<(ProductId, Bool, List<Text>), (Kind, Frozen<List<Offer>>, Bool)>()
   stock = wave.products.map(product => Int(product.stock))
   for at, order in wave.orders {
     needs.groups_by_order.push([])
@@ -55,11 +59,12 @@ pub fn Needs.of(wave: Wave, ratings: Ratings, before: Allocation) -> Needs {
       }
 
       size = wave.products[item.product].size
-      (offers, is_hopeless) = known_offers.get_or_insert_by(
+      next_kind = known_offers.size
+      (kind, offers, is_hopeless) = known_offers.get_or_insert_by(
         (item.product, item.allows_substitutes, order.exclusions),
         () => {
           found = Frozen.of(offers_for(wave, ratings, order, item))
-          (found, make_bundle(size, found, stock) is none)
+          (next_kind, found, make_bundle(size, found, stock) is none)
         },
       )
 
@@ -76,6 +81,7 @@ pub fn Needs.of(wave: Wave, ratings: Ratings, before: Allocation) -> Needs {
         has_priority: order.has_priority,
         group,
         product: item.product,
+        kind,
         size,
         offers,
         old_bundle: before[at][position],
@@ -94,6 +100,12 @@ pub fn Needs.of(wave: Wave, ratings: Ratings, before: Allocation) -> Needs {
 
 pub fn Needs.of_order(self, order: Int) -> List<NeedId> {
   @groups_by_order[order].flat_map(group => @groups[group].needs)
+}
+
+pub fn Needs.by_kind(self, ids: [NeedId]) -> List<List<NeedId>> {
+  var kinds = Map<Kind, List<NeedId>>()
+  for id in ids { kinds.get_or_insert(@all[id].kind, []).push(id) }
+  kinds.values()
 }
 
 pub fn Needs.has_priority(self, group: GroupId) -> Bool {

@@ -6,6 +6,7 @@ import ../allocation { Allocation, Bundle }
 import ../ties { without_partial_sets }
 import ../wave { ProductId, Ratings, Wave }
 import ./board { Board, Cost }
+import ./matching { complete_with_single_packs }
 import ./moves { Mover, Queues }
 import ./needs { GroupId, Need, NeedId, Needs }
 import ./rings { undo_rings }
@@ -80,6 +81,7 @@ fn make_sure_gains(needs: Needs, edit mover: Mover) {
   loop {
     cost = mover.board.cost
     share_out_spare_packs(needs, edit mover.board)
+    complete_with_single_packs(needs, edit mover.board, completable_orders(needs, mover.board))
     give_way_in_turn(needs, edit mover, work_limit)
     undo_rings(needs, edit mover.board)
     for group in 0..needs.groups.size { mover.supply_from_shelves(needs, group) }

@@ -1,15 +1,13 @@
 import ../allocation { Basket, Pick, complete_baskets, is_complete, one_pack }
 import ../legacy { old_allocation, old_ratings }
 import ../plan { plan_wave }
-import ../rules { check_items, check_stock, may_pick }
-import ../sound_items { check_sound_items }
-import ../ties { check_ties }
-import ../totes { may_stay, still_due, with_sound_items }
+import ../rules { may_pick }
 import ../samples {
   busy_wave, far_apart_sizes, order, order_of, partly_picked, picked, tied, usual_sizes,
   with_priorities, with_priority, yogurt,
 }
 import ../wave { Item, Order, Product }
+import ./haste { search_in_haste }
 
 fn allocate(products: [Product], orders: [Order]) -> Allocation {
   plan_wave(Wave { products: copy products, orders: copy orders }).after
@@ -248,26 +246,6 @@ fn any_busy_wave(seed: Int) -> Wave {
   wave = busy_wave(seed, each(usual_sizes, far_apart_sizes))
   under_way = each(wave, partly_picked(wave, seed))
   each(under_way, with_priorities(under_way, seed))
-}
-
-// Checks the rules on the whole wave, and returns what's still due and what that's given. The low
-// limit leaves the search as short of steps as it is on a huge wave.
-fn search_in_haste(wave: Wave, ratings: Ratings) -> (Wave, Allocation) {
-  due = still_due(wave, ratings)
-  before = with_sound_items(wave, ratings, old_allocation(due))
-  after = reallocate(wave, ratings, before, problem_limit: 1)
-  expect check_items(wave, ratings, after) and check_stock(wave, ratings, after)
-  expect check_ties(wave, after) and check_sound_items(wave, ratings, after)
-  expect complete_baskets(after) >= complete_baskets(before)
-
-  var given = List.filled(wave.orders.size, List<Bundle>())
-  for at, shopper in wave.orders {
-    for position, item in shopper.items {
-      if not may_stay(wave, ratings, shopper, item) { given[at].push(after[at][position]) }
-    }
-  }
-
-  (due, given)
 }
 
 test "a search that's short of steps keeps the rules, and leaves nothing useful behind" (

@@ -1,8 +1,7 @@
 // Completes baskets and supplies priority orders with spare packs: those on the shelves, and those
 // in baskets that are incomplete anyway and have no priority. Taking them can't cost anyone a
 // complete basket.
-import ../allocation { Bundle }
-import ./board { Board }
+import ./board { Board, add_packs }
 import ./needs { NeedId, Needs }
 import ./offers { make_bundle }
 
@@ -31,10 +30,6 @@ pub fn share_out_spare_packs(needs: Needs, edit board: Board) {
   for order in ordinary { try_to_complete(needs, edit board, edit spare, order) }
   cover_overdrafts(needs, edit board, ordinary.filter(order => board.missing[order] > 0))
   board.keep()
-}
-
-fn add_packs(edit spare: [Int], bundle: Bundle, sign: Int) {
-  for pick in bundle { spare[pick.product] += sign * pick.count }
 }
 
 // Completes a basket whose own packs are among the spare ones, if it can.

@@ -1,0 +1,58 @@
+#!/usr/bin/env python3
+"""Runs the built program on huge orders whose best plan is known, as the shelves have just enough for it."""
+import json
+import os
+import random
+import re
+import subprocess
+import sys
+from concurrent.futures import ThreadPoolExecutor
+
+sys.dont_write_bytecode = True
+import running_time  # For its limit on each run's time.
+
+MOST = 65535
+
+
+def product(sku, size, stock, **rest):
+    return running_time.product(sku, "all", stock) | dict(size=size, price=size) | rest
+
+
+def lone(products, lines, **rest):
+    return dict(products=products, orders=[dict(id="home", lines=lines) | rest])
+
+
+def rolls():
+    """The white rolls' best substitute is all needed for the other line."""
+    return lone([product("white", 1, 0), product("soft", 1, MOST), product("seeded", 1, MOST, variety="seeded")],
+                [dict(sku="white", quantity=MOST, tie="lunch"),
+                 dict(sku="soft", quantity=MOST, tie="lunch", substitutes=False)])
+
+
+def long_list():
+    """One tied set has a line for each of 1,000 products. Each line has packs of its size or a little more."""
+    rng = random.Random(1)
+    products = [product(f"p{n}", 100 + n, 0, brand=rng.choice("ab"), variety=rng.choice("xy")) for n in range(1000)]
+    lines = [dict(sku=f"p{n}", quantity=rng.randint(1, 100), tie="all", substitutes=rng.random() < 0.7)
+             for n in range(1000)]
+    for n, line in enumerate(lines):
+        products[rng.randint(n, min(n + 100, 999)) if line["substitutes"] else n]["stock"] += line["quantity"]
+    return lone(products, lines)
+
+
+def missing_items(wave):
+    report = subprocess.run([os.environ["PROGRAM"], "-"], input=json.dumps(wave), text=True,
+                            stdout=subprocess.PIPE, check=True).stdout
+    return int(re.search(r"^Missing items +\d+ +(\d+)$", report, re.MULTILINE)[1])
+
+
+# Each wave, with the fewest items that can be missing from it.
+cases = {
+    "the longest tied lines": (rolls(), 0),
+    "a tied set of 1,000 lines": (long_list(), 0),
+}
+
+with ThreadPoolExecutor(os.cpu_count()) as pool:
+    found = dict(zip(cases, pool.map(missing_items, [wave for wave, _ in cases.values()])))
+
+assert found == {name: fewest for name, (_, fewest) in cases.items()}, found
