@@ -1007,6 +1007,35 @@ test "a large tied set is supplied, though one line's best substitute is the oth
   })
 }
 
+test "two items that each need a large and a small pack are both supplied" with scenarios {
+  input = `
+    {"products": [
+      {"sku": "kilo", "category": "rice", "size": 1000, "unit": "g", "price": 1000, "stock": 0,
+       "contains": []},
+      {"sku": "large", "category": "rice", "size": 750, "unit": "g", "price": 750, "stock": 2,
+       "contains": []},
+      {"sku": "small", "category": "rice", "size": 250, "unit": "g", "price": 250, "stock": 2,
+       "contains": []}],
+     "orders": [
+      {"id": "ann", "lines": [{"sku": "kilo", "quantity": 2}]}]}
+    `
+
+  expected = """
+    Picking changes (pick everything else as ordered)
+    Order  Ordered   Pick                  Old allocation
+    ann    2 x kilo  2 x large, 2 x small  2 missing
+
+                      Old  New
+    Complete baskets    0    1
+    Missing items       2    0
+
+    """
+
+  with_tool(() => {
+    expect run_command("-", input: input) == CommandResult { stdout: expected }
+  })
+}
+
 test "the README's example" with scenarios {
   expected = """
     Picking changes (pick everything else as ordered)

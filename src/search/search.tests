@@ -43,6 +43,21 @@ test "the best-rated large tubs are shared out, where the small ones alone would
   expect allocate(products, List.filled(shoppers, order([0]))).all(basket => basket == [mix])
 }
 
+test "each shopper gets a large and a small pack, where two large ones would leave others out" {
+  shoppers = each(2, 100)
+  products = [yogurt(1000, 0), yogurt(750, shoppers), yogurt(250, shoppers)]
+  mix: Basket = [one_pack(1) + one_pack(2)]
+  expect allocate(products, List.filled(shoppers, order([0]))) == List.filled(shoppers, mix)
+}
+
+test "a picked item isn't put back while a mix of packs would finish its set" {
+  sauce = Product { ..yogurt(300, 0), category: "sauce" }
+  shopper = with_priority(order_of([picked(tied(3), [3]), tied(0), tied(0)]))
+  mix = one_pack(1) + one_pack(2)
+  expect allocate([yogurt(1000, 0), yogurt(750, 2), yogurt(250, 2), sauce], [shopper])
+    == [[one_pack(3), mix, mix]]
+}
+
 test "one complete basket gives way to two" {
   expect allocate([yogurt(500, 2)], [order([0, 0]), order([0]), order([0])])
     == [[[], []], [one_pack(0)], [one_pack(0)]]
