@@ -1036,6 +1036,38 @@ test "two items that each need a large and a small pack are both supplied" with 
   })
 }
 
+test "small items leave the larger packs to the item that needs them" with scenarios {
+  input = `
+    {"products": [
+      {"sku": "kilo", "category": "rice", "size": 1000, "unit": "g", "price": 1000, "stock": 0,
+       "contains": []},
+      {"sku": "quarter", "category": "rice", "size": 250, "unit": "g", "price": 250, "stock": 0,
+       "contains": []},
+      {"sku": "half", "category": "rice", "size": 500, "unit": "g", "price": 500, "stock": 2,
+       "contains": []},
+      {"sku": "own", "category": "rice", "brand": "own", "size": 250, "unit": "g", "price": 250,
+       "stock": 2, "contains": []}],
+     "orders": [
+      {"id": "ann", "lines": [{"sku": "quarter", "quantity": 2}, {"sku": "kilo"}]}]}
+    `
+
+  expected = """
+    Picking changes (pick everything else as ordered)
+    Order  Ordered      Pick      Old allocation
+    ann    2 x quarter  2 x own   2 x half
+    ann    1 x kilo     2 x half  1 missing
+
+                      Old  New
+    Complete baskets    0    1
+    Missing items       1    0
+
+    """
+
+  with_tool(() => {
+    expect run_command("-", input: input) == CommandResult { stdout: expected }
+  })
+}
+
 test "the README's example" with scenarios {
   expected = """
     Picking changes (pick everything else as ordered)

@@ -58,6 +58,16 @@ test "a picked item isn't put back while a mix of packs would finish its set" {
     == [[one_pack(3), mix, mix]]
 }
 
+test "small bags and kilos are all supplied, from just enough stock" {
+  bags = each(2..9)
+  kilos = each(1..9)
+  own = Product { ..yogurt(250, bags), brand: "own" }
+  products = [yogurt(1000, 0), yogurt(250, 0), yogurt(500, 2 * kilos), own]
+  halves: Bundle = [Pick { product: 2, count: 2 }]
+  expect allocate(products, [order(List.filled(bags, 1) + List.filled(kilos, 0))])
+    == [List.filled(bags, one_pack(3)) + List.filled(kilos, halves)]
+}
+
 test "one complete basket gives way to two" {
   expect allocate([yogurt(500, 2)], [order([0, 0]), order([0]), order([0])])
     == [[[], []], [one_pack(0)], [one_pack(0)]]
