@@ -1,7 +1,7 @@
 // Builds waves backwards: each line is given packs first, and the shelves then get just those. So
 // the answer is known, however large the wave is, with no model to solve it.
 import random { Rng }
-import ./allocation { Allocation, Bundle, is_complete, one_pack }
+import ./allocation { Allocation, Bundle, is_complete, missing_items, one_pack }
 import ./legacy { old_ratings }
 import ./rules { may_pick }
 import ./samples { order, order_of, picked, yogurt }
@@ -30,6 +30,19 @@ fn Store.usable(self, shopper: Order, item: Item) -> List<Int> {
 fn Store.draw_pack(self, edit rng: Rng, shopper: Order, item: Item) -> ProductId {
   enough = @usable(shopper, item).filter(id => @products[id].size >= @products[item.product].size)
   enough[rng.below(enough.size)]
+}
+
+// Draws up to six packs that make up the item, with none to spare.
+fn Store.draw_bundle(self, edit rng: Rng, item: Item) -> Bundle {
+  usable = @usable(order([]), item)
+  wanted = @products[item.product].size
+  loop {
+    packs = List.filled_by(1 + rng.below(6), _ => usable[rng.below(usable.size)])
+    surplus = packs.sum(id => Int(@products[id].size)) - wanted
+    if surplus >= 0 and packs.all(id => @products[id].size > surplus) {
+      return packs.flat_map(id => one_pack(id))
+    }
+  }
 }
 
 fn Store.shelve(edit self, bundle: Bundle, times: Int) {
@@ -62,4 +75,26 @@ test "a lone order is completed if the shelves have one pack for each item that'
   }
 
   expect is_complete(store.serve([shopper])[0])
+}
+
+// Sharing out mixes of packs is NP-hard, so the search doesn't promise this, and the seeds are
+// fixed.
+test "every item is supplied in 600 waves that have just enough packs of mixed sizes" {
+  var rng = random.new(each(0..200))
+  var store = draw_store(edit rng, 3 + rng.below(4), [150, 250, 300, 400, 500, 750, 900, 1000])
+  var items = List<Item>()
+  for _ in 0..1 + rng.below(3) {
+    item = Item { product: rng.below(store.products.size) }
+    quantity = 2 + rng.below(60)
+    items.grow_by(quantity, item)
+    store.shelve(store.draw_bundle(edit rng, item), quantity)
+  }
+
+  orders: List<Order> = each(
+    [order_of(items)],
+    [order_of(items.map(item => Item { ..item, tie: "set" }))],
+    items.map(item => order_of([item])),
+  )
+
+  expect missing_items(store.serve(orders)) == 0
 }
