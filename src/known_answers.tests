@@ -1,8 +1,9 @@
 // Builds waves backwards: each line is given packs first, and the shelves then get just those. So
 // the answer is known, however large the wave is, with no model to solve it.
 import random { Rng }
-import ./allocation { Allocation, Bundle, is_complete, missing_items, one_pack }
+import ./allocation { Bundle, is_complete, missing_items, one_pack }
 import ./legacy { old_ratings }
+import ./plan { plan_wave }
 import ./rules { may_pick }
 import ./samples { order, order_of, picked, yogurt }
 import ./search/haste { search_in_haste }
@@ -49,11 +50,6 @@ fn Store.shelve(edit self, bundle: Bundle, times: Int) {
   for pick in bundle { @products[pick.product].stock += times * pick.count }
 }
 
-// Returns what's given for the items that are still due.
-fn Store.serve(self, orders: [Order]) -> Allocation {
-  search_in_haste(Wave { products: @products, orders: copy orders }, @ratings).1
-}
-
 test "a lone order is completed if the shelves have one pack for each item that's due" (seed: Int) {
   var rng = random.new(seed)
   var store = draw_store(edit rng, 2 + rng.below(12), [250, 250, 400, 500, 500, 900])
@@ -74,7 +70,8 @@ test "a lone order is completed if the shelves have one pack for each item that'
     store.shelve(one_pack(store.draw_pack(edit rng, shopper, item)), quantity)
   }
 
-  expect is_complete(store.serve([shopper])[0])
+  (_, given) = search_in_haste(Wave { products: store.products, orders: [shopper] }, store.ratings)
+  expect is_complete(given[0])
 }
 
 // Sharing out mixes of packs is NP-hard, so the search doesn't promise this, and the seeds are
@@ -96,5 +93,5 @@ test "every item is supplied in 600 waves that have just enough packs of mixed s
     items.map(item => order_of([item])),
   )
 
-  expect missing_items(store.serve(orders)) == 0
+  expect missing_items(plan_wave(Wave { products: store.products, orders }).after) == 0
 }

@@ -1,5 +1,5 @@
 #!/usr/bin/env python3
-"""Runs the built program on huge orders whose best plan is known, as the shelves have just enough for it."""
+"""Runs the built program on huge orders and queues whose best plan is known, as the shelves have just enough for it."""
 import json
 import os
 import random
@@ -40,6 +40,21 @@ def long_list():
     return lone(products, lines)
 
 
+def kilos(count):
+    """Each kilo needs a large and a small pack."""
+    return [product("kilo", 1000, 0), product("large", 750, count), product("small", 250, count)]
+
+
+def queue(products, skus):
+    return dict(products=products, orders=[dict(id=f"o{n}", lines=[dict(sku=sku)]) for n, sku in enumerate(skus)])
+
+
+def bags_and_kilos(count):
+    """The bags' best substitute is all needed for the kilos."""
+    return [product("kilo", 1000, 0), product("bag", 250, 0), product("half", 500, 2 * count),
+            product("own", 250, count, brand="own")]
+
+
 def missing_items(wave):
     report = subprocess.run([os.environ["PROGRAM"], "-"], input=json.dumps(wave), text=True,
                             stdout=subprocess.PIPE, check=True).stdout
@@ -50,6 +65,12 @@ def missing_items(wave):
 cases = {
     "the longest tied lines": (rolls(), 0),
     "a tied set of 1,000 lines": (long_list(), 0),
+    "the longest line of kilos": (lone(kilos(MOST), [dict(sku="kilo", quantity=MOST)]), 0),
+    "the longest tied line of kilos": (lone(kilos(MOST), [dict(sku="kilo", quantity=MOST, tie="all")]), 0),
+    "a queue for kilos": (queue(kilos(5000), ["kilo"] * 5001), 1),
+    "the longest lines of bags and kilos": (
+        lone(bags_and_kilos(MOST), [dict(sku="bag", quantity=MOST), dict(sku="kilo", quantity=MOST)]), 0),
+    "a queue for bags and kilos": (queue(bags_and_kilos(2500), ["bag", "kilo"] * 2500), 0),
 }
 
 with ThreadPoolExecutor(os.cpu_count()) as pool:

@@ -75,8 +75,13 @@ pub fn Board.give(edit self, needs: [Need], id: NeedId, take bundle: Bundle) {
 
 pub fn Board.keep(edit self) { @undo_log.clear() }
 
-pub fn Board.undo(edit self, needs: [Need]) {
-  while @undo_log.pop() is some((id, bundle)) { _ = @exchange(needs[id], id, bundle) }
+// Returns a point in the tentative changes that `undo` can go back to.
+pub fn Board.mark(self) -> Int { @undo_log.size }
+
+pub fn Board.undo(edit self, needs: [Need], mark: Int = 0) {
+  while @undo_log.size > mark and @undo_log.pop() is some((id, bundle)) {
+    _ = @exchange(needs[id], id, bundle)
+  }
 }
 
 fn Board.exchange(edit self, need: Need, id: NeedId, take bundle: Bundle) -> Bundle {

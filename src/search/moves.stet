@@ -6,7 +6,7 @@ import ../allocation { Bundle, max_packs }
 import ../wave { ProductId }
 import ./board { Board }
 import ./needs { GroupId, NeedId, Needs }
-import ./offers { Offer, make_bundle, penalty_of, size_to_beat }
+import ./offers { Offer, draw_bundle, make_bundle, penalty_of, size_to_beat }
 
 // A move has at most this many tries to find a holder who'd lose little.
 const max_holder_samples = 12
@@ -19,7 +19,7 @@ const totes_per_step = 16
 const max_waiting_samples = 4
 
 // Looking through this many offers, holders or items counts as a step.
-const entries_per_step = 32
+pub const entries_per_step = 32
 
 // For each product, the missing priority groups that could use it. The last goes first.
 pub type Queues = Map<ProductId, List<GroupId>>
@@ -32,6 +32,7 @@ pub type Mover {
   displaced: List<NeedId> = [],
   left_out: Set<GroupId> = Set(),
   freed: Set<ProductId> = Set(),
+  is_mixing: Bool = false,
   origin: List<Bundle>,  // By need: what it had when the search began.
 }
 
@@ -67,8 +68,12 @@ pub fn Mover.upgrade(edit self, needs: Needs, id: NeedId) {
   from = @rng.below(as_good)
   to = if @rng.chance(0.5) { from + 1 } else { as_good }
   @release(needs, id)
+
+  // A better rating may also need another mix of sizes, for this item or for those it displaces.
+  @is_mixing = @rng.chance(0.25)
   if not @seize(needs, id, need.offers[from..to]) { @displaced.push(id) }
   @settle(needs)
+  @is_mixing = false
 }
 
 // Gives a group back what it had when the search began. Whoever has taken those packs since goes
@@ -202,7 +207,9 @@ fn Mover.settle(edit self, needs: Needs) {
 
 fn Mover.take_from_shelves(edit self, needs: Needs, id: NeedId, offers: [Offer]) -> Bool {
   @work += 1 + offers.size / entries_per_step
-  bundle = make_bundle(needs.all[id].size, offers, @board.left) else return false
+  size = needs.all[id].size
+  var bundle = make_bundle(size, offers, @board.left) else return false
+  if @is_mixing and draw_bundle(size, offers, @board.left, edit @rng) is some(mix) { bundle = mix }
   @board.give(needs.all, id, bundle)
   @moved.add(id)
   true

@@ -30,6 +30,13 @@ pub fn Need.items_at_stake(self) -> Int {
   if @leads_group { 1 + @sound.count } else { 1 }
 }
 
+pub fn Need.amount_in(self, bundle: Bundle) -> Int {
+  bundle.sum(pick => {
+    offer = @offers.first_where(each => each.product == pick.product)
+    (offer?.size else panic("a bundle is made from its item's offers")) * pick.count
+  })
+}
+
 // The part of a tied set that's already in its tote, and goes back if the rest is left out.
 pub data SoundItems { count: Int = 0, penalty: Int = 0 }
 

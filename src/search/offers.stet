@@ -1,10 +1,13 @@
 // What an item could be supplied with, and how smaller packs combine to make it up.
+import random { Rng }
 import ../allocation { Bundle, Pick, is_within_pack_limit, max_packs, one_pack }
 import ../rules { may_pick }
 import ../wave { Item, Order, ProductId, Ratings, Score, Wave }
 
 // The penalty is 0 for the product that was ordered, and grows as the old module's score falls.
 pub data Offer { product: ProductId, size: Int, penalty: Int }
+
+const max_draws = 4
 
 // Lists the stocked products that this shopper could be given for the item, best first.
 pub fn offers_for(wave: Wave, ratings: Ratings, order: Order, item: Item) -> List<Offer> {
@@ -74,15 +77,48 @@ fn from_largest_packs(wanted: Int, offers: [Offer], left: [Int]) -> Bundle? {
   for offer in offers {
     for _ in 0..left[offer.product] {
       if not add_to_largest(edit largest, offer) { break }
-      surplus = largest.sum(pack => pack.size) - wanted
-      if surplus >= 0 {
-        gathered = largest.chunks_by(pack => pack.product).map(same => (same[0], Int(same.size)))
-        return without_spare_packs(gathered, surplus)
-      }
+      if largest.sum(pack => pack.size) >= wanted { return from_packs(largest, wanted) }
     }
   }
 
   none
+}
+
+// Makes up the wanted amount with little to spare, whatever the ratings. It tries a few ways at
+// random, so any mix of sizes can come up, and it may find none where there is one.
+pub fn draw_bundle(wanted: Int, offers: [Offer], left: [Int], edit rng: Rng) -> Bundle? {
+  stocked = offers.filter(offer => left[offer.product] > 0)
+  if stocked.is_empty() { return none }
+  drawn = List.filled_by(1 + rng.below(max_draws), _ => draw_packs(wanted, stocked, left, edit rng))
+  enough = drawn.filter(packs => packs.sum(pack => pack.size) >= wanted)
+  packs = try enough.min_by(each => each.sum(pack => pack.size))
+  from_packs(packs.sorted_by(pack => (-pack.size, pack.product)), wanted)
+}
+
+// Draws packs at random, but ends with the smallest that's enough. These may fall short.
+fn draw_packs(wanted: Int, offers: [Offer], left: [Int], edit rng: Rng) -> List<Offer> {
+  var packs = List<Offer>(), lacking = wanted
+  while lacking > 0 and packs.size < max_packs {
+    usable = offers.filter(offer => left[offer.product] > packs.count(pack => pack == offer))
+    slots = max_packs - packs.size
+    var next = rng.choice(usable.filter(offer => offer.size * slots >= lacking)) else break
+    if next.size >= lacking and rng.chance(0.8) {
+      for offer in usable {
+        if lacking <= offer.size < next.size { next = offer }
+      }
+    }
+
+    packs.push(next)
+    lacking -= next.size
+  }
+
+  packs
+}
+
+// The packs of each product have to be next to each other.
+fn from_packs(packs: [Offer], wanted: Int) -> Bundle {
+  gathered = packs.chunks_by(pack => pack.product).map(same => (same[0], Int(same.size)))
+  without_spare_packs(gathered, packs.sum(pack => pack.size) - wanted)
 }
 
 // If the largest packs that are left don't make up an item, only a pack over this size could help.

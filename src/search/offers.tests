@@ -1,10 +1,13 @@
+import random
 import ../samples { order, yogurt }
 
 // Takes each shelf as (pack size, packs left).
+fn offers_from(shelves: [(Int, Int)]) -> List<Offer> {
+  List.filled_by(shelves.size, at => Offer { product: at, size: shelves[at].0, penalty: 1 })
+}
+
 fn bundle_from(wanted: Int, shelves: [(Int, Int)]) -> Bundle? {
-  offers =
-    List.filled_by(shelves.size, at => Offer { product: at, size: shelves[at].0, penalty: 1 })
-  make_bundle(wanted, offers, shelves.map(shelf => shelf.1))
+  make_bundle(wanted, offers_from(shelves), shelves.map(shelf => shelf.1))
 }
 
 // Returns the bundle as (pack size, packs taken).
@@ -37,6 +40,14 @@ fn six_are_enough(wanted: Int, shelves: [(Int, Int)]) -> Bool {
   packs.last_items(6).sum() >= wanted
 }
 
+fn expect_sound(picks: Bundle, wanted: Int, shelves: [(Int, Int)]) {
+  total = picks.sum(pick => shelves[pick.product].0 * pick.count)
+  expect total >= wanted and picks.all(pick => total - shelves[pick.product].0 < wanted)
+  expect picks.sum(pick => Int(pick.count)) <= 6
+  expect Set.of(picks.map(pick => pick.product)).size == picks.size
+  expect picks.all(pick => pick.count <= shelves[pick.product].1)
+}
+
 test "a bundle is found if six packs are enough, from the earliest offers, with no spare pack" (
   amount: Amount,
   drawn: List<(Amount, Left)>,
@@ -46,13 +57,21 @@ test "a bundle is found if six packs are enough, from the earliest offers, with 
   found = bundle_from(wanted, shelves)
   expect (found is not none) == six_are_enough(wanted, shelves)
   if found is some(picks) {
-    total = picks.sum(pick => shelves[pick.product].0 * pick.count)
-    expect total >= wanted and picks.all(pick => total - shelves[pick.product].0 < wanted)
-    expect picks.sum(pick => Int(pick.count)) <= 6
-    expect Set.of(picks.map(pick => pick.product)).size == picks.size
-    expect picks.all(pick => pick.count <= shelves[pick.product].1)
+    expect_sound(picks, wanted, shelves)
     expect not picks.any(pick => six_are_enough(wanted, shelves[..pick.product]))
   }
+}
+
+test "a drawn bundle is enough, within the stock and six packs, and has no spare pack" (
+  amount: Amount,
+  drawn: List<(Amount, Left)>,
+  seed: Int,
+) {
+  var rng = random.new(seed)
+  wanted = amount * each(1, 3, 6)
+  shelves = drawn.map(((size, left)) => (Int(size), Int(left)))
+  found = draw_bundle(wanted, offers_from(shelves), shelves.map(shelf => shelf.1), edit rng)
+  if found is some(picks) { expect_sound(picks, wanted, shelves) }
 }
 
 test "offers are the stocked products that the shopper accepts, best first" {

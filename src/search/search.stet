@@ -9,6 +9,7 @@ import ./board { Board, Cost }
 import ./matching { complete_with_single_packs }
 import ./moves { Mover, Queues }
 import ./needs { GroupId, Need, NeedId, Needs }
+import ./repack { Repacker }
 import ./rings { undo_rings }
 import ./spare { share_out_spare_packs }
 
@@ -38,6 +39,9 @@ const rounds_per_stage = 20
 // steps for each, and still ends in seconds.
 const max_problems = 1000
 
+// A tiny wave gets the steps for this many, since its best plan may hang on one unlikely move.
+const min_problems = 16
+
 // A round's waiting lists have an entry for each offer of each missing item. Past about this many,
 // they're made from a sample of those items.
 const max_waiting_entries = 200_000
@@ -45,6 +49,9 @@ const max_waiting_entries = 200_000
 // Baskets are asked in turn to give way for this many steps between stages. Only a huge wave with
 // hundreds of substitutes needs more, and random moves do the rest.
 const max_steps_giving_way = 1_000_000
+
+// Between stages, repacking has this many steps for each item, up to the limit on problems.
+const repacking_steps_per_item = 300
 
 // What a move sets out to improve.
 type Target =
@@ -63,11 +70,11 @@ pub fn reallocate(
 ) -> Allocation uses nothing {
   needs = Needs.of(wave, ratings, before)
   var mover = Mover.new(Board.new(wave, needs.all, without_partial_sets(wave, before)))
-  make_sure_gains(needs, edit mover)
+  make_sure_gains(needs, edit mover, problem_limit)
   start = copy mover.board
   for stage in Stage.all {
     run_stage(needs, edit mover, stage, problem_limit)
-    make_sure_gains(needs, edit mover)
+    make_sure_gains(needs, edit mover, problem_limit)
   }
 
   // The early stages may have given up more than the later ones won back.
@@ -76,8 +83,10 @@ pub fn reallocate(
 
 // Makes the gains that take no search, since random moves overlook many in a large wave. Each gain
 // may free packs for another, so this repeats until there are none.
-fn make_sure_gains(needs: Needs, edit mover: Mover) {
+fn make_sure_gains(needs: Needs, edit mover: Mover, problem_limit: Int = max_problems) {
   work_limit = mover.work + max_steps_giving_way
+  steps = repacking_steps_per_item * min(needs.all.size, problem_limit)
+  var repacker = Repacker.new(steps, copy mover.rng)
   loop {
     cost = mover.board.cost
     share_out_spare_packs(needs, edit mover.board)
@@ -85,6 +94,8 @@ fn make_sure_gains(needs: Needs, edit mover: Mover) {
     give_way_in_turn(needs, edit mover, work_limit)
     undo_rings(needs, edit mover.board)
     for group in 0..needs.groups.size { mover.supply_from_shelves(needs, group) }
+    mover.board.keep()
+    repacker.supply(needs, edit mover.board, missing_groups(needs, mover.board))
     for id in 0..needs.all.size { mover.upgrade_from_shelves(needs, id) }
     mover.board.keep()
     if mover.board.cost == cost { return }
@@ -137,7 +148,8 @@ fn run_stage(needs: Needs, edit mover: Mover, stage: Stage, problem_limit: Int) 
 
     incomplete = completable_orders(needs, mover.board)
     waiting = waiting_lists(needs, missing, edit mover.rng)
-    limit += stage.steps_per_problem * min(max(targets.size, missing.size), problem_limit)
+    problems = max(max(targets.size, missing.size), min_problems)
+    limit += stage.steps_per_problem * min(problems, problem_limit)
     while mover.work < limit {
       rank = stage.rank(mover.board.cost)
       match targets[mover.rng.below(targets.size)] {
