@@ -1068,6 +1068,67 @@ test "small items leave the larger packs to the item that needs them" with scena
   })
 }
 
+test "a priority order's tied set takes the rolls from its own smaller line" with scenarios {
+  input = `
+    {"products": [
+      {"sku": "white", "category": "rolls", "size": 1, "unit": "each", "price": 30, "stock": 48,
+       "contains": []}],
+     "orders": [
+      {"id": "home", "priority": true, "lines": [
+        {"sku": "white", "quantity": 12},
+        {"sku": "white", "quantity": 48, "tie": "lunch"}]}]}
+    `
+
+  expected = """
+    Picking changes (pick everything else as ordered)
+    Order  Ordered     Pick                    Old allocation
+    home   60 x white  48 x white, 12 missing  48 x white, 12 missing
+
+                      Old  New
+    Complete baskets    0    0
+    Missing items      12   12
+
+    Priority orders not complete: home
+
+    """
+
+  with_tool(() => {
+    expect run_command("-", input: input) == CommandResult { stdout: expected }
+  })
+}
+
+test "a priority order's tied set takes the rolls from a smaller priority order" with scenarios {
+  input = `
+    {"products": [
+      {"sku": "white", "category": "rolls", "size": 1, "unit": "each", "price": 30, "stock": 48,
+       "contains": []}],
+     "orders": [
+      {"id": "ann", "priority": true, "lines": [{"sku": "white", "quantity": 12}]},
+      {"id": "home", "priority": true, "lines": [
+        {"sku": "white", "quantity": 48, "tie": "lunch"}]}]}
+    `
+
+  expected = """
+    Picking changes (pick everything else as ordered)
+    Order  Ordered     Pick        Old allocation
+    ann    12 x white  12 missing  12 x white
+    home   48 x white  48 x white  36 x white, 12 missing
+
+                      Old  New
+    Complete baskets    1    1
+    Missing items      12   12
+
+    No longer complete: ann
+
+    Priority orders not complete: ann
+
+    """
+
+  with_tool(() => {
+    expect run_command("-", input: input) == CommandResult { stdout: expected }
+  })
+}
+
 test "the README's example" with scenarios {
   expected = """
     Picking changes (pick everything else as ordered)
