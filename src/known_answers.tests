@@ -95,3 +95,28 @@ test "every item is supplied in 600 waves that have just enough packs of mixed s
 
   expect missing_items(plan_wave(Wave { products: store.products, orders }).after) == 0
 }
+
+// Choosing among tied sets is NP-hard too.
+test "single items keep no tied set out in 400 waves that have just enough for the sets" {
+  var rng = random.new(each(0..100))
+  var store = draw_store(edit rng, 1 + rng.below(3), [500])
+  var sets = List<Item>()
+  for set in 0..1 + rng.below(3) {
+    item = Item {
+      product: rng.below(store.products.size),
+      allows_substitutes: rng.chance(0.5),
+      tie: "set{set}",
+    }
+
+    quantity = 2 + rng.below(60)
+    sets.grow_by(quantity, item)
+    store.shelve(one_pack(store.draw_pack(edit rng, order([]), item)), quantity)
+  }
+
+  // The shelves have all of the sets and no more, so the best plan is short by just this many.
+  singles = List.filled(1 + rng.below(20), Item { product: rng.below(store.products.size) })
+  var orders: List<Order> = each([order_of(singles + sets)], [order_of(singles), order_of(sets)])
+  has_priority = each(false, true)
+  for edit shopper in orders { shopper.has_priority = has_priority }
+  expect missing_items(plan_wave(Wave { products: store.products, orders }).after) == singles.size
+}
