@@ -55,6 +55,13 @@ def bags_and_kilos(count):
             product("own", 250, count, brand="own")]
 
 
+def singles_and_a_set(kinds, singles, tied):
+    """Each product has enough for its tied line, but an untied one comes first."""
+    products = [product(f"p{n}", 1, tied, category=f"c{n}") for n in range(kinds)]
+    lines = [dict(sku=each["sku"], quantity=singles) for each in products]
+    return lone(products, lines + [line | dict(quantity=tied, tie="all") for line in lines], priority=True)
+
+
 def missing_items(wave):
     report = subprocess.run([os.environ["PROGRAM"], "-"], input=json.dumps(wave), text=True,
                             stdout=subprocess.PIPE, check=True).stdout
@@ -71,6 +78,8 @@ cases = {
     "the longest lines of bags and kilos": (
         lone(bags_and_kilos(MOST), [dict(sku="bag", quantity=MOST), dict(sku="kilo", quantity=MOST)]), 0),
     "a queue for bags and kilos": (queue(bags_and_kilos(2500), ["bag", "kilo"] * 2500), 0),
+    "the longest tied line, after single items": (singles_and_a_set(1, 20000, MOST), 20000),
+    "a tied set of 5,000 lines, after single items": (singles_and_a_set(5000, 3, 12), 15000),
 }
 
 with ThreadPoolExecutor(os.cpu_count()) as pool:

@@ -85,7 +85,7 @@ pub fn Mover.restore(edit self, needs: Needs, group: GroupId) {
   by_basket = @rng.chance(0.5)
   var restored = List<GroupId>(), taken = List<ProductId>(), next: GroupId? = group
   while next is some(first) {
-    order = needs.all[needs.groups[first].needs[0]].order
+    order = needs.owner_of(first)
     groups: List<GroupId> = if by_basket { needs.groups_by_order[order] } else { [first] }
     for id in groups.flat_map(each => needs.groups[each].needs) {
       @release(needs, id)

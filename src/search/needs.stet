@@ -115,6 +115,8 @@ pub fn Needs.by_kind(self, ids: [NeedId]) -> List<List<NeedId>> {
   kinds.values()
 }
 
+pub fn Needs.owner_of(self, group: GroupId) -> Int { @all[@groups[group].needs[0]].order }
+
 pub fn Needs.has_priority(self, group: GroupId) -> Bool {
   @all[@groups[group].needs[0]].has_priority
 }

@@ -21,13 +21,16 @@ type Lots = Map<(Kind, Bundle), Set<NeedId>>
 
 pub type Repacker {
   rng: Rng,
-  steps_left: Int,
+  pub readonly work: Int = 0,  // Steps so far.
+  limit: Int,
   reserved: Int = 0,                   // The steps that are kept for the items that come later.
   lots: Map<ProductId, Lots> = Map(),  // Only for the products that have been drawn from.
 }
 
 // The missing items share these steps.
-pub fn Repacker.new(steps: Int, take rng: Rng) -> Repacker { Repacker { rng, steps_left: steps } }
+pub fn Repacker.new(steps: Int, seed: Int) -> Repacker {
+  Repacker { rng: random.new(seed), limit: steps }
+}
 
 // Supplies as many of these missing groups as it can. The board must have no tentative changes.
 pub fn Repacker.supply(edit self, needs: Needs, edit board: Board, groups: [GroupId]) {
@@ -37,8 +40,8 @@ pub fn Repacker.supply(edit self, needs: Needs, edit board: Board, groups: [Grou
   batches = members.filter(ids => ids.size > 1) + needs.by_kind(singles)
   var waiting = batches.sum(ids => ids.size)
   for ids in batches.sorted_by(ids => -ids.size) {
-    if @steps_left <= 0 { return }
-    @reserved = @steps_left * (waiting - ids.size) / waiting
+    if @work >= @limit { return }
+    @reserved = (@limit - @work) * (waiting - ids.size) / waiting
     waiting -= ids.size
     @lots.clear()
     for id in ids {
@@ -50,7 +53,8 @@ pub fn Repacker.supply(edit self, needs: Needs, edit board: Board, groups: [Grou
   }
 }
 
-fn Repacker.make_room(edit self, needs: Needs, edit board: Board, id: NeedId) -> Bool {
+// Supplies one missing item if it can. Nothing else may change the board between these calls.
+pub fn Repacker.make_room(edit self, needs: Needs, edit board: Board, id: NeedId) -> Bool {
   need = needs.all[id]
   if make_bundle(need.size, need.offers, board.left) is some(bundle) {
     board.give(needs.all, id, bundle)
@@ -59,10 +63,10 @@ fn Repacker.make_room(edit self, needs: Needs, edit board: Board, id: NeedId) ->
   }
 
   for _ in 0..max_tries {
-    if @steps_left <= @reserved { return false }
+    if @work >= @limit - @reserved { return false }
     @repack_a_few(needs, edit board, id)
     if board.is_supplied(id) {
-      @steps_left += steps_earned
+      @limit += steps_earned
       return true
     }
   }
@@ -87,7 +91,7 @@ fn Repacker.repack_a_few(edit self, needs: Needs, edit board: Board, missing: Ne
   @rng.shuffle(edit ids)
   for id in ids {
     need = needs.all[id]
-    @steps_left -= 2 * (1 + need.offers.size / entries_per_step)
+    @work += 2 * (1 + need.offers.size / entries_per_step)
     bundle = draw_bundle(need.size, need.offers, board.left, edit @rng) else continue
     amount_freed -= need.amount_in(bundle)
     board.give(needs.all, id, bundle)
@@ -106,7 +110,7 @@ fn Repacker.draw_holder(edit self, needs: Needs, board: Board, taker: NeedId) ->
   held = needs.all[taker].offers.filter(offer => not board.holders[offer.product].is_empty())
   product = (try @rng.choice(held)).product
   if not @lots.has(product) {
-    @steps_left -= board.holders[product].size / 4
+    @work += board.holders[product].size / 4
     @lots[product] = Lots()
     for id in board.holders[product] { @file(needs, board, id) }
   }

@@ -11,6 +11,7 @@ import ./moves { Mover, Queues }
 import ./needs { GroupId, Need, NeedId, Needs }
 import ./repack { Repacker }
 import ./rings { undo_rings }
+import ./sets { SetPlacer }
 import ./spare { share_out_spare_packs }
 
 // The early stages ignore the lesser costs, so that those can't block a move that leads on to a
@@ -50,7 +51,8 @@ const max_waiting_entries = 200_000
 // hundreds of substitutes needs more, and random moves do the rest.
 const max_steps_giving_way = 1_000_000
 
-// Between stages, repacking has this many steps for each item, up to the limit on problems.
+// Repacking has this many steps for each item, up to the limit on problems. So has bringing in
+// sets.
 const repacking_steps_per_item = 300
 
 // What a move sets out to improve.
@@ -70,11 +72,14 @@ pub fn reallocate(
 ) -> Allocation uses nothing {
   needs = Needs.of(wave, ratings, before)
   var mover = Mover.new(Board.new(wave, needs.all, without_partial_sets(wave, before)))
-  make_sure_gains(needs, edit mover, problem_limit)
+  repacking_steps = repacking_steps_per_item * min(needs.all.size, problem_limit)
+  make_sure_gains(needs, edit mover, repacking_steps)
   start = copy mover.board
   for stage in Stage.all {
     run_stage(needs, edit mover, stage, problem_limit)
-    make_sure_gains(needs, edit mover, problem_limit)
+
+    // Repacking ignores the lesser costs too, so it needs the later stages to tidy up after it.
+    make_sure_gains(needs, edit mover, if stage is :baskets | :items { repacking_steps } else { 0 })
   }
 
   // The early stages may have given up more than the later ones won back.
@@ -83,10 +88,10 @@ pub fn reallocate(
 
 // Makes the gains that take no search, since random moves overlook many in a large wave. Each gain
 // may free packs for another, so this repeats until there are none.
-fn make_sure_gains(needs: Needs, edit mover: Mover, problem_limit: Int = max_problems) {
+fn make_sure_gains(needs: Needs, edit mover: Mover, repacking_steps: Int = 0) {
   work_limit = mover.work + max_steps_giving_way
-  steps = repacking_steps_per_item * min(needs.all.size, problem_limit)
-  var repacker = Repacker.new(steps, copy mover.rng)
+  var repacker = Repacker.new(repacking_steps, seed: mover.work)
+  var placer = SetPlacer.new(repacking_steps)
   loop {
     cost = mover.board.cost
     share_out_spare_packs(needs, edit mover.board)
@@ -96,6 +101,7 @@ fn make_sure_gains(needs: Needs, edit mover: Mover, problem_limit: Int = max_pro
     for group in 0..needs.groups.size { mover.supply_from_shelves(needs, group) }
     mover.board.keep()
     repacker.supply(needs, edit mover.board, missing_groups(needs, mover.board))
+    placer.bring_in(needs, edit mover.board, missing_groups(needs, mover.board))
     for id in 0..needs.all.size { mover.upgrade_from_shelves(needs, id) }
     mover.board.keep()
     if mover.board.cost == cost { return }
@@ -121,7 +127,7 @@ fn give_way_in_turn(needs: Needs, edit mover: Mover, work_limit: Int) {
 // Those who are nearest to a complete basket are served first, and then the earlier shoppers.
 fn priority_queues(needs: Needs, board: Board, missing: [GroupId], edit rng: Rng) -> Queues {
   var groups = missing.filter(group => needs.has_priority(group))
-  groups.sort_by_int(group => board.missing[needs.all[needs.groups[group].needs[0]].order])
+  groups.sort_by_int(group => board.missing[needs.owner_of(group)])
   waiting_lists(needs, groups.reversed(), edit rng)
 }
 

@@ -1,0 +1,156 @@
+// Brings in tied sets in place of smaller groups. A random move does that only if it picks a good
+// holder for every one of the set's items, which for a large set is as good as never.
+import ../allocation { Bundle }
+import ./board { Board }
+import ./moves { entries_per_step }
+import ./needs { GroupId, NeedId, Needs }
+import ./repack { Repacker }
+
+// Before any more groups are left out for a line, repacking gets this many steps. Each goal also
+// brings steps for its items, so that one huge set doesn't use up all that the others have.
+const steps_per_line = 200
+const steps_per_item = 20
+
+// What it costs to leave items out, apart from their basket.
+data Weight { has_priority: Bool, items: Int }
+
+Weight is Ordered
+
+fn weight_of(needs: Needs, group: GroupId) -> Weight {
+  ids = needs.groups[group].needs
+  Weight {
+    has_priority: needs.has_priority(group),
+    items: ids.size + needs.all[ids[0]].sound.count,
+  }
+}
+
+// Some of an order's groups, which all have to end up supplied.
+data Goal { groups: Set<GroupId>, missing: List<NeedId>, weight: Weight }
+
+fn Goal.of(needs: Needs, board: Board, groups: [GroupId]) -> Goal? {
+  if groups.any(group => needs.groups[group].is_hopeless) { return none }
+  missing = groups.filter(group => not board.is_supplied(needs.groups[group].needs[0]))
+  Goal {
+    groups: Set.of(groups),
+    missing: missing.flat_map(group => needs.groups[group].needs),
+    weight: Weight {
+      has_priority: needs.has_priority(try missing.first()),
+      items: missing.sum(group => weight_of(needs, group).items),
+    },
+  }
+}
+
+pub type SetPlacer { steps_left: Int }
+
+pub fn SetPlacer.new(steps: Int) -> SetPlacer { SetPlacer { steps_left: steps } }
+
+// Tries each tied set among these missing groups, the weightiest first. One that costs a basket may
+// only pay if it completes its own, so that's tried too. The board must have no tentative changes.
+pub fn SetPlacer.bring_in(edit self, needs: Needs, edit board: Board, missing: [GroupId]) {
+  sets = missing.filter(group => needs.groups[group].needs.size > 1)
+  orders = Set.of(sets.map(set => needs.owner_of(set)))
+  baskets = orders.map(order => needs.groups_by_order[order]).filter(groups => groups.size > 1)
+  goals = sets.filter_map(set => Goal.of(needs, board, [set]))
+    + baskets.filter_map(groups => Goal.of(needs, board, groups))
+  for planned in reverse goals.sorted_by(goal => goal.weight) {
+    if @steps_left <= 0 { return }
+    goal = Goal.of(needs, board, planned.groups.keys()) else continue
+    @steps_left += steps_per_item * goal.missing.size
+    cost = board.cost
+    is_met = @place(needs, edit board, goal)
+    if not is_met or board.cost >= cost or board.baskets_gained() < 0 { board.undo(needs.all) }
+    board.keep()
+  }
+}
+
+// Whenever an item doesn't fit, this leaves out one more group, or up to as many items as it has so
+// far. Those whose packs weren't needed then get them back.
+fn SetPlacer.place(edit self, needs: Needs, edit board: Board, goal: Goal) -> Bool {
+  var left_out = List<List<(NeedId, Bundle)>>(), items_left_out = 0
+  for alike in needs.by_kind(goal.missing) {
+    steps = steps_per_line + steps_per_item * alike.size
+    var repacker = Repacker.new(steps, seed: @steps_left)
+    for id in alike {
+      @steps_left -= 1 + needs.all[id].offers.size / entries_per_step
+      while not repacker.make_room(needs, edit board, id) {
+        @steps_left -= repacker.work
+        rivals = first_groups(needs, @find_rivals(needs, board, goal, id), items_left_out)
+        if rivals.is_empty() { return false }
+        for rival in rivals { left_out.push(leave_out(needs, edit board, rival)) }
+        items_left_out += rivals.sum(rival => needs.groups[rival].needs.size)
+        repacker = Repacker.new(steps, seed: @steps_left)
+      }
+    }
+
+    @steps_left -= repacker.work
+  }
+
+  for had in reverse left_out { give_back(needs, edit board, had) }
+  true
+}
+
+// Returns the first group, and those after it that fit within this many items.
+fn first_groups(needs: Needs, groups: [GroupId], items: Int) -> List<GroupId> {
+  var total = 0
+  for at, group in groups {
+    total += needs.groups[group].needs.size
+    if at > 0 and total > items { return copy groups[..at] }
+  }
+
+  copy groups
+}
+
+// Returns what the group's items had.
+fn leave_out(needs: Needs, edit board: Board, group: GroupId) -> List<(NeedId, Bundle)> {
+  had = needs.groups[group].needs.map(id => (id, board.bundles[id]))
+  for (id, _) in had { board.give(needs.all, id, []) }
+  had
+}
+
+fn give_back(needs: Needs, edit board: Board, had: [(NeedId, Bundle)]) {
+  mark = board.mark()
+  for (id, bundle) in had { board.give(needs.all, id, bundle) }
+  if had.any(((_, bundle)) => bundle.any(pick => board.left[pick.product] < 0)) {
+    board.undo(needs.all, mark)
+  }
+}
+
+// Lists the lesser groups that are in this item's way, cheapest to leave out first. Complete
+// baskets come last, and of those the ones that hold most, so that few are broken.
+fn SetPlacer.find_rivals(
+  edit self,
+  needs: Needs,
+  board: Board,
+  goal: Goal,
+  id: NeedId,
+) -> List<GroupId> {
+  // Any holder could be repacked with what its own rivals hold.
+  kinds = needs.by_kind([id] + @holders_of_offers(needs, board, [id]))
+  var groups = Set<GroupId>(), items_held = Map<Int, Int>()
+  for holder in @holders_of_offers(needs, board, kinds.map(alike => alike[0])) {
+    groups.add(needs.all[holder].group)
+    items_held.increment(needs.all[holder].order)
+  }
+
+  ranked = groups.filter_map(group => {
+    weight = weight_of(needs, group)
+    if weight >= goal.weight or goal.groups.has(group) { return none }
+    order = needs.owner_of(group)
+    is_complete = board.missing[order] == 0
+    (is_complete, if is_complete { -items_held[order] } else { 0 }, weight, -group)
+  })
+
+  ranked.sorted().map(rank => -rank.3)
+}
+
+fn SetPlacer.holders_of_offers(
+  edit self,
+  needs: Needs,
+  board: Board,
+  ids: [NeedId],
+) -> List<NeedId> {
+  offered = ids.flat_map(id => needs.all[id].offers.map(offer => offer.product))
+  holders = Set.of(offered).keys().flat_map(product => board.holders[product].keys())
+  @steps_left -= (offered.size + holders.size) / 4
+  holders
+}
