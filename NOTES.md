@@ -64,7 +64,8 @@
   priority could supply it.
 - Those three rules hold for every way to make up an item within six packs, whatever its mix of sizes.
 - In a wave of any size, no basket is incomplete while its own packs and the leftover stock could
-  supply all of it at one pack an item.
+  supply all that's still due at one pack an item. Nor is a tied set left out while the leftover
+  stock could supply it in that way.
 - No shoppers could all get what they ordered by passing their substitutes around.
 - Those promises about leftovers, incomplete baskets and passing substitutes around cover only the
   items that are still due. A wrong item is still due, and so is what a tied set lacks.

@@ -5,7 +5,7 @@ import ./allocation { Bundle, is_complete, missing_items, one_pack }
 import ./legacy { old_ratings }
 import ./plan { plan_wave }
 import ./rules { may_pick }
-import ./samples { order, order_of, picked, yogurt }
+import ./samples { order, order_of, picked, tied, yogurt }
 import ./search/haste { search_in_haste }
 import ./wave { Item, Order, Product, ProductId, Ratings, Wave }
 
@@ -72,6 +72,25 @@ test "a lone order is completed if the shelves have one pack for each item that'
 
   (_, given) = search_in_haste(Wave { products: store.products, orders: [shopper] }, store.ratings)
   expect is_complete(given[0])
+}
+
+test "a tied set with one pack for each item is supplied, in a basket that can't be completed" (
+  seed: Int,
+) {
+  var rng = random.new(seed)
+  var store = draw_store(edit rng, 2 + rng.below(12), [250, 250, 400, 500, 500, 900])
+  var items = List<Item>()
+  for _ in 0..1 + rng.below(12) {
+    item = Item { ..tied(rng.below(store.products.size)), allows_substitutes: rng.chance(0.7) }
+    quantity = 1 + rng.below(100)
+    items.grow_by(quantity, item)
+    store.shelve(one_pack(store.draw_pack(edit rng, order([]), item)), quantity)
+  }
+
+  gone = Item { product: store.products.size }
+  wave = Wave { products: store.products + [yogurt(9, 0)], orders: [order_of(items + [gone])] }
+  (_, given) = search_in_haste(wave, old_ratings(wave))
+  expect missing_items(given) == 1
 }
 
 // Sharing out mixes of packs is NP-hard, so the search doesn't promise this, and the seeds are

@@ -40,6 +40,13 @@ def long_list():
     return lone(products, lines)
 
 
+def with_one_gone(wave):
+    """The basket can't be completed."""
+    wave["products"].append(product("gone", 1, 0))
+    wave["orders"][0]["lines"].append(dict(sku="gone"))
+    return wave
+
+
 def kilos(count):
     """Each kilo needs a large and a small pack."""
     return [product("kilo", 1000, 0), product("large", 750, count), product("small", 250, count)]
@@ -72,6 +79,7 @@ def missing_items(wave):
 cases = {
     "the longest tied lines": (rolls(), 0),
     "a tied set of 1,000 lines": (long_list(), 0),
+    "the same, in an incomplete basket": (with_one_gone(long_list()), 1),
     "the longest line of kilos": (lone(kilos(MOST), [dict(sku="kilo", quantity=MOST)]), 0),
     "the longest tied line of kilos": (lone(kilos(MOST), [dict(sku="kilo", quantity=MOST, tie="all")]), 0),
     "a queue for kilos": (queue(kilos(5000), ["kilo"] * 5001), 1),

@@ -1,16 +1,16 @@
-// Completes baskets at one pack an item. Which item should have which pack is a maximum flow, so
-// this finds a way whenever there is one, however large the order is.
+// Supplies baskets and tied sets at one pack an item. Which item should have which pack is a
+// maximum flow, so this finds a way whenever there is one, however large the order is.
 import graph { Network }
-import ../allocation { Bundle, one_pack }
+import ../allocation { one_pack }
 import ../wave { ProductId }
 import ./board { Board, add_packs }
 import ./needs { NeedId, Needs }
 
-// Each basket may use its own packs and those on the shelves, so nobody else is affected.
-pub fn complete_with_single_packs(needs: Needs, edit board: Board, orders: [Int]) {
+// Supplies each list of items whole or not at all. It may use its own packs and those on the
+// shelves, so nobody else is affected.
+pub fn supply_single_packs(needs: Needs, edit board: Board, lists: [List<NeedId>]) {
   var usable = copy board.left
-  for order in orders {
-    ids = needs.of_order(order)
+  for ids in lists {
     for id in ids { add_packs(edit usable, board.bundles[id], 1) }
     if match_packs(needs, ids, usable) is some(packs) {
       for (id, product) in packs { board.give(needs.all, id, one_pack(product)) }

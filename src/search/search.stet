@@ -6,7 +6,7 @@ import ../allocation { Allocation, Bundle }
 import ../ties { without_partial_sets }
 import ../wave { ProductId, Ratings, Wave }
 import ./board { Board, Cost }
-import ./matching { complete_with_single_packs }
+import ./matching { supply_single_packs }
 import ./moves { Mover, Queues }
 import ./needs { GroupId, Need, NeedId, Needs }
 import ./repack { Repacker }
@@ -95,7 +95,7 @@ fn make_sure_gains(needs: Needs, edit mover: Mover, repacking_steps: Int = 0) {
   loop {
     cost = mover.board.cost
     share_out_spare_packs(needs, edit mover.board)
-    complete_with_single_packs(needs, edit mover.board, completable_orders(needs, mover.board))
+    match_baskets_and_sets(needs, edit mover.board)
     give_way_in_turn(needs, edit mover, work_limit)
     undo_rings(needs, edit mover.board)
     for group in 0..needs.groups.size { mover.supply_from_shelves(needs, group) }
@@ -106,6 +106,13 @@ fn make_sure_gains(needs: Needs, edit mover: Mover, repacking_steps: Int = 0) {
     mover.board.keep()
     if mover.board.cost == cost { return }
   }
+}
+
+fn match_baskets_and_sets(needs: Needs, edit board: Board) {
+  baskets = completable_orders(needs, board).map(order => needs.of_order(order))
+  supply_single_packs(needs, edit board, baskets)
+  missing = missing_groups(needs, board).map(group => needs.groups[group].needs)
+  supply_single_packs(needs, edit board, missing.filter(ids => ids.size > 1))
 }
 
 // Asks each complete basket without priority to give way. Only so many can, so those with the most
