@@ -56,6 +56,13 @@ def sugar(kinds, stock, bag_size, shoppers, quantity):
         orders=[dict(id=f"o{n}", lines=[dict(sku="bag", quantity=quantity)]) for n in range(shoppers)])
 
 
+def set_of_substitutes(kinds):
+    """A tied set that's supplied, but only just, so that most moves to upgrade it leave it out."""
+    products = [product(f"roll{n}", "rolls", 6 * (n % 2)) | dict(brand="abc"[n % 3]) for n in range(kinds)]
+    lines = [dict(sku=f"roll{n}", quantity=3, tie="all", substitutes=n % 10 != 1) for n in range(kinds)]
+    return dict(products=products, orders=[dict(id="caterer", lines=lines)])
+
+
 def partly_picked(wave, packs, share):
     """Puts these packs in the tote for a share of each line's rolls."""
     for order in wave["orders"]:
@@ -80,6 +87,7 @@ def check_times(waves):
 waves = {
     "the longest line, with 2,000 kinds": one_line(2000, quantity=65535),
     "a tied line that can't be supplied": one_line(300, quantity=4000, tie="all"),
+    "a tied set of 3,000 kinds": set_of_substitutes(3000),
     "every shopper has exclusions of their own": many_exclusions(),
     "a queue for sugar, with plenty of sachets": sugar(28, stock=10**6, bag_size=1000, shoppers=5000, quantity=1),
     "the longest line, with 5,000 lone sachets": sugar(5000, stock=1, bag_size=12000, shoppers=1, quantity=65535),

@@ -201,7 +201,10 @@ fn Mover.settle(edit self, needs: Needs) {
     if seizures >= 0 and @seize(needs, id, need.offers) { continue }
 
     @left_out.add(need.group)
-    for member in needs.groups[need.group].needs { @release(needs, member) }
+    for member in needs.groups[need.group].needs {
+      if member != id { @work += needs.all[member].offers.size / entries_per_step }
+      @release(needs, member)
+    }
   }
 }
 
