@@ -18,6 +18,9 @@ const totes_per_step = 16
 // A move offers each freed product to at most this many of the groups that wait for it.
 const max_waiting_samples = 4
 
+// A move that has taken back this many of the packs that it gave out is going in circles.
+const max_taken_back = 100
+
 // Looking through this many offers, holders or items counts as a step.
 pub const entries_per_step = 32
 
@@ -32,6 +35,7 @@ pub type Mover {
   displaced: List<NeedId> = [],
   left_out: Set<GroupId> = Set(),
   freed: Set<ProductId> = Set(),
+  taken_back: Int = 0,
   is_mixing: Bool = false,
   origin: List<Bundle>,  // By need: what it had when the search began.
 }
@@ -49,7 +53,9 @@ pub fn Mover.supply(edit self, needs: Needs, groups: [GroupId]) {
   ids.retain(id => not @board.is_supplied(id))
   @rng.shuffle(edit ids)
   for id in ids {
-    if not @seize(needs, id, needs.all[id].offers) { @displaced.push(id) }
+    if @taken_back > max_taken_back or not @seize(needs, id, needs.all[id].offers) {
+      @displaced.push(id)
+    }
   }
 
   @settle(needs)
@@ -183,6 +189,7 @@ pub fn Mover.upgrade_from_shelves(edit self, needs: Needs, id: NeedId) {
 
 fn Mover.begin(edit self) {
   @work += 1
+  @taken_back = 0
   @moved.clear()
   @left_out.clear()
   @freed.clear()
@@ -256,6 +263,7 @@ fn Mover.displace(
   // In a long queue, few of the holders may have less to put back than the taker has.
   totes = if needs.all[taker].sound.count > 0 and @rng.chance(0.5) { max_totes_compared } else { 1 }
   holder = @choose_holder(needs, offers, is_sharing, totes) else return false
+  if @moved.has(holder) { @taken_back += 1 }
   @release(needs, holder)
   @displaced.push(holder)
   if needs.all[taker].has_priority { @displace_more(needs, taker, holder) }
