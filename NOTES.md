@@ -1,10 +1,7 @@
 # Notes
 
 ## Open questions
-- May a priority order ever take the number of complete baskets below the old allocation's? The
-  ticket makes priority the first aim, but SPEC.md says that this number never falls, and the ticket
-  doesn't lift that. So rule 4 wins. If bo and cy have the last yogurt and the last milk, a later
-  priority order for both goes without, unless a basket is gained elsewhere in the wave.
+None.
 
 ## Rules that always hold
 1. No product is promised beyond its stock: the pickers are never sent for more than is on the

@@ -28,8 +28,10 @@ It looks for the fewest items missing from priority orders, then the most comple
 fewest missing items, then the fewest items put back, then the best-rated substitutes, and then the
 fewest changes from the old allocation. The same wave always gets the same answer. A wave of 1,000
 orders takes about 5 seconds, and one of 5,000 about 10, however many have priority, or less when
-much of it is picked. Each ordered product is rated against its whole category, so a category of
-5,000 takes about 25 seconds and 2.6 GB.
+much of it is picked. A very large category takes longer, as "Limits" below says.
+
+An order that's alone in its wave is completed whenever the shelves can supply all that's still due
+at one pack an item, however large its lines or tied sets.
 
 It exits with 1 for an invalid wave, 2 for a wrong argument or an unreadable file, 3 if output was
 lost, and 4 if the old module's own allocation overdraws the stock or doesn't suit a shopper.
@@ -134,6 +136,20 @@ items are put back and count as missing. The old allocation knows nothing of tie
 Packs that are put back aren't on the shelves yet, so nobody gets them in this run. The picking
 changes leave out what stays in the totes, but the totals cover whole orders.
 
+## Limits
+- **Plurals and look-alike letters are different spellings.** "egg" doesn't rule out "eggs", and
+  "nuts" doesn't rule out full-width "ｎｕｔｓ". There's no warning if the exclusion matches some other
+  product.
+- In a queue with mixed quantities, the plan may complete a few baskets fewer than it could, or leave
+  a priority order short.
+- The search may miss a way to supply everything if that takes just the right mixes of smaller packs,
+  or just the right choice of what to leave out for a tied set.
+- A second run isn't told the first plan, so it may find a slightly worse one and put back sound
+  items.
+- Each ordered product is rated against its whole category. A category of 5,000 products takes about
+  25 seconds and 2.6 GB with 1,000 orders. With 5,000 orders it can take over a minute and twice the
+  memory, if many of them have exclusions.
+
 ## What's proved, checked and tested
 **Checked on every run.** The search isn't proved, so its answer is checked before it's printed, and
 the program panics if it breaks one of these rules:
@@ -196,14 +212,16 @@ out the characters that don't show.
   packs could supply it. Also that no shoppers could all get what they ordered by passing their
   substitutes around. These promises, and those about the shelves, cover only what's still due.
 - That an order that's alone in its wave is completed whenever the shelves can supply all that's
-  still due at one pack an item. It's tried on generated orders, and on tied lines of 65,535.
+  still due at one pack an item, and that such a tied set is supplied even if the rest of its order
+  can't be. Those are tried on generated orders, on lines of 65,535 and on a set of 1,000 lines.
+- That every item is supplied in 600 waves with just enough packs of mixed sizes, and that single
+  items keep no tied set out in 400 waves with just enough for the sets. Each is also tried at 65,535.
 - That the old allocation is the same whichever orders have priority.
 - That it takes seconds, even with huge orders, huge tied sets or a thousand substitutes for an item,
   whether or not it's partly picked or has priority orders.
 - That the search finds good answers. It isn't always the best answer, though it's the best possible
   by all six aims on 1,400 small waves that are also solved exhaustively. Of those, 500 are partly
-  picked and about 600 have priority orders. In the tested queues of up to 5,500 shoppers for one
-  product, nobody loses a basket to a later shopper for no gain, and no priority shopper goes without
-  for one who has no priority. In one of 5,000 for the rest of a tied set, nothing is put back that
-  needn't be. REVIEWS.md has waves where the search falls short: two with a single shopper, and a
-  queue with mixed quantities that leaves a priority order short.
+  picked and about 600 have priority orders. In the tested queues of up to 5,500 shoppers who each
+  want the same, nobody loses a basket to a later shopper for no gain, and no priority shopper goes
+  without for one who has no priority. In one of 5,000 for the rest of a tied set, nothing is put
+  back that needn't be.
