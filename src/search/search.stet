@@ -51,9 +51,9 @@ const max_waiting_entries = 200_000
 // hundreds of substitutes needs more, and random moves do the rest.
 const max_steps_giving_way = 1_000_000
 
-// Repacking has this many steps for each item, up to the limit on problems. So has bringing in
-// sets.
-const repacking_steps_per_item = 300
+// Between stages, repacking and bringing in tied sets each have this many steps for every item, up
+// to the limit on problems.
+const steps_per_item = 300
 
 // What a move sets out to improve.
 type Target =
@@ -72,14 +72,14 @@ pub fn reallocate(
 ) -> Allocation uses nothing {
   needs = Needs.of(wave, ratings, before)
   var mover = Mover.new(Board.new(wave, needs.all, without_partial_sets(wave, before)))
-  repacking_steps = repacking_steps_per_item * min(needs.all.size, problem_limit)
-  make_sure_gains(needs, edit mover, repacking_steps)
+  steps = steps_per_item * min(needs.all.size, problem_limit)
+  make_sure_gains(needs, edit mover, steps, repacks: true)
   start = copy mover.board
   for stage in Stage.all {
     run_stage(needs, edit mover, stage, problem_limit)
 
     // Repacking ignores the lesser costs too, so it needs the later stages to tidy up after it.
-    make_sure_gains(needs, edit mover, if stage is :baskets | :items { repacking_steps } else { 0 })
+    make_sure_gains(needs, edit mover, steps, repacks: stage is :baskets | :items)
   }
 
   // The early stages may have given up more than the later ones won back.
@@ -88,10 +88,9 @@ pub fn reallocate(
 
 // Makes the gains that take no search, since random moves overlook many in a large wave. Each gain
 // may free packs for another, so this repeats until there are none.
-fn make_sure_gains(needs: Needs, edit mover: Mover, repacking_steps: Int = 0) {
+fn make_sure_gains(needs: Needs, edit mover: Mover, steps: Int = 0, repacks: Bool = false) {
   work_limit = mover.work + max_steps_giving_way
-  var repacker = Repacker.new(repacking_steps, seed: mover.work)
-  var placer = SetPlacer.new(repacking_steps)
+  var repacker = Repacker.new(steps, seed: mover.work), placer = SetPlacer.new(steps)
   loop {
     cost = mover.board.cost
     share_out_spare_packs(needs, edit mover.board)
@@ -100,7 +99,10 @@ fn make_sure_gains(needs: Needs, edit mover: Mover, repacking_steps: Int = 0) {
     undo_rings(needs, edit mover.board)
     for group in 0..needs.groups.size { mover.supply_from_shelves(needs, group) }
     mover.board.keep()
-    repacker.supply(needs, edit mover.board, missing_groups(needs, mover.board))
+    if repacks {
+      repacker.supply(needs, edit mover.board, missing_groups(needs, mover.board))
+    }
+
     placer.bring_in(needs, edit mover.board, missing_groups(needs, mover.board))
     for id in 0..needs.all.size { mover.upgrade_from_shelves(needs, id) }
     mover.board.keep()

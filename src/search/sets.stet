@@ -1,4 +1,4 @@
-// Brings in tied sets in place of smaller groups. A random move does that only if it picks a good
+// Brings in tied sets in place of lesser groups. A random move does that only if it picks a good
 // holder for every one of the set's items, which for a large set is as good as never.
 import ../allocation { Bundle }
 import ./board { Board }
@@ -12,16 +12,14 @@ const steps_per_line = 200
 const steps_per_item = 20
 
 // What it costs to leave items out, apart from their basket.
-data Weight { has_priority: Bool, items: Int }
+data Weight { has_priority: Bool, items: Int, put_back: Int }
 
 Weight is Ordered
 
 fn weight_of(needs: Needs, group: GroupId) -> Weight {
   ids = needs.groups[group].needs
-  Weight {
-    has_priority: needs.has_priority(group),
-    items: ids.size + needs.all[ids[0]].sound.count,
-  }
+  put_back = needs.all[ids[0]].sound.count
+  Weight { has_priority: needs.has_priority(group), items: ids.size + put_back, put_back }
 }
 
 // Some of an order's groups, which all have to end up supplied.
@@ -36,6 +34,7 @@ fn Goal.of(needs: Needs, board: Board, groups: [GroupId]) -> Goal? {
     weight: Weight {
       has_priority: needs.has_priority(try missing.first()),
       items: missing.sum(group => weight_of(needs, group).items),
+      put_back: missing.sum(group => weight_of(needs, group).put_back),
     },
   }
 }
@@ -47,7 +46,7 @@ pub fn SetPlacer.new(steps: Int) -> SetPlacer { SetPlacer { steps_left: steps } 
 // Tries each tied set among these missing groups, the weightiest first. One that costs a basket may
 // only pay if it completes its own, so that's tried too. The board must have no tentative changes.
 pub fn SetPlacer.bring_in(edit self, needs: Needs, edit board: Board, missing: [GroupId]) {
-  sets = missing.filter(group => needs.groups[group].needs.size > 1)
+  sets = missing.filter(group => weight_of(needs, group).items > 1)
   orders = Set.of(sets.map(set => needs.owner_of(set)))
   baskets = orders.map(order => needs.groups_by_order[order]).filter(groups => groups.size > 1)
   goals = sets.filter_map(set => Goal.of(needs, board, [set]))
