@@ -1,5 +1,6 @@
-// The rules of NOTES.md. Each is stated plainly in a spec function, and has a check that's proved
-// to accept exactly the allocations that keep it.
+// Rules 1, 2, 5 and 6 of NOTES.md, which say what packs an item may be given. Each is stated in a
+// spec function, and has a check that's proved to accept exactly the allocations that keep it.
+// Rule 3 is in ties.stet and rule 7 in sound_items.stet, and plan.stet checks all six with rule 4.
 import ./allocation { Allocation, Basket, Bundle, is_within_pack_limit, max_packs }
 import ./totes { is_sound, may_stay }
 import ./wave { Item, Order, Product, ProductId, Ratings, Wave }
