@@ -147,8 +147,11 @@ test "a wave that's invalid or can't be read prints no plan" with scenarios {
   with_tool(() => {
     expect run_command("-", input: breakfast.replace(`"bo"`, `"ann"`))
       == CommandResult { exit_code: 1, stderr: "substitutes: the order \"ann\" is listed twice\n" }
-    expect run_command("x")
-      == CommandResult { exit_code: 2, stderr: "substitutes: \"x\": no such file or folder\n" }
+    expect run_command("absent.json") == CommandResult {
+      exit_code: 2,
+      stderr: "substitutes: \"absent.json\": no such file or folder\n",
+    }
+
     expect run_command("").exit_code == 2
   })
 }

@@ -1,6 +1,6 @@
 // Who gets what, so that the most baskets are complete.
 import server/scenarios
-import ./store { product, report_for }
+import ./store { product, report_for, yogurt }
 
 test "a shopper who loses a complete basket is named" with scenarios {
   products = [product("egg", "egg", 1, stock: 2, unit: "each")]
@@ -49,6 +49,23 @@ test "a large tied set is supplied, though one line's best substitute is the oth
                       Old  New
     Complete baskets    0    1
     Missing items      24    0
+
+    """
+}
+
+test "an order with no lines counts as a complete basket" with scenarios {
+  products = [yogurt("greek", 500, stock: 1)]
+  orders = `
+    {"id": "ann", "lines": [{"sku": "greek-500"}]},
+    {"id": "bo", "lines": []}
+    `
+
+  expect report_for(products, orders) == """
+    No picking changes: pick everything as ordered.
+
+                      Old  New
+    Complete baskets    2    2
+    Missing items       0    0
 
     """
 }

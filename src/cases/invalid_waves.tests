@@ -21,3 +21,10 @@ test "a priority that isn't true or false makes the wave invalid" with scenarios
   result = run_wave(products, orders)
   expect result.exit_code == 1 and result.stdout == "" and result.stderr.contains("priority")
 }
+
+test "a misspelled field makes the wave invalid" with scenarios {
+  products = [yogurt("greek", 500, stock: 1)]
+  orders = `{"id": "ann", "excludes": ["nuts"], "lines": [{"sku": "greek-500"}]}`
+  result = run_wave(products, orders)
+  expect result.exit_code == 1 and result.stdout == "" and result.stderr.contains("excludes")
+}

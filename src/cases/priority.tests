@@ -150,6 +150,62 @@ test "a priority order's tied set takes the rolls from a smaller priority order"
 
 // Priority has its limits.
 
+test "a priority order goes without, where two baskets would be lost for its one" with scenarios {
+  products = [yogurt("greek", 500, stock: 1), oat_milk(stock: 1)]
+  orders = `
+    {"id": "ann", "lines": [{"sku": "greek-500"}]},
+    {"id": "bo", "lines": [{"sku": "oat-milk"}]},
+    {"id": "cy", "priority": true, "lines": [{"sku": "greek-500"}, {"sku": "oat-milk"}]}
+    `
+
+  expect report_for(products, orders) == """
+    Picking changes (pick everything else as ordered)
+    Order  Ordered        Pick       Old allocation
+    cy     1 x greek-500  1 missing  1 missing
+    cy     1 x oat-milk   1 missing  1 missing
+
+                      Old  New
+    Complete baskets    2    2
+    Missing items       2    2
+
+    Priority orders not complete: cy
+
+    """
+}
+
+test "two baskets give way to a priority order, once another is gained elsewhere" with scenarios {
+  products = [
+    yogurt("greek", 500, stock: 1),
+    oat_milk(stock: 1),
+    product("kilo", "rice", 1000, stock: 0),
+    product("half", "rice", 500, stock: 2),
+  ]
+
+  orders = `
+    {"id": "ann", "lines": [{"sku": "greek-500"}]},
+    {"id": "bo", "lines": [{"sku": "oat-milk"}]},
+    {"id": "cy", "priority": true, "lines": [{"sku": "greek-500"}, {"sku": "oat-milk"}]},
+    {"id": "di", "lines": [{"sku": "kilo"}]}
+    `
+
+  expect report_for(products, orders) == """
+    Picking changes (pick everything else as ordered)
+    Order  Ordered        Pick           Old allocation
+    ann    1 x greek-500  1 missing      1 x greek-500
+    bo     1 x oat-milk   1 missing      1 x oat-milk
+    cy     1 x greek-500  1 x greek-500  1 missing
+    cy     1 x oat-milk   1 x oat-milk   1 missing
+    di     1 x kilo       2 x half       1 missing
+
+                      Old  New
+    Complete baskets    2    2
+    Missing items       3    2
+
+    No longer complete: ann, bo
+
+    """
+}
+
 test "an order whose priority is false gives way like any other" with scenarios {
   products = [yogurt("greek", 500, stock: 1), oat_milk(stock: 1)]
   orders = `

@@ -166,6 +166,35 @@ test "a tied set that can't be finished is put back" with scenarios {
     """
 }
 
+test "a wrong item in a set that's left out keeps its own reason, however the tie is typed"
+    with scenarios {
+  products = [taco_shells(stock: 0), salsa(stock: 0)]
+  orders = `
+    {"id": "cy", "lines": [
+      {"sku": "taco-shells", "quantity": 2, "tie": "Tacos", "picked": [
+        ["taco-shells"],
+        ["taco-shells", "taco-shells"]]},
+      {"sku": "salsa", "tie": " tacos "}]}
+    `
+
+  expect report_for(products, orders) == """
+    Put back
+    Order  Picked for   Packs            Why
+    cy     taco-shells  1 x taco-shells  tie: tacos
+    cy     taco-shells  2 x taco-shells  too many packs
+
+    Picking changes (pick everything else still due as ordered)
+    Order  Still due        Pick                    Old allocation
+    cy     2 x taco-shells  2 missing (tie: tacos)  1 x taco-shells, 1 missing
+    cy     1 x salsa        1 missing (tie: tacos)  1 missing
+
+                      Old  New
+    Complete baskets    0    0
+    Missing items       2    3
+
+    """
+}
+
 test "a partly picked set is put back to complete another basket" with scenarios {
   products = [taco_shells(stock: 0), salsa(stock: 1), yogurt("greek", 500, stock: 0)]
   orders = `
