@@ -6,6 +6,8 @@ import ./plan { Plan, plan_wave }
 import ./samples { partly_picked, with_priorities, yogurt }
 import ./wave { Item, Order, Product, Ratings, Wave }
 
+// The waves.
+
 const usual_sizes: List<u32> = [200, 300, 500, 500, 800]
 
 // With these, many items would take more than six packs, or can only be made up from a mix.
@@ -35,6 +37,44 @@ fn small_wave(seed: Int, sizes: [u32] = usual_sizes) -> Wave {
 
   Wave { products, orders }
 }
+
+// Most items are tied, so that there's often a choice of which set to put back.
+fn small_wave_under_way(seed: Int) -> Wave {
+  var wave = small_wave(seed, if seed % 4 == 0 { far_apart_sizes } else { usual_sizes })
+  for edit order in wave.orders {
+    order.items.push(Item { product: seed.floor_mod(4), tie: "set" })
+  }
+
+  partly_picked(wave, seed)
+}
+
+// Small orders come first, so the old allocation completes many, and rule 4 often holds back the
+// large priority orders that come last.
+fn small_wave_with_late_priority(seed: Int) -> Wave {
+  var rng = random.new(seed)
+  products = List.filled_by(4, _ => {
+    Product {
+      ..yogurt(usual_sizes[rng.below(5)], rng.below(5)),
+      category: "category{rng.below(3)}",
+    }
+  })
+
+  early = 3 + rng.below(4)
+  orders = List.filled_by(early + 1 + rng.below(2), at => Order {
+    id: "order",
+    has_priority: at >= early,
+    exclusions: [],
+    items: List.filled_by(if at < early { 1 + rng.below(3) } else { 3 + rng.below(3) }, _ => Item {
+      product: rng.below(4),
+      allows_substitutes: rng.chance(0.7),
+      tie: if rng.chance(0.2) { "set" } else { none },
+    }),
+  })
+
+  Wave { products, orders }
+}
+
+// The model.
 
 // How many packs of each product.
 type Counts = List<Int>
@@ -221,6 +261,8 @@ fn is_short(plan: Plan, order: Order, tie: Text?, left: Counts) -> Bool {
   tie is not none and any id, count in left { lacking.count(item => item.product == id) > count }
 }
 
+// The plan keeps the rules.
+
 test "a plan keeps the rules, and wastes nothing that a shopper is waiting for" (seed: Int) {
   wave = small_wave(seed, each(usual_sizes, far_apart_sizes))
   picked = each(wave, partly_picked(wave, seed), small_wave_under_way(seed))
@@ -247,7 +289,9 @@ test "a plan keeps the rules, and wastes nothing that a shopper is waiting for" 
   }
 }
 
-// The search doesn't promise the best allocation of every wave, so these seeds are fixed.
+// The plan is the best possible. The search doesn't promise that of every wave, so these seeds are
+// fixed.
+
 test "the search finds the best possible totals for 300 small waves" {
   plan = plan_wave(small_wave(each(0..300)))
   expect totals_of(plan, plan.after) == best_possible(plan)
@@ -258,14 +302,9 @@ test "the search finds the best possible totals for 100 small waves with very sm
   expect totals_of(plan, plan.after) == best_possible(plan)
 }
 
-// Most items are tied, so that there's often a choice of which set to put back.
-fn small_wave_under_way(seed: Int) -> Wave {
-  var wave = small_wave(seed, if seed % 4 == 0 { far_apart_sizes } else { usual_sizes })
-  for edit order in wave.orders {
-    order.items.push(Item { product: seed.floor_mod(4), tie: "set" })
-  }
-
-  partly_picked(wave, seed)
+test "a better rating is found when the way to it starts with a change that gains nothing" {
+  plan = plan_wave(small_wave(each(761, 1155, 2616, 2659)))
+  expect totals_of(plan, plan.after) == best_possible(plan)
 }
 
 test "the search finds the best possible totals for 300 small waves that are partly picked" {
@@ -273,41 +312,10 @@ test "the search finds the best possible totals for 300 small waves that are par
   expect totals_of(plan, plan.after) == best_possible(plan)
 }
 
-test "a better rating is found when the way to it starts with a change that gains nothing" {
-  plan = plan_wave(small_wave(each(761, 1155, 2616, 2659)))
-  expect totals_of(plan, plan.after) == best_possible(plan)
-}
-
 test "the search finds the best possible totals for 400 small waves, most with priority orders" {
   seed = each(0..200)
   plan = plan_wave(with_priorities(each(small_wave(seed), small_wave_under_way(seed)), seed))
   expect totals_of(plan, plan.after) == best_possible(plan)
-}
-
-// Small orders come first, so the old allocation completes many, and rule 4 often holds back the
-// large priority orders that come last.
-fn small_wave_with_late_priority(seed: Int) -> Wave {
-  var rng = random.new(seed)
-  products = List.filled_by(4, _ => {
-    Product {
-      ..yogurt(usual_sizes[rng.below(5)], rng.below(5)),
-      category: "category{rng.below(3)}",
-    }
-  })
-
-  early = 3 + rng.below(4)
-  orders = List.filled_by(early + 1 + rng.below(2), at => Order {
-    id: "order",
-    has_priority: at >= early,
-    exclusions: [],
-    items: List.filled_by(if at < early { 1 + rng.below(3) } else { 3 + rng.below(3) }, _ => Item {
-      product: rng.below(4),
-      allows_substitutes: rng.chance(0.7),
-      tie: if rng.chance(0.2) { "set" } else { none },
-    }),
-  })
-
-  Wave { products, orders }
 }
 
 test "the search finds the best possible totals for 300 small waves with late priority orders" {

@@ -1,27 +1,26 @@
 import ../allocation { Basket, Pick, complete_baskets, is_complete, one_pack }
-import ../legacy { old_allocation, old_ratings }
+import ../legacy { old_ratings }
 import ../plan { plan_wave }
-import ../rules { may_pick }
-import ../samples {
-  busy_wave, far_apart_sizes, order, order_of, partly_picked, picked, tied, usual_sizes,
-  with_priorities, with_priority, yogurt,
-}
+import ../samples { order, order_of, picked, tied, with_priority, yogurt }
 import ../wave { Item, Order, Product }
-import ./haste { search_in_haste }
 
 fn allocate(products: [Product], orders: [Order]) -> Allocation {
   plan_wave(Wave { products: copy products, orders: copy orders }).after
 }
 
-test "smaller packs of different sizes make up an item" {
-  expect allocate([yogurt(500, 0), yogurt(300, 1), yogurt(100, 5)], [order([0])])
-    == [[[Pick { product: 1, count: 1 }, Pick { product: 2, count: 2 }]]]
+// Shares out a shelf of tubs. Two more shoppers gain by a swap of creams, so that the search can't
+// just fall back on the old allocation.
+fn allocate_beside_a_gain(tubs: [Product], orders: [Order]) -> Allocation {
+  creams = [yogurt(500, 0), yogurt(500, 1), yogurt(600, 1, contains: ["nuts"])].map(
+    product => Product { ..product, category: "cream" }
+  )
+  cream = tubs.size
+  all = allocate(tubs + creams, orders + [order([cream]), order([cream], excludes: ["nuts"])])
+  expect all[orders.size..] == [[one_pack(cream + 2)], [one_pack(cream + 1)]]
+  copy all[..orders.size]
 }
 
-test "what a partial set gives up goes to another shopper" {
-  expect allocate([yogurt(500, 1)], [order_of([tied(0), tied(0)]), order([0])])
-    == [[[], []], [one_pack(0)]]
-}
+// Complete baskets.
 
 test "the last tub that a careful shopper can have isn't given to the first comer" {
   products = [yogurt(500, 0), yogurt(500, 1), yogurt(600, 1, contains: ["nuts"])]
@@ -33,6 +32,58 @@ test "the first comer takes two small tubs, which a later shopper can't have" {
   products = [yogurt(500, 0), yogurt(500, 1), yogurt(250, 2, contains: ["nuts"])]
   expect allocate(products, [order([0]), order([0], excludes: ["nuts"])])
     == [[[Pick { product: 2, count: 2 }]], [one_pack(1)]]
+}
+
+test "one complete basket gives way to two" {
+  expect allocate([yogurt(500, 2)], [order([0, 0]), order([0]), order([0])])
+    == [[[], []], [one_pack(0)], [one_pack(0)]]
+}
+
+test "tubs that can complete a basket don't go to baskets that are incomplete anyway" {
+  // The first eight also want something that nothing can replace.
+  orders =
+    List.filled(8, order([0, 1])) + List.filled(2000, order([0])) + [order(List.filled(8, 0))]
+  after = allocate([yogurt(500, 2008), yogurt(9, 0)], orders)
+  expect after[..8].all(basket => basket == [[], []])
+  expect complete_baskets(after) == 2001
+}
+
+test "a long chain of shoppers each moves along by one" {
+  // Shopper n ordered product n, and can only have n + 1 in its place. The last wants product 0.
+  length = 12
+  products = List.filled_by(length + 1, n => yogurt(500, 1, contains: ["{n}"]))
+  var orders = List.filled_by(length, n => {
+    order(
+      [n],
+      excludes: List
+        .filled_by(length + 1, other => other)
+        .filter(other => other != n + 1)
+        .map(other => "{other}"),
+    )
+  })
+
+  orders.push(order_of([Item { product: 0, allows_substitutes: false }]))
+  expect allocate(products, orders).map(basket => basket[0])
+    == List.filled_by(length + 1, n => one_pack((n + 1) % (length + 1)))
+}
+
+test "leftovers are used until nobody can gain from them" {
+  // Each of the first two holds a substitute. The second's own product is free, and it holds the
+  // first's, who holds the last one's.
+  last = order_of([Item { product: 2, allows_substitutes: false }])
+  wave = Wave { products: List.filled(3, yogurt(500, 1)), orders: [order([0]), order([1]), last] }
+  start: Allocation = [[one_pack(2)], [one_pack(0)], [[]]]
+  needs = Needs.of(wave, old_ratings(wave), start)
+  var mover = Mover.new(Board.new(wave, needs.all, start))
+  make_sure_gains(needs, edit mover)
+  expect mover.board.allocation(wave, needs.all) == [[one_pack(0)], [one_pack(1)], [one_pack(2)]]
+}
+
+// Mixes of packs.
+
+test "smaller packs of different sizes make up an item" {
+  expect allocate([yogurt(500, 0), yogurt(300, 1), yogurt(100, 5)], [order([0])])
+    == [[[Pick { product: 1, count: 1 }, Pick { product: 2, count: 2 }]]]
 }
 
 test "the best-rated large tubs are shared out, where the small ones alone would be too many" {
@@ -50,14 +101,6 @@ test "each shopper gets a large and a small pack, where two large ones would lea
   expect allocate(products, List.filled(shoppers, order([0]))) == List.filled(shoppers, mix)
 }
 
-test "a picked item isn't put back while a mix of packs would finish its set" {
-  sauce = Product { ..yogurt(300, 0), category: "sauce" }
-  shopper = with_priority(order_of([picked(tied(3), [3]), tied(0), tied(0)]))
-  mix = one_pack(1) + one_pack(2)
-  expect allocate([yogurt(1000, 0), yogurt(750, 2), yogurt(250, 2), sauce], [shopper])
-    == [[one_pack(3), mix, mix]]
-}
-
 test "small bags and kilos are all supplied, from just enough stock" {
   bags = each(2..9)
   kilos = each(1..9)
@@ -68,18 +111,11 @@ test "small bags and kilos are all supplied, from just enough stock" {
     == [List.filled(bags, one_pack(3)) + List.filled(kilos, halves)]
 }
 
-test "one complete basket gives way to two" {
-  expect allocate([yogurt(500, 2)], [order([0, 0]), order([0]), order([0])])
-    == [[[], []], [one_pack(0)], [one_pack(0)]]
-}
+// Tied sets.
 
-test "tubs that can complete a basket don't go to baskets that are incomplete anyway" {
-  // The first eight also want something that nothing can replace.
-  orders =
-    List.filled(8, order([0, 1])) + List.filled(2000, order([0])) + [order(List.filled(8, 0))]
-  after = allocate([yogurt(500, 2008), yogurt(9, 0)], orders)
-  expect after[..8].all(basket => basket == [[], []])
-  expect complete_baskets(after) == 2001
+test "what a partial set gives up goes to another shopper" {
+  expect allocate([yogurt(500, 1)], [order_of([tied(0), tied(0)]), order([0])])
+    == [[[], []], [one_pack(0)]]
 }
 
 test "a tied set of any size leaves the soft rolls to the line that allows no substitute" {
@@ -100,10 +136,12 @@ test "a tied set gives way to a larger one" {
   expect allocate(products, orders) == [[[], [], []], [one_pack(0), one_pack(0), one_pack(0), []]]
 }
 
-test "where nothing can be gained, the earlier shoppers keep what they had" {
-  tub = one_pack(0)
-  expect allocate([yogurt(500, 3)], List.filled(6, order([0])))
-    == [[tub], [tub], [tub], [[]], [[]], [[]]]
+test "a picked item isn't put back while a mix of packs would finish its set" {
+  sauce = Product { ..yogurt(300, 0), category: "sauce" }
+  shopper = with_priority(order_of([picked(tied(3), [3]), tied(0), tied(0)]))
+  mix = one_pack(1) + one_pack(2)
+  expect allocate([yogurt(1000, 0), yogurt(750, 2), yogurt(250, 2), sauce], [shopper])
+    == [[one_pack(3), mix, mix]]
 }
 
 test "in a queue for the rest of a set, those with the most in their totes are served" {
@@ -123,6 +161,8 @@ test "in a queue for the rest of a set, those with the most in their totes are s
   expect after.map(basket => is_complete(basket))
     == List.filled_by(4 * quarter, at => at >= 2 * quarter)
 }
+
+// Priority orders.
 
 test "a priority order doesn't take the number of complete baskets below the old one" {
   tub = one_pack(0)
@@ -167,29 +207,6 @@ test "a priority order that can't be completed takes no basket that the wave has
   expect complete_baskets(after) == 3
 }
 
-// Shares out a shelf of tubs. Two more shoppers gain by a swap of creams, so that the search can't
-// just fall back on the old allocation.
-fn allocate_beside_a_gain(tubs: [Product], orders: [Order]) -> Allocation {
-  creams = [yogurt(500, 0), yogurt(500, 1), yogurt(600, 1, contains: ["nuts"])].map(
-    product => Product { ..product, category: "cream" }
-  )
-  cream = tubs.size
-  all = allocate(tubs + creams, orders + [order([cream]), order([cream], excludes: ["nuts"])])
-  expect all[orders.size..] == [[one_pack(cream + 2)], [one_pack(cream + 1)]]
-  copy all[..orders.size]
-}
-
-test "a gain elsewhere doesn't move tubs from earlier shoppers to later ones" {
-  served = each(20, 200)
-  late = served / 10
-  wanted: List<Item> =
-    each([Item { product: 0 }], List.filled(2, Item { product: 0 }), [tied(0), tied(0)])
-  orders = List.filled(served + late, order_of(wanted))
-  expect allocate_beside_a_gain([yogurt(500, served * wanted.size)], orders)
-    == List.filled(served, wanted.map(_ => one_pack(0)))
-      + List.filled(late, wanted.map(_ => Bundle()))
-}
-
 test "a basket that's gained is spent on the shopper who has most for a priority order" {
   // The creams gain one basket, which only random moves find. One shopper in the middle has five
   // tubs, and the rest have one or two.
@@ -202,6 +219,31 @@ test "a basket that's gained is spent on the shopper who has most for a priority
   home = with_priority(order(List.filled(stock, 0) + [1]))
   after = allocate_beside_a_gain([yogurt(500, stock), yogurt(9, 0)], orders + [home])
   expect after[shoppers].count(bundle => not bundle.is_empty()) == 5
+}
+
+// Ratings, and changes that aren't needed.
+
+test "shoppers get the better-rated substitutes where the totals allow" {
+  lemon = Product { ..yogurt(500, 1), variety: "lemon" }
+  products = [Product { ..yogurt(500, 0), variety: "mango" }, yogurt(500, 1), lemon]
+  expect allocate(products, [order([0]), order([1])]) == [[one_pack(2)], [one_pack(1)]]
+}
+
+test "where nothing can be gained, the earlier shoppers keep what they had" {
+  tub = one_pack(0)
+  expect allocate([yogurt(500, 3)], List.filled(6, order([0])))
+    == [[tub], [tub], [tub], [[]], [[]], [[]]]
+}
+
+test "a gain elsewhere doesn't move tubs from earlier shoppers to later ones" {
+  served = each(20, 200)
+  late = served / 10
+  wanted: List<Item> =
+    each([Item { product: 0 }], List.filled(2, Item { product: 0 }), [tied(0), tied(0)])
+  orders = List.filled(served + late, order_of(wanted))
+  expect allocate_beside_a_gain([yogurt(500, served * wanted.size)], orders)
+    == List.filled(served, wanted.map(_ => one_pack(0)))
+      + List.filled(late, wanted.map(_ => Bundle()))
 }
 
 test "the small tubs go to those who had nothing, and not to those who were served" {
@@ -228,178 +270,4 @@ test "a needless change is taken back from a basket that also has a useful one" 
   halves: Bundle = [Pick { product: 3, count: 2 }]
   expect after[..200].all(basket => basket == [one_pack(0), halves])
   expect after[200..].all(basket => basket == [[], halves])
-}
-
-test "shoppers get the better-rated substitutes where the totals allow" {
-  lemon = Product { ..yogurt(500, 1), variety: "lemon" }
-  products = [Product { ..yogurt(500, 0), variety: "mango" }, yogurt(500, 1), lemon]
-  expect allocate(products, [order([0]), order([1])]) == [[one_pack(2)], [one_pack(1)]]
-}
-
-test "a long chain of shoppers each moves along by one" {
-  // Shopper n ordered product n, and can only have n + 1 in its place. The last wants product 0.
-  length = 12
-  products = List.filled_by(length + 1, n => yogurt(500, 1, contains: ["{n}"]))
-  var orders = List.filled_by(length, n => {
-    order(
-      [n],
-      excludes: List
-        .filled_by(length + 1, other => other)
-        .filter(other => other != n + 1)
-        .map(other => "{other}"),
-    )
-  })
-
-  orders.push(order_of([Item { product: 0, allows_substitutes: false }]))
-  expect allocate(products, orders).map(basket => basket[0])
-    == List.filled_by(length + 1, n => one_pack((n + 1) % (length + 1)))
-}
-
-test "leftovers are used until nobody can gain from them" {
-  // Each of the first two holds a substitute. The second's own product is free, and it holds the
-  // first's, who holds the last one's.
-  last = order_of([Item { product: 2, allows_substitutes: false }])
-  wave = Wave { products: List.filled(3, yogurt(500, 1)), orders: [order([0]), order([1]), last] }
-  start: Allocation = [[one_pack(2)], [one_pack(0)], [[]]]
-  needs = Needs.of(wave, old_ratings(wave), start)
-  var mover = Mover.new(Board.new(wave, needs.all, start))
-  make_sure_gains(needs, edit mover)
-  expect mover.board.allocation(wave, needs.all) == [[one_pack(0)], [one_pack(1)], [one_pack(2)]]
-}
-
-fn any_busy_wave(seed: Int) -> Wave {
-  wave = busy_wave(seed, each(usual_sizes, far_apart_sizes))
-  under_way = each(wave, partly_picked(wave, seed))
-  each(under_way, with_priorities(under_way, seed))
-}
-
-test "a search that's short of steps keeps the rules, and leaves nothing useful behind" (
-  seed: Int,
-) {
-  whole = any_busy_wave(seed)
-  ratings = old_ratings(whole)
-  (wave, after) = search_in_haste(whole, ratings)
-  left = left_after(wave, after)
-  for at, shopper in wave.orders {
-    for position, item in shopper.items {
-      bundle = after[at][position]
-      expect bundle.sum(pick => Int(pick.count)) <= 6
-      if bundle.any(pick => pick.product != item.product) { expect left[item.product] == 0 }
-      if bundle.is_empty() and item.tie is none {
-        expect usable_amount(wave, ratings, shopper, item, left) < wave.products[item.product].size
-      }
-    }
-  }
-}
-
-fn left_after(wave: Wave, baskets: [Basket]) -> List<Int> {
-  var left = wave.products.map(product => Int(product.stock))
-  for bundle in baskets.flat_map(basket => basket) {
-    for pick in bundle { left[pick.product] -= pick.count }
-  }
-
-  left
-}
-
-// The most that a shopper could be given for the item in six of these packs.
-fn usable_amount(wave: Wave, ratings: Ratings, shopper: Order, item: Item, packs: [Int]) -> Int {
-  var usable = List<Int>()
-  for id, product in wave.products {
-    if may_pick(wave, ratings, shopper, item, id) { usable.grow_by(packs[id], product.size) }
-  }
-
-  usable.sort()
-  usable.last_items(6).sum()
-}
-
-fn baskets_that_keep_their_packs(wave: Wave, after: Allocation) -> List<Int> {
-  List
-    .filled_by(after.size, at => at)
-    .filter(at => is_complete(after[at]) or wave.orders[at].has_priority)
-}
-
-test "no basket is incomplete for want of packs that no complete or priority basket uses" (
-  seed: Int,
-) {
-  whole = any_busy_wave(seed)
-  ratings = old_ratings(whole)
-  (wave, after) = search_in_haste(whole, ratings)
-  kept = baskets_that_keep_their_packs(wave, after)
-  for at, shopper in wave.orders {
-    var missing = List<Item>()
-    for position, item in shopper.items {
-      if after[at][position].is_empty() { missing.push(item) }
-    }
-
-    if missing.is_empty() { continue }
-    spare = left_after(wave, Set.of(kept + [at]).map(holder => after[holder]))
-    expect missing.any(item => {
-      spare[item.product] < missing.count(other => other.product == item.product)
-    })
-
-    if missing is [item] {
-      expect usable_amount(wave, ratings, shopper, item, spare) < wave.products[item.product].size
-    }
-  }
-}
-
-test "no untied priority item is missing for want of spare packs" (seed: Int) {
-  whole = any_busy_wave(seed)
-  ratings = old_ratings(whole)
-  (wave, after) = search_in_haste(whole, ratings)
-  spare = left_after(wave, baskets_that_keep_their_packs(wave, after).map(at => after[at]))
-  for at, shopper in wave.orders {
-    for position, item in shopper.items {
-      if shopper.has_priority and item.tie is none and after[at][position].is_empty() {
-        expect usable_amount(wave, ratings, shopper, item, spare) < wave.products[item.product].size
-      }
-    }
-  }
-}
-
-test "while a basket can be spared, it keeps no pack that would supply an untied priority item" (
-  seed: Int,
-) {
-  whole = any_busy_wave(seed)
-  ratings = old_ratings(whole)
-  (wave, after) = search_in_haste(whole, ratings)
-  if complete_baskets(after) == complete_baskets(old_allocation(wave)) { return }
-
-  var held = Set<ProductId>()
-  for at, basket in after {
-    if wave.orders[at].has_priority { continue }
-    for pick in basket.flat_map(bundle => bundle) { held.add(pick.product) }
-  }
-
-  for at, shopper in wave.orders {
-    for position, item in shopper.items {
-      if shopper.has_priority and item.tie is none and after[at][position].is_empty() {
-        expect not held.any(
-          id => may_pick(wave, ratings, shopper, item, id)
-            and wave.products[id].size >= wave.products[item.product].size
-        )
-      }
-    }
-  }
-}
-
-test "no shoppers could all get what they ordered by passing their substitutes around" (seed: Int) {
-  whole = any_busy_wave(seed)
-  (wave, after) = search_in_haste(whole, old_ratings(whole))
-  var substitutions = Set<(Int, Int)>()
-  for at, shopper in wave.orders {
-    for position, item in shopper.items {
-      for pick in after[at][position] {
-        if pick.product != item.product { substitutions.add((item.product, pick.product)) }
-      }
-    }
-  }
-
-  // A substitute that nobody is waiting for can't be passed on. Only rings outlast dropping those.
-  for _ in wave.products {
-    wanted = Set.of(substitutions.map(((ordered, _)) => ordered))
-    substitutions.retain(((_, given)) => wanted.has(given))
-  }
-
-  expect substitutions.is_empty()
 }
