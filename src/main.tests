@@ -156,7 +156,7 @@ test "a wave that's invalid or can't be read prints no plan" with scenarios {
   })
 }
 
-test "nothing is printed if the old module's answer is unsound" with scenarios {
+test "nothing is printed if the old module's answer breaks a rule" with scenarios {
   with_tool(() => {
     Legacy.allocate.answer_next([])
     expect run_command("breakfast.json") == CommandResult {

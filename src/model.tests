@@ -8,12 +8,12 @@ import ./wave { Item, Order, Product, Ratings, Wave }
 
 // The waves.
 
-const usual_sizes: List<u32> = [200, 300, 500, 500, 800]
+const close_sizes: List<u32> = [200, 300, 500, 500, 800]
 
 // With these, many items would take more than six packs, or can only be made up from a mix.
-const far_apart_sizes: List<u32> = [60, 100, 300, 500, 800]
+const sizes_with_tiny_packs: List<u32> = [60, 100, 300, 500, 800]
 
-fn small_wave(seed: Int, sizes: [u32] = usual_sizes) -> Wave {
+fn small_wave(seed: Int, sizes: [u32] = close_sizes) -> Wave {
   var rng = random.new(seed)
   products = List.filled_by(4, _ => {
     size = sizes[rng.below(sizes.size)]
@@ -40,7 +40,7 @@ fn small_wave(seed: Int, sizes: [u32] = usual_sizes) -> Wave {
 
 // Most items are tied, so that there's often a choice of which set to put back.
 fn small_wave_under_way(seed: Int) -> Wave {
-  var wave = small_wave(seed, if seed % 4 == 0 { far_apart_sizes } else { usual_sizes })
+  var wave = small_wave(seed, if seed % 4 == 0 { sizes_with_tiny_packs } else { close_sizes })
   for edit order in wave.orders {
     order.items.push(Item { product: seed.floor_mod(4), tie: "set" })
   }
@@ -54,7 +54,7 @@ fn small_wave_with_late_priority(seed: Int) -> Wave {
   var rng = random.new(seed)
   products = List.filled_by(4, _ => {
     Product {
-      ..yogurt(usual_sizes[rng.below(5)], rng.below(5)),
+      ..yogurt(close_sizes[rng.below(5)], rng.below(5)),
       category: "category{rng.below(3)}",
     }
   })
@@ -264,7 +264,7 @@ fn is_short(plan: Plan, order: Order, tie: Text?, left: Counts) -> Bool {
 // The plan keeps the rules.
 
 test "a plan keeps the rules, and wastes nothing that a shopper is waiting for" (seed: Int) {
-  wave = small_wave(seed, each(usual_sizes, far_apart_sizes))
+  wave = small_wave(seed, each(close_sizes, sizes_with_tiny_packs))
   picked = each(wave, partly_picked(wave, seed), small_wave_under_way(seed))
   plan = plan_wave(each(picked, with_priorities(picked, seed)))
   left = pick_by_the_rules(plan)
@@ -298,7 +298,7 @@ test "the search finds the best possible totals for 300 small waves" {
 }
 
 test "the search finds the best possible totals for 100 small waves with very small packs" {
-  plan = plan_wave(small_wave(each(0..100), far_apart_sizes))
+  plan = plan_wave(small_wave(each(0..100), sizes_with_tiny_packs))
   expect totals_of(plan, plan.after) == best_possible(plan)
 }
 

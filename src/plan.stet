@@ -100,7 +100,7 @@ fn Plan.checked(
 
 // The old module's allocation overdraws the stock or doesn't suit a shopper, so its count of
 // complete baskets may be impossible to match.
-pub data UnsoundOldAllocation {}
+pub data OldAllocationBreaksRules {}
 
 pub fn plan_wave(take wave: Wave) -> Plan {
   claim if succeeds { identical(result.wave, old wave) }
@@ -128,7 +128,7 @@ pub fn plan_wave(take wave: Wave) -> Plan {
   due = still_due(wave, ratings)
   served = old_allocation(due)
   if not check_items(due, ratings, served) or not check_stock(due, ratings, served) {
-    fail UnsoundOldAllocation {}
+    fail OldAllocationBreaksRules {}
   }
 
   before = with_sound_items(wave, ratings, served)

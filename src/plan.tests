@@ -57,11 +57,11 @@ test "only the new allocation puts back the sound items of a set that can't be f
   expect plan.before == [[tub, tub, []]] and plan.after == [[[], tub, []]]
 }
 
-test "an unsound answer from the old module is refused" {
+test "an answer from the old module that breaks a rule is refused" {
   overdrawn: List<List<Size?>> = [[0, 0], [none]]
   excluded: List<List<Size?>> = [[none, none], [1]]
   unknown: List<List<Size?>> = [[7, none], [none]]
   too_short: List<List<Size?>> = [[0], [none]]
   Legacy.allocate.answer_next(each(overdrawn, excluded, unknown, too_short))
-  expect plan_wave(one_tub_each()) fails UnsoundOldAllocation {}
+  expect plan_wave(one_tub_each()) fails OldAllocationBreaksRules {}
 }

@@ -40,7 +40,7 @@ fn six_are_enough(wanted: Int, shelves: [(Int, Int)]) -> Bool {
   packs.last_items(6).sum() >= wanted
 }
 
-fn expect_sound(picks: Bundle, wanted: Int, shelves: [(Int, Int)]) {
+fn expect_valid_bundle(picks: Bundle, wanted: Int, shelves: [(Int, Int)]) {
   total = picks.sum(pick => shelves[pick.product].0 * pick.count)
   expect total >= wanted and picks.all(pick => total - shelves[pick.product].0 < wanted)
   expect picks.sum(pick => Int(pick.count)) <= 6
@@ -57,7 +57,7 @@ test "a bundle is found if six packs are enough, from the earliest offers, with 
   found = bundle_from(wanted, shelves)
   expect (found is not none) == six_are_enough(wanted, shelves)
   if found is some(picks) {
-    expect_sound(picks, wanted, shelves)
+    expect_valid_bundle(picks, wanted, shelves)
     expect not picks.any(pick => six_are_enough(wanted, shelves[..pick.product]))
   }
 }
@@ -71,7 +71,7 @@ test "a drawn bundle is enough, within the stock and six packs, and has no spare
   wanted = amount * each(1, 3, 6)
   shelves = drawn.map(((size, left)) => (Int(size), Int(left)))
   found = draw_bundle(wanted, offers_from(shelves), shelves.map(shelf => shelf.1), edit rng)
-  if found is some(picks) { expect_sound(picks, wanted, shelves) }
+  if found is some(picks) { expect_valid_bundle(picks, wanted, shelves) }
 }
 
 test "offers are the stocked products that the shopper accepts, best first" {
