@@ -2,7 +2,7 @@
 import ../allocation { Allocation, Bundle }
 import ../ties { without_partial_sets }
 import ../wave { ProductId, Wave }
-import ./needs { Need, NeedId }
+import ./needs { GroupId, Need, NeedId, Needs }
 import ./offers { penalty_of }
 
 // What's wrong with an allocation, most important first.
@@ -62,6 +62,31 @@ pub fn Board.new(wave: Wave, needs: [Need], start: Allocation) -> Board {
 pub fn Board.baskets_gained(self) -> Int { @incomplete_at_start - @cost.incomplete_baskets }
 
 pub fn Board.is_supplied(self, id: NeedId) -> Bool { not @bundles[id].is_empty() }
+
+pub fn Board.is_missing(self, needs: Needs, group: GroupId) -> Bool {
+  not @is_supplied(needs.leader_of(group))
+}
+
+// Returns the groups that are missing but needn't be.
+pub fn Board.missing_groups(self, needs: Needs) -> List<GroupId> {
+  var missing = List<GroupId>()
+  for id, group in needs.groups {
+    if not group.is_hopeless and @is_missing(needs, id) { missing.push(id) }
+  }
+
+  missing
+}
+
+pub fn Board.incomplete_orders(self) -> List<Int> {
+  List.filled_by(@missing.size, order => order).filter(order => @missing[order] > 0)
+}
+
+// Returns the orders that are incomplete but needn't be.
+pub fn Board.completable_orders(self, needs: Needs) -> List<Int> {
+  @incomplete_orders().filter(order => {
+    not needs.groups_by_order[order].any(group => needs.groups[group].is_hopeless)
+  })
+}
 
 pub fn Board.packs_held(self, id: NeedId, product: ProductId) -> Int {
   @bundles[id].sum(pick => if pick.product == product { Int(pick.count) } else { 0 })

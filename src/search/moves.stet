@@ -165,8 +165,8 @@ pub fn Mover.give_way(edit self, needs: Needs, order: Int, edit queues: Queues) 
 
 // Supplies a missing group if the packs that nobody holds are enough for all of it.
 pub fn Mover.supply_from_shelves(edit self, needs: Needs, group: GroupId) {
+  if not @board.is_missing(needs, group) { return }
   ids = needs.groups[group].needs
-  if @board.is_supplied(ids[0]) { return }
   for at, id in ids {
     if not @take_from_shelves(needs, id, needs.all[id].offers) {
       for supplied in ids[..at] { @board.give(needs.all, supplied, []) }

@@ -46,10 +46,20 @@ pub data Group {
   is_hopeless: Bool = false,  // The whole store's stock couldn't supply one of its items.
 }
 
-pub data Needs { all: List<Need>, groups: List<Group>, groups_by_order: List<List<GroupId>> }
+// What it costs to leave items out, apart from their basket.
+pub data Weight { has_priority: Bool, items: Int, put_back: Int }
+
+pub Weight is Ordered
+
+pub data Needs {
+  all: List<Need> = [],
+  groups: List<Group> = [],
+  groups_by_order: List<List<GroupId>> = [],
+  priority_by_order: List<Bool>,
+}
 
 pub fn Needs.of(wave: Wave, ratings: Ratings, before: Allocation) -> Needs {
-  var needs = Needs { all: [], groups: [], groups_by_order: [] }
+  var needs = Needs { priority_by_order: wave.orders.map(order => order.has_priority) }
 
   // Most items have the same offers as many others, so those are worked out once and shared.
   var known_offers = Map<(ProductId, Bool, List<Text>), (Kind, Frozen<List<Offer>>, Bool)>()
@@ -115,10 +125,22 @@ pub fn Needs.by_kind(self, ids: [NeedId]) -> List<List<NeedId>> {
   kinds.values()
 }
 
-pub fn Needs.owner_of(self, group: GroupId) -> Int { @all[@groups[group].needs[0]].order }
+// A group's items share their order and their sound items, and are all supplied or all missing
+// between moves. So the first of them speaks for the rest.
+pub fn Needs.leader_of(self, group: GroupId) -> NeedId { @groups[group].needs[0] }
 
-pub fn Needs.has_priority(self, group: GroupId) -> Bool {
-  @all[@groups[group].needs[0]].has_priority
+pub fn Needs.owner_of(self, group: GroupId) -> Int { @all[@leader_of(group)].order }
+
+pub fn Needs.has_priority(self, group: GroupId) -> Bool { @all[@leader_of(group)].has_priority }
+
+pub fn Needs.weight_of(self, group: GroupId) -> Weight {
+  leader = @all[@leader_of(group)]
+  put_back = leader.sound.count
+  Weight {
+    has_priority: leader.has_priority,
+    items: @groups[group].needs.size + put_back,
+    put_back,
+  }
 }
 
 fn Needs.add_group(edit self, order: Int) -> GroupId {

@@ -100,10 +100,10 @@ fn make_sure_gains(needs: Needs, edit mover: Mover, steps: Int = 0, repacks: Boo
     for group in 0..needs.groups.size { mover.supply_from_shelves(needs, group) }
     mover.board.keep()
     if repacks {
-      repacker.supply(needs, edit mover.board, missing_groups(needs, mover.board))
+      repacker.supply(needs, edit mover.board, mover.board.missing_groups(needs))
     }
 
-    placer.bring_in(needs, edit mover.board, missing_groups(needs, mover.board))
+    placer.bring_in(needs, edit mover.board, mover.board.missing_groups(needs))
     for id in 0..needs.all.size { mover.upgrade_from_shelves(needs, id) }
     mover.board.keep()
     if mover.board.cost == cost { return }
@@ -111,16 +111,16 @@ fn make_sure_gains(needs: Needs, edit mover: Mover, steps: Int = 0, repacks: Boo
 }
 
 fn match_baskets_and_sets(needs: Needs, edit board: Board) {
-  baskets = completable_orders(needs, board).map(order => needs.of_order(order))
+  baskets = board.completable_orders(needs).map(order => needs.of_order(order))
   supply_single_packs(needs, edit board, baskets)
-  missing = missing_groups(needs, board).map(group => needs.groups[group].needs)
+  missing = board.missing_groups(needs).map(group => needs.groups[group].needs)
   supply_single_packs(needs, edit board, missing.filter(ids => ids.size > 1))
 }
 
 // Asks each complete basket without priority to give way. Only so many can, so those with the most
 // items that are waited for go first, and then later shoppers before earlier ones.
 fn give_way_in_turn(needs: Needs, edit mover: Mover, work_limit: Int) {
-  missing = missing_groups(needs, mover.board)
+  missing = mover.board.missing_groups(needs)
   var queues = priority_queues(needs, mover.board, missing, edit mover.rng)
   counts = baskets_in_the_way(needs, mover.board, queues)
   for order in counts.keys().sorted_by(order => (-counts[order], -order)) {
@@ -156,12 +156,12 @@ fn run_stage(needs: Needs, edit mover: Mover, stage: Stage, problem_limit: Int) 
   // One move on a huge order can overrun its round, and the later rounds then make up for that.
   var limit = mover.work
   for _ in 0..rounds_per_stage {
-    missing = missing_groups(needs, mover.board)
+    missing = mover.board.missing_groups(needs)
     var queues = priority_queues(needs, mover.board, missing, edit mover.rng)
     targets = find_targets(needs, mover.board, stage, missing, queues)
     if targets.is_empty() { return }
 
-    incomplete = completable_orders(needs, mover.board)
+    incomplete = mover.board.completable_orders(needs)
     waiting = waiting_lists(needs, missing, edit mover.rng)
     problems = max(max(targets.size, missing.size), min_problems)
     limit += stage.steps_per_problem * min(problems, problem_limit)
@@ -194,16 +194,6 @@ fn run_stage(needs: Needs, edit mover: Mover, stage: Stage, problem_limit: Int) 
       mover.board.keep()
     }
   }
-}
-
-// Returns the groups that are missing but needn't be.
-fn missing_groups(needs: Needs, board: Board) -> List<GroupId> {
-  var missing = List<GroupId>()
-  for id, group in needs.groups {
-    if not group.is_hopeless and not board.is_supplied(group.needs[0]) { missing.push(id) }
-  }
-
-  missing
 }
 
 fn waiting_lists(needs: Needs, missing: [GroupId], edit rng: Rng) -> Map<ProductId, List<GroupId>> {
@@ -241,7 +231,7 @@ fn find_targets(
     return targets
   }
 
-  for order in completable_orders(needs, board) { targets.push(:basket(order)) }
+  for order in board.completable_orders(needs) { targets.push(:basket(order)) }
   for order, _ in baskets_in_the_way(needs, board, queues) { targets.push(:give_way(order)) }
 
   for group in missing {
@@ -256,14 +246,6 @@ fn find_targets(
   }
 
   targets
-}
-
-// Returns the orders that are incomplete but needn't be.
-fn completable_orders(needs: Needs, board: Board) -> List<Int> {
-  List.filled_by(board.missing.size, order => order).filter(order => {
-    board.missing[order] > 0
-      and not needs.groups_by_order[order].any(group => needs.groups[group].is_hopeless)
-  })
 }
 
 // An item can't do better than its best offer, if that's also what the old allocation gave it.

@@ -3,7 +3,7 @@
 import ../allocation { Bundle }
 import ./board { Board }
 import ./moves { entries_per_step }
-import ./needs { GroupId, NeedId, Needs }
+import ./needs { GroupId, NeedId, Needs, Weight }
 import ./repack { Repacker }
 
 // Before any more groups are left out for a line, repacking gets this many steps. Each goal also
@@ -11,30 +11,19 @@ import ./repack { Repacker }
 const steps_per_line = 200
 const steps_per_item = 20
 
-// What it costs to leave items out, apart from their basket.
-data Weight { has_priority: Bool, items: Int, put_back: Int }
-
-Weight is Ordered
-
-fn weight_of(needs: Needs, group: GroupId) -> Weight {
-  ids = needs.groups[group].needs
-  put_back = needs.all[ids[0]].sound.count
-  Weight { has_priority: needs.has_priority(group), items: ids.size + put_back, put_back }
-}
-
 // Some of an order's groups, which all have to end up supplied.
 data Goal { groups: Set<GroupId>, missing: List<NeedId>, weight: Weight }
 
 fn Goal.of(needs: Needs, board: Board, groups: [GroupId]) -> Goal? {
   if groups.any(group => needs.groups[group].is_hopeless) { return none }
-  missing = groups.filter(group => not board.is_supplied(needs.groups[group].needs[0]))
+  missing = groups.filter(group => board.is_missing(needs, group))
   Goal {
     groups: Set.of(groups),
     missing: missing.flat_map(group => needs.groups[group].needs),
     weight: Weight {
       has_priority: needs.has_priority(try missing.first()),
-      items: missing.sum(group => weight_of(needs, group).items),
-      put_back: missing.sum(group => weight_of(needs, group).put_back),
+      items: missing.sum(group => needs.weight_of(group).items),
+      put_back: missing.sum(group => needs.weight_of(group).put_back),
     },
   }
 }
@@ -46,7 +35,7 @@ pub fn SetPlacer.new(steps: Int) -> SetPlacer { SetPlacer { steps_left: steps } 
 // Tries each tied set among these missing groups, the weightiest first. One that costs a basket may
 // only pay if it completes its own, so that's tried too. The board must have no tentative changes.
 pub fn SetPlacer.bring_in(edit self, needs: Needs, edit board: Board, missing: [GroupId]) {
-  sets = missing.filter(group => weight_of(needs, group).items > 1)
+  sets = missing.filter(group => needs.weight_of(group).items > 1)
   orders = Set.of(sets.map(set => needs.owner_of(set)))
   baskets = orders.map(order => needs.groups_by_order[order]).filter(groups => groups.size > 1)
   goals = sets.filter_map(set => Goal.of(needs, board, [set]))
@@ -132,7 +121,7 @@ fn SetPlacer.find_rivals(
   }
 
   ranked = groups.filter_map(group => {
-    weight = weight_of(needs, group)
+    weight = needs.weight_of(group)
     if weight >= goal.weight or goal.groups.has(group) { return none }
     order = needs.owner_of(group)
     is_complete = board.missing[order] == 0

@@ -8,17 +8,15 @@ import ./offers { make_bundle }
 // Priority orders go first, and then those with the fewest items missing. The board must have no
 // tentative changes.
 pub fn share_out_spare_packs(needs: Needs, edit board: Board) {
-  incomplete =
-    List.filled_by(board.missing.size, order => order).filter(order => board.missing[order] > 0)
-  in_turn = incomplete.sorted_by(order => board.missing[order])
-  ordinary = in_turn.filter(order => not needs.has_priority(needs.groups_by_order[order][0]))
+  in_turn = board.incomplete_orders().sorted_by(order => board.missing[order])
+  ordinary = in_turn.filter(order => not needs.priority_by_order[order])
   var spare = copy board.left
   for id in ordinary.flat_map(order => needs.of_order(order)) {
     add_packs(edit spare, board.bundles[id], 1)
   }
 
   // A priority order takes what it can, once those that can be completed have been.
-  priority = in_turn.filter(order => needs.has_priority(needs.groups_by_order[order][0]))
+  priority = in_turn.filter(order => needs.priority_by_order[order])
   for order in priority {
     _ = try_to_supply(needs, edit board, edit spare, needs.of_order(order))
   }
@@ -72,13 +70,7 @@ fn try_to_supply(needs: Needs, edit board: Board, edit spare: [Int], ids: [NeedI
 // to put back before those with more, and later shoppers before earlier ones.
 fn cover_overdrafts(needs: Needs, edit board: Board, orders: [Int]) {
   groups = orders.flat_map(order => needs.groups_by_order[order])
-  in_turn = groups.sorted_by(group => {
-    ids = needs.groups[group].needs
-    sound_count = needs.all[ids[0]].sound.count
-    (ids.size + sound_count, sound_count, -group)
-  })
-
-  for group in in_turn {
+  for group in groups.sorted_by(group => (needs.weight_of(group), -group)) {
     ids = needs.groups[group].needs
     if ids.any(id => board.bundles[id].any(pick => board.left[pick.product] < 0)) {
       for id in ids { board.give(needs.all, id, []) }
