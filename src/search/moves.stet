@@ -27,6 +27,9 @@ pub const entries_per_step = 32
 // For each product, the missing priority groups that could use it. The last goes first.
 pub type Queues = Map<ProductId, List<GroupId>>
 
+// How an item that finds enough on the shelves chooses its packs.
+type Packing = best_rated | random_mix
+
 pub type Mover {
   pub board: Board,
   pub rng: Rng,
@@ -36,7 +39,6 @@ pub type Mover {
   left_out: Set<GroupId> = Set(),
   freed: Set<ProductId> = Set(),
   taken_back: Int = 0,
-  is_mixing: Bool = false,
   origin: List<Bundle>,  // By need: what it had when the search began.
 }
 
@@ -53,12 +55,12 @@ pub fn Mover.supply(edit self, needs: Needs, groups: [GroupId]) {
   ids.retain(id => not @board.is_supplied(id))
   @rng.shuffle(edit ids)
   for id in ids {
-    if @taken_back > max_taken_back or not @seize(needs, id, needs.all[id].offers) {
+    if @taken_back > max_taken_back or not @seize(needs, id, needs.all[id].offers, :best_rated) {
       @displaced.push(id)
     }
   }
 
-  @settle(needs)
+  @settle(needs, :best_rated)
 }
 
 // Gives a supplied item something that's rated at least as well as what it has.
@@ -76,10 +78,9 @@ pub fn Mover.upgrade(edit self, needs: Needs, id: NeedId) {
   @release(needs, id)
 
   // A better rating may also need another mix of sizes, for this item or for those it displaces.
-  @is_mixing = @rng.chance(0.25)
-  if not @seize(needs, id, need.offers[from..to]) { @displaced.push(id) }
-  @settle(needs)
-  @is_mixing = false
+  packing: Packing = if @rng.chance(0.25) { :random_mix } else { :best_rated }
+  if not @seize(needs, id, need.offers[from..to], packing) { @displaced.push(id) }
+  @settle(needs, packing)
 }
 
 // Gives a group back what it had when the search began. Whoever has taken those packs since goes
@@ -168,7 +169,7 @@ pub fn Mover.supply_from_shelves(edit self, needs: Needs, group: GroupId) {
   if not @board.is_missing(needs, group) { return }
   ids = needs.groups[group].needs
   for at, id in ids {
-    if not @take_from_shelves(needs, id, needs.all[id].offers) {
+    if not @take_from_shelves(needs, id, needs.all[id].offers, :best_rated) {
       for supplied in ids[..at] { @board.give(needs.all, supplied, []) }
       return
     }
@@ -184,7 +185,9 @@ pub fn Mover.upgrade_from_shelves(edit self, needs: Needs, id: NeedId) {
   if better == 0 { return }
 
   @board.give(needs.all, id, [])
-  if not @take_from_shelves(needs, id, need.offers[..better]) { @board.give(needs.all, id, bundle) }
+  if not @take_from_shelves(needs, id, need.offers[..better], :best_rated) {
+    @board.give(needs.all, id, bundle)
+  }
 }
 
 fn Mover.begin(edit self) {
@@ -197,15 +200,16 @@ fn Mover.begin(edit self) {
 
 // Finds something else for each displaced item. Short chains are the likeliest to help, but any
 // length can come up.
-fn Mover.settle(edit self, needs: Needs) {
+fn Mover.settle(edit self, needs: Needs, packing: Packing) {
   var seizures = 0
   while @rng.chance(0.7) { seizures += 1 }
 
   while @displaced.pop() is some(id) {
     need = needs.all[id]
-    if @left_out.has(need.group) or @take_from_shelves(needs, id, need.offers) { continue }
+    if @left_out.has(need.group) { continue }
+    if @take_from_shelves(needs, id, need.offers, packing) { continue }
     seizures -= 1
-    if seizures >= 0 and @seize(needs, id, need.offers) { continue }
+    if seizures >= 0 and @seize(needs, id, need.offers, packing) { continue }
 
     @left_out.add(need.group)
     for member in needs.groups[need.group].needs {
@@ -215,21 +219,30 @@ fn Mover.settle(edit self, needs: Needs) {
   }
 }
 
-fn Mover.take_from_shelves(edit self, needs: Needs, id: NeedId, offers: [Offer]) -> Bool {
+fn Mover.take_from_shelves(
+  edit self,
+  needs: Needs,
+  id: NeedId,
+  offers: [Offer],
+  packing: Packing,
+) -> Bool {
   @work += 1 + offers.size / entries_per_step
   size = needs.all[id].size
   var bundle = make_bundle(size, offers, @board.left) else return false
-  if @is_mixing and draw_bundle(size, offers, @board.left, edit @rng) is some(mix) { bundle = mix }
+  if packing is :random_mix and draw_bundle(size, offers, @board.left, edit @rng) is some(mix) {
+    bundle = mix
+  }
+
   @board.give(needs.all, id, bundle)
   @moved.add(id)
   true
 }
 
 // Displaces holders of the offered products until the item can be made up from them.
-fn Mover.seize(edit self, needs: Needs, id: NeedId, offers: [Offer]) -> Bool {
-  while not @take_from_shelves(needs, id, offers) {
+fn Mover.seize(edit self, needs: Needs, id: NeedId, offers: [Offer], packing: Packing) -> Bool {
+  while not @take_from_shelves(needs, id, offers, packing) {
     on_shelves = offers.sum(offer => @board.left[offer.product])
-    if on_shelves >= max_packs { return @seize_larger(needs, id, offers) }
+    if on_shelves >= max_packs { return @seize_larger(needs, id, offers, packing) }
     if not @displace(needs, id, offers) { return false }
   }
 
@@ -237,7 +250,13 @@ fn Mover.seize(edit self, needs: Needs, id: NeedId, offers: [Offer]) -> Bool {
 }
 
 // Seizes for an item that has plenty of packs on the shelves, but only ones that are too small.
-fn Mover.seize_larger(edit self, needs: Needs, id: NeedId, offers: [Offer]) -> Bool {
+fn Mover.seize_larger(
+  edit self,
+  needs: Needs,
+  id: NeedId,
+  offers: [Offer],
+  packing: Packing,
+) -> Bool {
   // To share, it starts with the smallest packs, which may leave a large one for whoever it
   // displaces.
   is_sharing = @rng.chance(0.5)
@@ -245,10 +264,10 @@ fn Mover.seize_larger(edit self, needs: Needs, id: NeedId, offers: [Offer]) -> B
   if is_sharing { preferred.sort_by_int(offer => offer.size) }
   loop {
     @work += 2 * (1 + offers.size / entries_per_step)
-    too_small = size_to_beat(offers, @board.left)
+    too_small = size_to_beat(needs.all[id].size, offers, @board.left)
     larger = offers.filter(offer => offer.size > too_small)
     if not @displace(needs, id, larger, is_sharing) { return false }
-    if @take_from_shelves(needs, id, preferred) { return true }
+    if @take_from_shelves(needs, id, preferred, packing) { return true }
   }
 }
 

@@ -70,18 +70,33 @@ fn from_earliest_packs(wanted: Int, offers: [Offer], left: [Int]) -> Bundle? {
   none
 }
 
-// Goes through the packs in order, until the largest ones so far are enough. If any packs within
-// the limit would do then so would those, so this misses no way to supply the item.
+// If any packs within the limit would do then so would the largest, so this misses no way to supply
+// the item.
 fn from_largest_packs(wanted: Int, offers: [Offer], left: [Int]) -> Bundle? {
+  largest = largest_packs(wanted, offers, left)
+  if largest.sum(pack => pack.size) >= wanted { from_packs(largest, wanted) } else { none }
+}
+
+// For an item that can't be made up from what's left, only a pack over this size could help.
+pub fn size_to_beat(wanted: Int, offers: [Offer], left: [Int]) -> Int {
+  largest = largest_packs(wanted, offers, left)
+  if largest.size < max_packs { 0 } else { largest[max_packs - 1].size }
+}
+
+// Goes through the packs in order, keeping as many of the largest as a bundle can have, until those
+// are enough or there are no more. Returns them largest first.
+fn largest_packs(wanted: Int, offers: [Offer], left: [Int]) -> List<Offer> {
   var largest = List<Offer>()
   for offer in offers {
     for _ in 0..left[offer.product] {
-      if not add_to_largest(edit largest, offer) { break }
-      if largest.sum(pack => pack.size) >= wanted { return from_packs(largest, wanted) }
+      if largest.size == max_packs and offer.size <= largest[max_packs - 1].size { break }
+      largest.truncate(max_packs - 1)
+      largest.insert(largest.partition_point(pack => pack.size >= offer.size), offer)
+      if largest.sum(pack => pack.size) >= wanted { return largest }
     }
   }
 
-  none
+  largest
 }
 
 // Makes up the wanted amount with little to spare, whatever the ratings. It tries a few ways at
@@ -119,26 +134,6 @@ fn draw_packs(wanted: Int, offers: [Offer], left: [Int], edit rng: Rng) -> List<
 fn from_packs(packs: [Offer], wanted: Int) -> Bundle {
   gathered = packs.chunks_by(pack => pack.product).map(same => (same[0], Int(same.size)))
   without_spare_packs(gathered, packs.sum(pack => pack.size) - wanted)
-}
-
-// If the largest packs that are left don't make up an item, only a pack over this size could help.
-pub fn size_to_beat(offers: [Offer], left: [Int]) -> Int {
-  var largest = List<Offer>()
-  for offer in offers {
-    for _ in 0..left[offer.product] {
-      if not add_to_largest(edit largest, offer) { break }
-    }
-  }
-
-  if largest.size < max_packs { 0 } else { largest[max_packs - 1].size }
-}
-
-// Keeps as many packs as a bundle can have, largest first. Returns false if this isn't one of them.
-fn add_to_largest(edit largest: List<Offer>, pack: Offer) -> Bool {
-  if largest.size == max_packs and pack.size <= largest[max_packs - 1].size { return false }
-  largest.truncate(max_packs - 1)
-  largest.insert(largest.partition_point(each => each.size >= pack.size), pack)
-  true
 }
 
 // The last pack may have overshot by enough to make some earlier, smaller ones needless.

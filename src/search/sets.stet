@@ -103,8 +103,17 @@ fn give_back(needs: Needs, edit board: Board, had: [(NeedId, Bundle)]) {
   }
 }
 
-// Lists the lesser groups that are in this item's way, cheapest to leave out first. Complete
-// baskets come last, and of those the ones that hold most, so that few are broken.
+// A lesser group that's in an item's way.
+data Rival {
+  group: GroupId,
+  weight: Weight,
+  breaks_basket: Bool,
+  basket_holds: Int,  // How many items of the basket that it would break are in the way, or else 0.
+}
+
+// Lists the rivals of this item, cheapest to leave out first. Complete baskets come last, and among
+// those the ones that hold most come first, so that few are broken. Later shoppers give way before
+// earlier ones.
 fn SetPlacer.find_rivals(
   edit self,
   needs: Needs,
@@ -120,15 +129,17 @@ fn SetPlacer.find_rivals(
     items_held.increment(needs.all[holder].order)
   }
 
-  ranked = groups.filter_map(group => {
+  var rivals = groups.filter_map(group => {
     weight = needs.weight_of(group)
     if weight >= goal.weight or goal.groups.has(group) { return none }
     order = needs.owner_of(group)
-    is_complete = board.missing[order] == 0
-    (is_complete, if is_complete { -items_held[order] } else { 0 }, weight, -group)
+    breaks_basket = board.missing[order] == 0
+    basket_holds = if breaks_basket { items_held[order] } else { 0 }
+    Rival { group, weight, breaks_basket, basket_holds }
   })
 
-  ranked.sorted().map(rank => -rank.3)
+  rivals.sort_by(rival => (rival.breaks_basket, -rival.basket_holds, rival.weight, -rival.group))
+  rivals.map(rival => rival.group)
 }
 
 fn SetPlacer.holders_of_offers(
