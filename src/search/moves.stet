@@ -7,22 +7,19 @@ import ../wave { ProductId }
 import ./board { Board }
 import ./needs { GroupId, NeedId, Needs }
 import ./offers { Offer, draw_bundle, make_bundle, penalty_of, size_to_beat }
+import ./steps { Steps, steps_to_bundle, steps_to_draw, steps_to_scan }
 
 // A move has at most this many tries to find a holder who'd lose little.
 const max_holder_samples = 12
 
 // For a set that's partly picked, each of those tries may compare this many holders' totes.
 const max_totes_compared = 64
-const totes_per_step = 16
 
 // A move offers each freed product to at most this many of the groups that wait for it.
 const max_waiting_samples = 4
 
 // A move that has taken back this many of the packs that it gave out is going in circles.
 const max_taken_back = 100
-
-// Looking through this many offers, holders or items counts as a step.
-pub const entries_per_step = 32
 
 // For each product, the missing priority groups that could use it. The last goes first.
 pub type Queues = Map<ProductId, List<GroupId>>
@@ -33,7 +30,7 @@ type Packing = best_rated | random_mix
 pub type Mover {
   pub board: Board,
   pub rng: Rng,
-  pub readonly work: Int = 0,  // Steps so far. The search counts these and not time, so it repeats.
+  pub steps: Steps,  // Moves only spend these. Whoever makes the moves decides how many they get.
   moved: Set<NeedId> = Set(),
   displaced: List<NeedId> = [],
   left_out: Set<GroupId> = Set(),
@@ -44,14 +41,14 @@ pub type Mover {
 
 pub fn Mover.new(take board: Board) -> Mover {
   origin = copy board.bundles
-  Mover { board, rng: random.new(1), origin }
+  Mover { board, rng: random.new(1), steps: Steps.new(0), origin }
 }
 
 // Supplies these groups' missing items, at other shoppers' expense if need be.
 pub fn Mover.supply(edit self, needs: Needs, groups: [GroupId]) {
   @begin()
   var ids = groups.flat_map(group => needs.groups[group].needs)
-  @work += ids.size / entries_per_step
+  @steps.spend(steps_to_scan(ids.size))
   ids.retain(id => not @board.is_supplied(id))
   @rng.shuffle(edit ids)
   for id in ids {
@@ -115,7 +112,7 @@ fn Mover.find_newcomer(edit self, product: ProductId) -> NeedId {
   for looked in 0..count {
     id = @board.holders[product].key_at((from + looked) % count)
     if @board.bundles[id] != @origin[id] {
-      @work += looked / entries_per_step
+      @steps.spend(steps_to_scan(looked))
       return id
     }
   }
@@ -140,7 +137,7 @@ pub fn Mover.pass_on_freed(edit self, needs: Needs, waiting: Map<ProductId, List
 // with what's on the shelves.
 pub fn Mover.give_way(edit self, needs: Needs, order: Int, edit queues: Queues) {
   @begin()
-  @work += needs.groups_by_order[order].size / entries_per_step
+  @steps.spend(steps_to_scan(needs.groups_by_order[order].size))
   groups = needs.groups_by_order[order].filter(group => {
     needs.groups[group].needs.any(id => @board.bundles[id].any(pick => queues.has(pick.product)))
   })
@@ -191,7 +188,7 @@ pub fn Mover.upgrade_from_shelves(edit self, needs: Needs, id: NeedId) {
 }
 
 fn Mover.begin(edit self) {
-  @work += 1
+  @steps.spend(1)
   @taken_back = 0
   @moved.clear()
   @left_out.clear()
@@ -213,7 +210,7 @@ fn Mover.settle(edit self, needs: Needs, packing: Packing) {
 
     @left_out.add(need.group)
     for member in needs.groups[need.group].needs {
-      if member != id { @work += needs.all[member].offers.size / entries_per_step }
+      if member != id { @steps.spend(steps_to_scan(needs.all[member].offers.size)) }
       @release(needs, member)
     }
   }
@@ -226,7 +223,7 @@ fn Mover.take_from_shelves(
   offers: [Offer],
   packing: Packing,
 ) -> Bool {
-  @work += 1 + offers.size / entries_per_step
+  @steps.spend(steps_to_bundle(offers.size))
   size = needs.all[id].size
   var bundle = make_bundle(size, offers, @board.left) else return false
   if packing is :random_mix and draw_bundle(size, offers, @board.left, edit @rng) is some(mix) {
@@ -263,7 +260,7 @@ fn Mover.seize_larger(
   var preferred = copy offers
   if is_sharing { preferred.sort_by_int(offer => offer.size) }
   loop {
-    @work += 2 * (1 + offers.size / entries_per_step)
+    @steps.spend(2 * steps_to_bundle(offers.size))
     too_small = size_to_beat(needs.all[id].size, offers, @board.left)
     larger = offers.filter(offer => offer.size > too_small)
     if not @displace(needs, id, larger, is_sharing) { return false }
@@ -297,7 +294,7 @@ fn Mover.displace_more(edit self, needs: Needs, taker: NeedId, holder: NeedId) {
   if wanted == 0 or need.has_priority or @board.missing[need.order] > 1 { return }
 
   ids = needs.of_order(need.order)
-  @work += ids.size / entries_per_step
+  @steps.spend(steps_to_scan(ids.size))
   same = ids.filter(id => id != holder and needs.all[id].product == need.product)
   for id in same.first_items(wanted) {
     @release(needs, id)
@@ -306,7 +303,7 @@ fn Mover.displace_more(edit self, needs: Needs, taker: NeedId, holder: NeedId) {
 }
 
 fn Mover.release(edit self, needs: Needs, id: NeedId) {
-  @work += 1
+  @steps.spend(1)
   for pick in @board.bundles[id] { @freed.add(pick.product) }
   @board.give(needs.all, id, [])
 }
@@ -329,7 +326,7 @@ fn Mover.choose_holder(
     (@draw_holder(needs, offer.product, totes), offer)
   })
 
-  for (holder, _) in samples { @work += needs.all[holder].offers.size / entries_per_step }
+  for (holder, _) in samples { @steps.spend(steps_to_scan(needs.all[holder].offers.size)) }
   (chosen, _) = try samples.min_by(((holder, offer)) => {
     shared = if is_sharing { offer.size * @board.packs_held(holder, offer.product) } else { 0 }
     loss = @likely_loss(needs, holder)
@@ -345,7 +342,7 @@ fn Mover.choose_holder(
 fn Mover.draw_holder(edit self, needs: Needs, product: ProductId, totes: Int) -> NeedId {
   holders = @board.holders[product]
   count = min(totes, holders.size)
-  @work += count / totes_per_step
+  @steps.spend(steps_to_draw(count))
   var best = holders.key_at(@rng.below(holders.size))
   for _ in 1..count {
     other = holders.key_at(@rng.below(holders.size))

@@ -5,9 +5,9 @@ import random { Rng }
 import ../allocation { Bundle }
 import ../wave { ProductId }
 import ./board { Board }
-import ./moves { entries_per_step }
 import ./needs { GroupId, Kind, NeedId, Needs }
 import ./offers { draw_bundle, make_bundle }
+import ./steps { Steps, steps_to_bundle, steps_to_file }
 
 // Each item that's made room for earns this many more steps, so a long line gets all that it needs.
 const steps_earned = 400
@@ -21,15 +21,15 @@ type Lots = Map<(Kind, Bundle), Set<NeedId>>
 
 pub type Repacker {
   rng: Rng,
-  pub readonly work: Int = 0,  // Steps so far.
-  limit: Int,
-  reserved: Int = 0,                   // The steps that are kept for the items that come later.
+  pub readonly steps: Steps,
   lots: Map<ProductId, Lots> = Map(),  // Only for the products that have been drawn from.
 }
 
-// The missing items share these steps.
+// The missing items share these steps. Each repacker needs a new seed, or it could repeat the tries
+// that the last one failed with. Callers use their own count of steps, since that moves on between
+// repackers and yet is the same on every run.
 pub fn Repacker.new(steps: Int, seed: Int) -> Repacker {
-  Repacker { rng: random.new(seed), limit: steps }
+  Repacker { rng: random.new(seed), steps: Steps.new(steps) }
 }
 
 // Supplies as many of these missing groups as it can. The board must have no tentative changes.
@@ -40,8 +40,11 @@ pub fn Repacker.supply(edit self, needs: Needs, edit board: Board, groups: [Grou
   batches = members.filter(ids => ids.size > 1) + needs.by_kind(singles)
   var waiting = batches.sum(ids => ids.size)
   for ids in batches.sorted_by(ids => -ids.size) {
-    if @work >= @limit { return }
-    @reserved = (@limit - @work) * (waiting - ids.size) / waiting
+    if @steps.left() <= 0 { return }
+
+    // The later batches' share of the steps is held back from this one.
+    held_back = @steps.left() * (waiting - ids.size) / waiting
+    @steps.set_left(@steps.left() - held_back)
     waiting -= ids.size
     @lots.clear()
     for id in ids {
@@ -50,6 +53,7 @@ pub fn Repacker.supply(edit self, needs: Needs, edit board: Board, groups: [Grou
     }
 
     board.undo(needs.all)
+    @steps.allow(held_back)
   }
 }
 
@@ -63,10 +67,10 @@ pub fn Repacker.make_room(edit self, needs: Needs, edit board: Board, id: NeedId
   }
 
   for _ in 0..max_tries {
-    if @work >= @limit - @reserved { return false }
+    if @steps.left() <= 0 { return false }
     @repack_a_few(needs, edit board, id)
     if board.is_supplied(id) {
-      @limit += steps_earned
+      @steps.allow(steps_earned)
       return true
     }
   }
@@ -91,7 +95,7 @@ fn Repacker.repack_a_few(edit self, needs: Needs, edit board: Board, missing: Ne
   @rng.shuffle(edit ids)
   for id in ids {
     need = needs.all[id]
-    @work += 2 * (1 + need.offers.size / entries_per_step)
+    @steps.spend(2 * steps_to_bundle(need.offers.size))
     bundle = draw_bundle(need.size, need.offers, board.left, edit @rng) else continue
     amount_freed -= need.amount_in(bundle)
     board.give(needs.all, id, bundle)
@@ -110,7 +114,7 @@ fn Repacker.draw_holder(edit self, needs: Needs, board: Board, taker: NeedId) ->
   held = needs.all[taker].offers.filter(offer => not board.holders[offer.product].is_empty())
   product = (try @rng.choice(held)).product
   if not @lots.has(product) {
-    @work += board.holders[product].size / 4
+    @steps.spend(steps_to_file(board.holders[product].size))
     @lots[product] = Lots()
     for id in board.holders[product] { @file(needs, board, id) }
   }

@@ -53,7 +53,7 @@ const max_steps_giving_way = 1_000_000
 
 // Between stages, repacking and bringing in tied sets each have this many steps for every item, up
 // to the limit on problems.
-const steps_per_item = 300
+const pass_steps_per_item = 300
 
 // What a move sets out to improve.
 type Target =
@@ -72,7 +72,7 @@ pub fn reallocate(
 ) -> Allocation uses nothing {
   needs = Needs.of(wave, ratings, before)
   var mover = Mover.new(Board.new(wave, needs.all, without_partial_sets(wave, before)))
-  steps = steps_per_item * min(needs.all.size, problem_limit)
+  steps = pass_steps_per_item * min(needs.all.size, problem_limit)
   make_sure_gains(needs, edit mover, steps, repacks: true)
   start = copy mover.board
   for stage in Stage.all {
@@ -89,13 +89,13 @@ pub fn reallocate(
 // Makes the gains that take no search, since random moves overlook many in a large wave. Each gain
 // may free packs for another, so this repeats until there are none.
 fn make_sure_gains(needs: Needs, edit mover: Mover, steps: Int = 0, repacks: Bool = false) {
-  work_limit = mover.work + max_steps_giving_way
-  var repacker = Repacker.new(steps, seed: mover.work), placer = SetPlacer.new(steps)
+  mover.steps.set_left(max_steps_giving_way)
+  var repacker = Repacker.new(steps, seed: mover.steps.spent), placer = SetPlacer.new(steps)
   loop {
     cost = mover.board.cost
     share_out_spare_packs(needs, edit mover.board)
     match_baskets_and_sets(needs, edit mover.board)
-    give_way_in_turn(needs, edit mover, work_limit)
+    give_way_in_turn(needs, edit mover)
     undo_rings(needs, edit mover.board)
     for group in 0..needs.groups.size { mover.supply_from_shelves(needs, group) }
     mover.board.keep()
@@ -119,12 +119,12 @@ fn match_baskets_and_sets(needs: Needs, edit board: Board) {
 
 // Asks each complete basket without priority to give way. Only so many can, so those with the most
 // items that are waited for go first, and then later shoppers before earlier ones.
-fn give_way_in_turn(needs: Needs, edit mover: Mover, work_limit: Int) {
+fn give_way_in_turn(needs: Needs, edit mover: Mover) {
   missing = mover.board.missing_groups(needs)
   var queues = priority_queues(needs, mover.board, missing, edit mover.rng)
   counts = baskets_in_the_way(needs, mover.board, queues)
   for order in counts.keys().sorted_by(order => (-counts[order], -order)) {
-    if mover.work > work_limit { return }
+    if mover.steps.left() < 0 { return }
     cost = mover.board.cost
     mover.give_way(needs, order, edit queues)
     helps = mover.board.cost.priority_missing < cost.priority_missing
@@ -154,7 +154,7 @@ fn baskets_in_the_way(needs: Needs, board: Board, queues: Queues) -> Map<Int, In
 
 fn run_stage(needs: Needs, edit mover: Mover, stage: Stage, problem_limit: Int) {
   // One move on a huge order can overrun its round, and the later rounds then make up for that.
-  var limit = mover.work
+  mover.steps.set_left(0)
   for _ in 0..rounds_per_stage {
     missing = mover.board.missing_groups(needs)
     var queues = priority_queues(needs, mover.board, missing, edit mover.rng)
@@ -164,8 +164,8 @@ fn run_stage(needs: Needs, edit mover: Mover, stage: Stage, problem_limit: Int) 
     incomplete = mover.board.completable_orders(needs)
     waiting = waiting_lists(needs, missing, edit mover.rng)
     problems = max(max(targets.size, missing.size), min_problems)
-    limit += stage.steps_per_problem * min(problems, problem_limit)
-    while mover.work < limit {
+    mover.steps.allow(stage.steps_per_problem * min(problems, problem_limit))
+    while mover.steps.left() > 0 {
       rank = stage.rank(mover.board.cost)
       match targets[mover.rng.below(targets.size)] {
         :basket(order) => mover.supply(needs, needs.groups_by_order[order])

@@ -2,14 +2,17 @@
 // holder for every one of the set's items, which for a large set is as good as never.
 import ../allocation { Bundle }
 import ./board { Board }
-import ./moves { entries_per_step }
 import ./needs { GroupId, NeedId, Needs, Weight }
 import ./repack { Repacker }
+import ./steps { Steps, steps_to_bundle, steps_to_file }
 
-// Before any more groups are left out for a line, repacking gets this many steps. Each goal also
-// brings steps for its items, so that one huge set doesn't use up all that the others have.
+// Before any more groups are left out for a line, repacking gets this many steps, and more for each
+// of the line's items.
 const steps_per_line = 200
-const steps_per_item = 20
+
+// Each goal also brings steps for its items, so that one huge set doesn't use up all that the
+// others have.
+const steps_per_goal_item = 20
 
 // Some of an order's groups, which all have to end up supplied.
 data Goal { groups: Set<GroupId>, missing: List<NeedId>, weight: Weight }
@@ -28,9 +31,9 @@ fn Goal.of(needs: Needs, board: Board, groups: [GroupId]) -> Goal? {
   }
 }
 
-pub type SetPlacer { steps_left: Int }
+pub type SetPlacer { steps: Steps }
 
-pub fn SetPlacer.new(steps: Int) -> SetPlacer { SetPlacer { steps_left: steps } }
+pub fn SetPlacer.new(steps: Int) -> SetPlacer { SetPlacer { steps: Steps.new(steps) } }
 
 // Tries each tied set among these missing groups, the weightiest first. One that costs a basket may
 // only pay if it completes its own, so that's tried too. The board must have no tentative changes.
@@ -41,9 +44,9 @@ pub fn SetPlacer.bring_in(edit self, needs: Needs, edit board: Board, missing: [
   goals = sets.filter_map(set => Goal.of(needs, board, [set]))
     + baskets.filter_map(groups => Goal.of(needs, board, groups))
   for planned in reverse goals.sorted_by(goal => goal.weight) {
-    if @steps_left <= 0 { return }
+    if @steps.left() <= 0 { return }
     goal = Goal.of(needs, board, planned.groups.keys()) else continue
-    @steps_left += steps_per_item * goal.missing.size
+    @steps.allow(steps_per_goal_item * goal.missing.size)
     cost = board.cost
     is_met = @place(needs, edit board, goal)
     if not is_met or board.cost >= cost or board.baskets_gained() < 0 { board.undo(needs.all) }
@@ -56,21 +59,21 @@ pub fn SetPlacer.bring_in(edit self, needs: Needs, edit board: Board, missing: [
 fn SetPlacer.place(edit self, needs: Needs, edit board: Board, goal: Goal) -> Bool {
   var left_out = List<List<(NeedId, Bundle)>>(), items_left_out = 0
   for alike in needs.by_kind(goal.missing) {
-    steps = steps_per_line + steps_per_item * alike.size
-    var repacker = Repacker.new(steps, seed: @steps_left)
+    steps = steps_per_line + steps_per_goal_item * alike.size
+    var repacker = Repacker.new(steps, seed: @steps.left())
     for id in alike {
-      @steps_left -= 1 + needs.all[id].offers.size / entries_per_step
+      @steps.spend(steps_to_bundle(needs.all[id].offers.size))
       while not repacker.make_room(needs, edit board, id) {
-        @steps_left -= repacker.work
+        @steps.spend(repacker.steps.spent)
         rivals = first_groups(needs, @find_rivals(needs, board, goal, id), items_left_out)
         if rivals.is_empty() { return false }
         for rival in rivals { left_out.push(leave_out(needs, edit board, rival)) }
         items_left_out += rivals.sum(rival => needs.groups[rival].needs.size)
-        repacker = Repacker.new(steps, seed: @steps_left)
+        repacker = Repacker.new(steps, seed: @steps.left())
       }
     }
 
-    @steps_left -= repacker.work
+    @steps.spend(repacker.steps.spent)
   }
 
   for had in reverse left_out { give_back(needs, edit board, had) }
@@ -150,6 +153,6 @@ fn SetPlacer.holders_of_offers(
 ) -> List<NeedId> {
   offered = ids.flat_map(id => needs.all[id].offers.map(offer => offer.product))
   holders = Set.of(offered).keys().flat_map(product => board.holders[product].keys())
-  @steps_left -= (offered.size + holders.size) / 4
+  @steps.spend(steps_to_file(offered.size + holders.size))
   holders
 }
