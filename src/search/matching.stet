@@ -6,9 +6,17 @@ import ../wave { ProductId }
 import ./board { Board, add_packs }
 import ./needs { NeedId, Needs }
 
+// A tied set is tried by itself too, in case the rest of its basket can't be supplied.
+pub fn match_baskets_and_sets(needs: Needs, edit board: Board) {
+  baskets = board.completable_orders(needs).map(order => needs.of_order(order))
+  supply_single_packs(needs, edit board, baskets)
+  missing = board.missing_groups(needs).map(group => needs.groups[group].needs)
+  supply_single_packs(needs, edit board, missing.filter(ids => ids.size > 1))
+}
+
 // Supplies each list of items whole or not at all. It may use its own packs and those on the
 // shelves, so nobody else is affected.
-pub fn supply_single_packs(needs: Needs, edit board: Board, lists: [List<NeedId>]) {
+fn supply_single_packs(needs: Needs, edit board: Board, lists: [List<NeedId>]) {
   var usable = copy board.left
   for ids in lists {
     for id in ids { add_packs(edit usable, board.bundles[id], 1) }

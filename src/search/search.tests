@@ -1,4 +1,4 @@
-import ../allocation { Basket, Pick, complete_baskets, is_complete, one_pack }
+import ../allocation { Basket, Bundle, Pick, complete_baskets, is_complete, one_pack }
 import ../legacy { old_ratings }
 import ../plan { plan_wave }
 import ../samples { order, order_of, picked, tied, with_priority, yogurt }
@@ -75,7 +75,7 @@ test "leftovers are used until nobody can gain from them" {
   start: Allocation = [[one_pack(2)], [one_pack(0)], [[]]]
   needs = Needs.of(wave, old_ratings(wave), start)
   var mover = Mover.new(Board.new(wave, needs.all, start))
-  make_sure_gains(needs, edit mover)
+  run_passes(needs, edit mover, steps: 0, repacks: false)
   expect mover.board.allocation(wave, needs.all) == [[one_pack(0)], [one_pack(1)], [one_pack(2)]]
 }
 
