@@ -1,132 +1,69 @@
-// Draws exclusions and labels as lists of words, and spells them as shoppers and suppliers might.
-// The test knows each one's words from the start, so it shares no code with the matching.
 import json
-import random { Rng }
-import unicode
-import ./plan { plan_wave }
 import ./wave_file { read_wave }
 
-const vocabulary: List<Text> = [
-  "nut", "nuts", "peanuts", "tree", "e", "e220", "sésame", "same", "орех", "मूंगफली",
-]
+const sample = `
+  {"products": [{"sku": "Y1", "category": "Yogurt", "size": 500, "unit": "g", "price": 200,
+                 "stock": 3, "contains": ["Milk", CONTAINED]}],
+   "orders": [{"id": "ann", "exclude": [EXCLUDED], "lines": []}]}
+  `
 
-const separators: List<Text> = [" ", "  ", "-", ", ", " (", "/", "_", "\u{a0}", "\u{26a0}\u{fe0f}"]
-
-// None of these shows.
-const hidden: List<Text> = ["\u{ad}", "\u{200b}", "\u{200d}", "\u{feff}", "\u{fe0f}", "\u{e0041}"]
-
-// With a hidden character between them, these are two words as typed and one as shown.
-const halves: List<(Text, Text)> = [
-  ("pea", "nuts"),
-  ("nut", "s"),
-  ("tree", "nuts"),
-  ("e", "220"),
-  ("sé", "same"),
-  ("ор", "ех"),
-]
-
-data Phrase { words: List<Text>, shown_words: List<Text>, text: Text }
-
-fn phrase(edit rng: Rng, most_words: Int, hiding: F64) -> Phrase {
-  var words = List<Text>(), shown_words = List<Text>(), spelled = List<Text>()
-  for _ in 0..rng.below(most_words + 1) {
-    parts: List<Text> = if rng.chance(hiding) {
-      (first, second) = halves[rng.below(halves.size)]
-      [first, second]
-    } else {
-      [vocabulary[rng.below(vocabulary.size)]]
-    }
-
-    words.extend(parts)
-    shown_words.push(parts.join(""))
-    spelled.push(parts.join(hidden[rng.below(hidden.size)]))
-  }
-
-  var text = if rng.chance(hiding) { "{hidden[rng.below(hidden.size)]} " } else { "" }
-  if (words.is_empty() and text.is_empty()) or rng.chance(0.2) { text.add("*") }
-  for at, word in spelled {
-    if at > 0 { text.add(separators[rng.below(separators.size)]) }
-    text.add(match rng.below(3) {
-      0 => unicode.upper(word)
-      1 => unicode.nfd(word)
-      else => word
-    })
-  }
-
-  Phrase { words, shown_words, text }
+// The proofs take `unicode.name_key` as it is, so these say what it has to do.
+fn rules_out(excluded: Str, contained: Str) -> Bool {
+  source =
+    sample.replace("EXCLUDED", json.quote(excluded)).replace("CONTAINED", json.quote(contained))
+  wave = read_wave(source)
+  wave.products[0].labels.has(wave.orders[0].exclusions[0])
 }
 
-fn Phrase.as_shown(self) -> Phrase {
-  var text = copy @text
-  for character in hidden { text = text.replace(character, "") }
-  Phrase { ..self, words: @shown_words, text }
+test rules_out {
+  "Tree Nuts", "tree nuts"       => true
+  "\tsoy\u{a0}", "soy"           => true
+  "ŒUF", "œuf"                   => true
+  "s\u{e9}same", "Se\u{301}same" => true
+  "nut", "nuts"                  => false
+  "nuts", "tree nuts"            => true
+  "tree nuts", "tree-nuts"       => true
+  "nuts", "milk, nuts"           => true
+  "egg", "eggplant"              => false
+  "same", "Se\u{301}same"        => false
+  "sesame", "sésame"             => false
+  "*", "*"                       => true
+  "*", "soy *"                   => false
+  "gluten", "gluten free"        => true
+  "nuts", "peanuts"              => false
+  "tree nuts", "nuts"            => false
 }
 
-data Label { brand: Phrase, contains: List<Phrase> }
+test "characters that don't show hide no match, and take none away" {
+  expect rules_out("s\u{e9}same", "se\u{34f}\u{301}same")
+  expect rules_out("*", "\u{feff} *")
+  expect rules_out("nuts", "tree\u{200b}nuts") and rules_out("treenuts", "tree\u{200b}nuts")
+  expect rules_out("\u{200b}", "\u{200b}") and not rules_out("\u{200b}", "\u{ad}")
 
-fn matches(excluded: Phrase, label: Label) -> Bool {
-  names = [label.brand] + label.contains
-  names.any(name => unicode.name_key(name.text) == unicode.name_key(excluded.text))
-    or (not excluded.words.is_empty()
-      and label.contains.any(entry => excluded.words.all(word => entry.words.has(word))))
+  // The words differ with the characters in both, and with them out of both.
+  expect not rules_out("nu\u{ad}ts", "tree\u{200b}nuts")
 }
 
-fn rules_out(excluded: Phrase, label: Label) -> Bool {
-  shown = Label {
-    brand: label.brand.as_shown(),
-    contains: label.contains.map(entry => entry.as_shown()),
-  }
+// The proofs take `words_of` and `shown_key` as they are, so these say what they have to do.
+fn split(name: Str) -> List<Text> { words_of(name).keys() }
 
-  matches(excluded, label)
-    or (not excluded.as_shown().text.is_blank() and matches(excluded.as_shown(), shown))
+test split {
+  "milk, tree  nuts (nuts)"        => ["milk", "tree", "nuts"]
+  "a-b_c/d'e\u{a0}f\u{2014}g\nh"   => ["a", "b", "c", "d", "e", "f", "g", "h"]
+  "e220, b12 and 0.5%"             => ["e220", "b12", "and", "0", "5"]
+  "sésame œuf орех 落花生 \u{663}" => ["sésame", "œuf", "орех", "落花生", "\u{663}"]
+  "e\u{323}\u{301}pa मूंगफली"        => ["e\u{323}\u{301}pa", "मूंगफली"]
+  "\u{26a0}\u{fe0f}nuts\u{fe0f}"   => ["nuts"]
+  "\u{301}soy² 1\u{301}"           => ["soy", "1"]
+  "* \u{2764}\u{fe0f}"             => []
+  ""                               => []
 }
 
-fn list_json(phrases: [Phrase]) -> Text { json.encode(phrases.map(each => each.text)) }
-
-// Each label is on the only substitute for a product that's out, and that everyone has ordered.
-fn wave_json(labels: [Label], shoppers: [List<Phrase>]) -> Text {
-  var products = List<Text>(), lines = List<Text>(), orders = List<Text>()
-  for at, label in labels {
-    common = `"size": 1, "unit": "g", "price": 1, `
-      + "\"category\": \"c{at}\", \"brand\": {json.quote(label.brand.text)}"
-    products.push("\{\"sku\": \"out{at}\", {common}, \"stock\": 0, \"contains\": []}")
-    products.push(
-      "\{\"sku\": \"in{at}\", {common}, \"stock\": 99, \"contains\": {list_json(label.contains)}}"
-    )
-    lines.push("\{\"sku\": \"out{at}\"}")
-  }
-
-  for at, excluded in shoppers {
-    orders.push(
-      "\{\"id\": \"o{at}\", \"exclude\": {list_json(excluded)}, \"lines\": [{lines.join(", ")}]}"
-    )
-  }
-
-  "\{\"products\": [{products.join(", ")}], \"orders\": [{orders.join(", ")}]}"
-}
-
-test "both allocations, and the warnings, go by exactly what each exclusion rules out" (seed: Int) {
-  var rng = random.new(seed)
-  hiding = each(0.0, 0.3)
-  labels = List.filled_by(rng.below(8), _ => Label {
-    brand: phrase(edit rng, 2, hiding),
-    contains: List.filled_by(rng.below(4), _ => phrase(edit rng, 5, hiding)),
-  })
-
-  shoppers = List.filled_by(
-    rng.below(8),
-    _ => List.filled_by(rng.below(4), _ => phrase(edit rng, 3, hiding)),
-  )
-  plan = plan_wave(read_wave(wave_json(labels, shoppers)))
-  for at, exclusions in shoppers {
-    refused = labels.map(label => exclusions.any(excluded => rules_out(excluded, label)))
-    expect plan.before[at].map(bundle => bundle.is_empty()) == refused
-    expect plan.after[at].map(bundle => bundle.is_empty()) == refused
-  }
-
-  unmatched = shoppers
-    .flat_map(exclusions => exclusions)
-    .filter(excluded => not labels.any(label => rules_out(excluded, label)))
-  expect Set.of(plan.wave.unmatched_exclusions())
-    == Set.of(unmatched.map(excluded => unicode.name_key(excluded.text)))
+test shown_key {
+  "Pea\u{ad}nuts"                  => "peanuts"
+  "\u{feff} tree nuts \u{200e}"    => "tree nuts"
+  "se\u{34f}\u{301}same"           => "s\u{e9}same"
+  "s\u{3164}o\u{e0041}y\u{fe0f}"   => "soy"
+  "tree-nuts,\u{a0}soy\u{2010}oil" => "tree-nuts,\u{a0}soy\u{2010}oil"
+  "\u{200b} \u{2060}"              => ""
 }

@@ -18,8 +18,7 @@ pub data Product {
   stock: Size,  // Only what's still on the shelves.
 
   // What a shopper can exclude this product by: its names, its entries in `contains`, and each of
-  // the wave's exclusions whose words are all in one of those entries, or that would match in
-  // either way without the characters that don't show.
+  // the wave's exclusions that rules it out. exclusions.stet works these out.
   labels: Set<Text>,
 }
 

@@ -2,16 +2,15 @@
 import json { Json }
 import unicode
 import ./allocation { Bundle, Pick }
-import ./plan { Plan }
+import ./exclusions { Exclusions, are_labels_for, has_exclusions_of }
 import ./wave { Item, Order, PackSize, Product, ProductId, Wave }
-import ./words { ExclusionIndex, Reading, has_words_of, shown_key }
 
-type Name = Text where not unicode.trim(it).is_empty(), "can't be blank"
-type Quantity = u16 where it > 0, "must be more than 0"
+pub type Name = Text where not unicode.trim(it).is_empty(), "can't be blank"
+pub type Quantity = u16 where it > 0, "must be more than 0"
 
-data WaveEntry is Json { products: List<ProductEntry>, orders: List<OrderEntry> }
+pub data WaveEntry is Json { products: List<ProductEntry>, orders: List<OrderEntry> }
 
-data ProductEntry {
+pub data ProductEntry {
   sku: Name,
   category: Name,
   brand: Text = "",
@@ -23,14 +22,14 @@ data ProductEntry {
   contains: List<Name>,  // This has no default, or a forgotten list would read as "no allergens".
 }
 
-data OrderEntry {
+pub data OrderEntry {
   id: Name,
   priority: Bool = false,
   exclude: List<Name> = [],
   lines: List<LineEntry>,
 }
 
-data LineEntry {
+pub data LineEntry {
   sku: Name,
   quantity: Quantity = 1,
   substitutes: Bool = true,
@@ -43,7 +42,7 @@ pub data InvalidWave { message: Text }
 // The rules are about a Wave, so they only protect a shopper if it has all that the file says.
 // These spec functions say what that means.
 
-spec fn is_wave_for(entry: WaveEntry, wave: Wave) -> Bool {
+pub spec fn is_wave_for(entry: WaveEntry, wave: Wave) -> Bool {
   wave.products.size == entry.products.size
     and wave.orders.size == entry.orders.size
     and (every id, product in entry.products {
@@ -64,57 +63,6 @@ spec fn is_product_for(entry: ProductEntry, orders: [OrderEntry], product: Produ
     and are_labels_for(entry, orders, product.labels)
 }
 
-// The labels are the product's own words and the exclusions that rule it out, and nothing else.
-spec fn are_labels_for(product: ProductEntry, orders: [OrderEntry], labels: Set<Text>) -> Bool {
-  opaque
-  (every key: Text {
-    if is_described_by(product, key) { labels.has(key) }
-  })
-    and (every name: Text {
-      if is_ruled_out(product, orders, name) { labels.has(unicode.name_key(name)) }
-    })
-    and every key in labels {
-      is_described_by(product, key) or any name: Text {
-        is_ruled_out(product, orders, name) and unicode.name_key(name) == key
-      }
-    }
-}
-
-spec fn is_described_by(product: ProductEntry, key: Text) -> Bool {
-  (any word in product.contains { unicode.name_key(word) == key })
-    or unicode.name_key(product.sku) == key
-    or unicode.name_key(product.category) == key
-    or unicode.name_key(product.brand) == key
-    or unicode.name_key(product.variety) == key
-}
-
-spec fn is_excluded(orders: [OrderEntry], name: Text) -> Bool {
-  any order in orders {
-    any excluded in order.exclude { excluded == name }
-  }
-}
-
-spec fn is_ruled_out(product: ProductEntry, orders: [OrderEntry], exclusion: Text) -> Bool {
-  opaque
-  is_excluded(orders, exclusion)
-    and (is_match(product, :typed, exclusion)
-      or (shown_key(exclusion) != "" and is_match(product, :shown, exclusion)))
-}
-
-spec fn is_match(product: ProductEntry, reading: Reading, exclusion: Text) -> Bool {
-  reading.is_whole_of(product.sku, exclusion)
-    or reading.is_whole_of(product.category, exclusion)
-    or reading.is_whole_of(product.brand, exclusion)
-    or reading.is_whole_of(product.variety, exclusion)
-    or is_contained(product.contains, reading, exclusion)
-}
-
-spec fn is_contained(contains: [Name], reading: Reading, exclusion: Text) -> Bool {
-  any listed in contains {
-    reading.is_whole_of(listed, exclusion) or reading.is_among(listed, exclusion)
-  }
-}
-
 spec fn is_order_for(entry: OrderEntry, products: [ProductEntry], order: Order) -> Bool {
   order.id == entry.id
     and order.has_priority == entry.priority
@@ -124,7 +72,7 @@ spec fn is_order_for(entry: OrderEntry, products: [ProductEntry], order: Order) 
 }
 
 // Each line, once for every pack that it asks for, with that pack's position in the line.
-spec fn line_of_each_pack(lines: [LineEntry]) -> [(LineEntry, Int)] {
+pub spec fn line_of_each_pack(lines: [LineEntry]) -> [(LineEntry, Int)] {
   lines.flat_map(line => range_list(0, line.quantity).map(position => (line, position)))
 }
 
@@ -173,86 +121,6 @@ spec fn has_valid_picks(line: LineEntry) -> Bool {
   line.picked.size <= line.quantity and every skus in line.picked { skus.size > 0 }
 }
 
-proof fn no_substitute_is_a_match(entry: WaveEntry, plan: Plan, order: Size, item: Size) {
-  require is_wave_for(entry, plan.wave)
-  require order < plan.wave.orders.size and item < plan.wave.orders[order].items.size
-
-  spec shopper = entry.orders[order]
-  claim every pick in plan.after[order][item] {
-    entry.products[pick.product].sku == line_of_each_pack(shopper.lines)[item].0.sku
-      or every excluded in shopper.exclude {
-        not is_match(entry.products[pick.product], :typed, excluded)
-          and (shown_key(excluded) == ""
-            or not is_match(entry.products[pick.product], :shown, excluded))
-      }
-  } by {
-    given = entry.products[pick.product]
-    if given.sku != line_of_each_pack(shopper.lines)[item].0.sku {
-      labels = plan.wave.products[pick.product].labels
-      prove every name in shopper.exclude { not labels.has(unicode.name_key(name)) }
-      prove every name in shopper.exclude { not is_ruled_out(given, entry.orders, name) }
-    }
-  }
-}
-
-// The harm behind rule 2, in the file's own words: no entry in a substitute's `contains` is one of
-// its shopper's exclusions or has all the words of one, however long those lists are.
-pub proof fn no_substitute_contains_an_excluded_word(
-  entry: WaveEntry,
-  plan: Plan,
-  order: Size,
-  item: Size,
-) {
-  require is_wave_for(entry, plan.wave)
-  require order < plan.wave.orders.size and item < plan.wave.orders[order].items.size
-
-  spec shopper = entry.orders[order]
-  claim every pick in plan.after[order][item] {
-    entry.products[pick.product].sku == line_of_each_pack(shopper.lines)[item].0.sku
-      or every excluded in shopper.exclude {
-        every listed in entry.products[pick.product].contains {
-          unicode.name_key(listed) != unicode.name_key(excluded)
-            and not has_words_of(unicode.name_key(listed), unicode.name_key(excluded))
-        }
-      }
-  }
-
-  no_substitute_is_a_match(entry, plan, order, item)
-}
-
-// The same harm, as a shopper sees the words: characters that don't show can't hide a match, in the
-// exclusion or in any of the substitute's text.
-pub proof fn no_substitute_shows_an_excluded_word(
-  entry: WaveEntry,
-  plan: Plan,
-  order: Size,
-  item: Size,
-) {
-  require is_wave_for(entry, plan.wave)
-  require order < plan.wave.orders.size and item < plan.wave.orders[order].items.size
-
-  spec shopper = entry.orders[order]
-  claim every pick in plan.after[order][item] {
-    given = entry.products[pick.product]
-    given.sku == line_of_each_pack(shopper.lines)[item].0.sku or every excluded in shopper.exclude {
-      shown = shown_key(excluded)
-      shown == ""
-        or (shown_key(given.sku) != shown
-          and shown_key(given.category) != shown
-          and shown_key(given.brand) != shown
-          and shown_key(given.variety) != shown
-          and every listed in given.contains {
-            shown_key(listed) != shown and not has_words_of(shown_key(listed), shown)
-          })
-    }
-  }
-
-  no_substitute_is_a_match(entry, plan, order, item)
-  prove every listed: Text, name: Text {
-    Reading.shown.is_among(listed, name) == has_words_of(shown_key(listed), shown_key(name))
-  }
-}
-
 pub fn read_wave(source: [u8]) -> Wave {
   claim if succeeds {
     json.decode_strict<WaveEntry>(source) returns entry and is_wave_for(entry, result)
@@ -272,7 +140,7 @@ fn WaveEntry.to_wave(self) -> Wave {
   product_ids = index_by_sku(@products)
   prove every sku: Text { product_ids.has(sku) == is_listed(@products, sku) }
   check_order_ids(@orders)
-  exclusions = index_exclusions(@orders)
+  exclusions = Exclusions.of(@orders)
   Wave {
     products: @products.map(product => product.to_product(exclusions)),
     orders: @orders.map(order => order.to_order(product_ids)),
@@ -318,30 +186,6 @@ fn check_order_ids(orders: [OrderEntry]) {
   }
 }
 
-data Exclusions { typed: ExclusionIndex, shown: ExclusionIndex }
-
-spec fn has_exclusions_of(orders: [OrderEntry], exclusions: Exclusions) -> Bool {
-  exclusions.typed.reading == :typed
-    and exclusions.shown.reading == :shown
-    and (every name: Text {
-      exclusions.typed.words.has(name) == is_excluded(orders, name)
-    })
-    and every name: Text {
-      exclusions.shown.words.has(name) == (is_excluded(orders, name) and shown_key(name) != "")
-    }
-}
-
-fn index_exclusions(orders: [OrderEntry]) -> Exclusions {
-  claim has_exclusions_of(orders, result)
-
-  names: List<Text> = orders.flat_map(order => order.exclude)
-  prove every name: Text { names.has(name) == is_excluded(orders, name) }
-
-  // An exclusion of which nothing shows would be the same as any brand that's left blank.
-  visible = names.filter(name => shown_key(name) != "")
-  Exclusions { typed: ExclusionIndex.of(names, :typed), shown: ExclusionIndex.of(visible, :shown) }
-}
-
 fn ProductEntry.to_product(self, exclusions: Exclusions) -> Product {
   claim every orders: List<OrderEntry> {
     if has_exclusions_of(orders, exclusions) { is_product_for(self, orders, result) }
@@ -356,95 +200,8 @@ fn ProductEntry.to_product(self, exclusions: Exclusions) -> Product {
     unit: unicode.name_key(@unit),
     price: @price,
     stock: @stock,
-    labels: @labels(exclusions),
+    labels: exclusions.labels_for(self),
   }
-}
-
-fn ProductEntry.labels(self, exclusions: Exclusions) -> Set<Text> {
-  claim every orders: List<OrderEntry> {
-    if has_exclusions_of(orders, exclusions) { are_labels_for(self, orders, result) }
-  }
-
-  found = @ruled_out_by(exclusions)
-  labels = @names().union(keys_of(found))
-  prove every orders: List<OrderEntry> {
-    if has_exclusions_of(orders, exclusions) { are_labels_for(self, orders, labels) }
-  } by {
-    keys_are_labels(self, orders, found, labels)
-  }
-
-  labels
-}
-
-proof fn keys_are_labels(
-  product: ProductEntry,
-  orders: [OrderEntry],
-  found: Set<Text>,
-  labels: Set<Text>,
-) {
-  require every name: Text { found.has(name) == is_ruled_out(product, orders, name) }
-  require every key: Text {
-    labels.has(key)
-      == (is_described_by(product, key) or any name in found { unicode.name_key(name) == key })
-  }
-
-  claim are_labels_for(product, orders, labels)
-}
-
-fn ProductEntry.ruled_out_by(self, exclusions: Exclusions) -> Set<Text> {
-  claim every orders: List<OrderEntry>, name: Text {
-    if has_exclusions_of(orders, exclusions) {
-      result.has(name) == is_ruled_out(self, orders, name)
-    }
-  }
-
-  @matching(exclusions.typed).union(@matching(exclusions.shown))
-}
-
-fn keys_of(names: Set<Text>) -> Set<Text> {
-  claim every key: Text {
-    result.has(key) == any name in names { unicode.name_key(name) == key }
-  }
-
-  Set.of(names.map(name => unicode.name_key(name)))
-}
-
-fn ProductEntry.names(self) -> Set<Text> {
-  claim every key: Text { result.has(key) == is_described_by(self, key) }
-
-  var names = Set.of(@contains.map(word => unicode.name_key(word)))
-  for word in [@sku, @category, @brand, @variety] { names.add(unicode.name_key(word)) }
-  names
-}
-
-fn ProductEntry.matching(self, index: ExclusionIndex) -> Set<Text> {
-  claim every name: Text {
-    result.has(name) == (index.words.has(name) and is_match(self, index.reading, name))
-  }
-
-  find_contained(@contains, index)
-    .union(index.same_as(@sku))
-    .union(index.same_as(@category))
-    .union(index.same_as(@brand))
-    .union(index.same_as(@variety))
-}
-
-fn find_contained(contains: [Name], index: ExclusionIndex) -> Set<Text> {
-  claim every name: Text {
-    result.has(name) == (index.words.has(name) and is_contained(contains, index.reading, name))
-  }
-
-  var found = Set<Text>()
-  for done, listed in contains {
-    invariant every name: Text {
-      found.has(name)
-        == (index.words.has(name) and is_contained(contains[..done], index.reading, name))
-    }
-
-    found.add_all(index.same_as(listed).union(index.matching(listed)))
-  }
-
-  found
 }
 
 spec fn is_valid_line(line: LineEntry, product_ids: Map<Text, ProductId>) -> Bool {

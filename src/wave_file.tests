@@ -119,41 +119,3 @@ test "a second list can't replace the first" {
   expect refusal(`"contains": []`, `"contains": ["egg"], "contains": []`).contains("contains")
   expect refusal(`"contains": []`, `"contains": null`).contains("products[1].contains")
 }
-
-// What an exclusion rules out.
-
-// The proofs take `unicode.name_key` as it is, so these say what it has to do.
-fn rules_out(excluded: Str, contained: Str) -> Bool {
-  source = sample.replace(`"Nuts"`, json.quote(excluded)).replace(`" NUTS "`, json.quote(contained))
-  wave = read_wave(source)
-  wave.products[0].labels.has(wave.orders[0].exclusions[0])
-}
-
-test rules_out {
-  "Tree Nuts", "tree nuts"       => true
-  "\tsoy\u{a0}", "soy"           => true
-  "ŒUF", "œuf"                   => true
-  "s\u{e9}same", "Se\u{301}same" => true
-  "nut", "nuts"                  => false
-  "nuts", "tree nuts"            => true
-  "tree nuts", "tree-nuts"       => true
-  "nuts", "milk, nuts"           => true
-  "egg", "eggplant"              => false
-  "same", "Se\u{301}same"        => false
-  "sesame", "sésame"             => false
-  "*", "*"                       => true
-  "*", "soy *"                   => false
-  "gluten", "gluten free"        => true
-  "nuts", "peanuts"              => false
-  "tree nuts", "nuts"            => false
-}
-
-test "characters that don't show hide no match, and take none away" {
-  expect rules_out("s\u{e9}same", "se\u{34f}\u{301}same")
-  expect rules_out("*", "\u{feff} *")
-  expect rules_out("nuts", "tree\u{200b}nuts") and rules_out("treenuts", "tree\u{200b}nuts")
-  expect rules_out("\u{200b}", "\u{200b}") and not rules_out("\u{200b}", "\u{ad}")
-
-  // The words differ with the characters in both, and with them out of both.
-  expect not rules_out("nu\u{ad}ts", "tree\u{200b}nuts")
-}
