@@ -1,19 +1,14 @@
 #!/usr/bin/env python3
 """Runs the built program on large waves, and checks the rules on the report that it prints."""
 import copy
-import json
-import os
 import random
 import re
-import subprocess
 from collections import Counter, defaultdict
-from concurrent.futures import ThreadPoolExecutor
+
+from program import new_totals, run_all
+from waves import product, with_priority
 
 ALLERGENS = ["nuts", "soy", "milk", "egg"]
-
-
-def product(sku, category, size, stock, **rest):
-    return dict(sku=sku, category=category, size=size, unit="g", price=size, stock=stock, contains=[]) | rest
 
 
 def busy_day(short_products=480, sizes=(125, 250, 500, 500, 750, 1000)):
@@ -61,19 +56,9 @@ def long_queue():
     )
 
 
-def with_priority(wave, has_priority):
-    """Gives priority to the orders whose positions pass the test."""
-    return wave | dict(orders=[order | dict(priority=has_priority(at)) for at, order in enumerate(wave["orders"])])
-
-
 def smallest_first(wave):
     """The old allocation then completes so many baskets that few can be spared for later orders."""
     return wave | dict(orders=sorted(wave["orders"], key=lambda order: len(order["lines"])))
-
-
-def run(wave):
-    return subprocess.run([os.environ["PROGRAM"], "-"], input=json.dumps(wave), text=True,
-                          stdout=subprocess.PIPE, check=True).stdout
 
 
 class Picker:
@@ -194,10 +179,6 @@ def priority_missing(wave, report):
     return sum(int(count) for pick in picks for count in re.findall(r"(\d+) missing", pick))
 
 
-def new_totals(report):
-    return tuple(int(count) for count in re.findall(r"^(?:Complete baskets|Missing items) +\d+ +(\d+)$", report, re.M))
-
-
 def fares_as_well(report, baskets, missing):
     """Allows 1% fewer baskets and 2% more missing items, since any change alters the search's random choices."""
     new_baskets, new_missing = new_totals(report)
@@ -305,9 +286,8 @@ def queue_for_salsa():
 
 busy, storm, largest, queue = busy_day(), busy_day(short_products=2400), largest_quantities(), long_queue()
 sachets = busy_day(sizes=(4, 30, 100, 150, 500, 1000))
-with ThreadPoolExecutor() as pool:
-    busy_report, repeated, storm_report, sachets_report, largest_report, queue_report = pool.map(
-        run, [busy, busy, storm, sachets, largest, queue])
+busy_report, repeated, storm_report, sachets_report, largest_report, queue_report = run_all(
+    dict(busy=busy, repeated=busy, storm=storm, sachets=sachets, largest=largest, queue=queue)).values()
 
 assert busy_report == repeated
 before, after = check(busy, busy_report)
@@ -331,9 +311,9 @@ under_way = half_picked(busy, busy_report)
 some, everyone = with_priority(busy, lambda at: at % 10 == 0), with_priority(storm, lambda at: True)
 largest_half = with_priority(smallest_first(storm), lambda at: at >= 500)
 latecomers = with_priority(queue, lambda at: at >= 3000)
-with ThreadPoolExecutor() as pool:
-    second_report, salsa_report, some_report, everyone_report, largest_half_report, latecomers_report = pool.map(
-        run, [under_way, queue_for_salsa(), some, everyone, largest_half, latecomers])
+second_report, salsa_report, some_report, everyone_report, largest_half_report, latecomers_report = run_all(
+    dict(under_way=under_way, salsa=queue_for_salsa(), some=some, everyone=everyone, largest_half=largest_half,
+         latecomers=latecomers)).values()
 
 assert check_second_run(under_way, second_report) == {"excluded", "not accepted", "too little", "too many packs", "tie"}
 assert "Put back" not in salsa_report

@@ -1,15 +1,9 @@
 #!/usr/bin/env python3
 """Like running_time.py, for awkward waves that have priority orders."""
 import itertools
-import sys
 
-sys.dont_write_bytecode = True
-from running_time import check_times, rolls, rolls_and_milk, sugar
-
-
-def with_priority(wave, first):
-    """Gives priority to the orders from this position on."""
-    return wave | dict(orders=[order | dict(priority=at >= first) for at, order in enumerate(wave["orders"])])
+from program import limit_time, run_all
+from waves import rolls, rolls_and_milk, sugar, with_priority
 
 
 def queue_for_rolls(shoppers, quantity):
@@ -26,13 +20,15 @@ def sachets_in_one_basket():
 
 
 waves = {
-    "half of a huge queue": with_priority(queue_for_rolls(60000, 1), 30000),
-    "the later of two huge orders": with_priority(queue_for_rolls(2, 60000), 1),
-    "an order that sachets can't help": with_priority(sachets_in_one_basket(), 1),
+    "half of a huge queue": with_priority(queue_for_rolls(60000, 1), lambda at: at >= 30000),
+    "the later of two huge orders": with_priority(queue_for_rolls(2, 60000), lambda at: at >= 1),
+    "an order that sachets can't help": with_priority(sachets_in_one_basket(), lambda at: at >= 1),
 }
 
 # Every order has priority, or the later half of those who want rolls.
 for kinds, tied, first in itertools.product([1, 1000], [False, True], [0, 11010]):
-    waves[f"kinds {kinds}, tied {tied}, from {first}"] = with_priority(rolls_and_milk(kinds, 3, tied, 10000), first)
+    waves[f"kinds {kinds}, tied {tied}, from {first}"] = with_priority(
+        rolls_and_milk(kinds, 3, tied, 10000), lambda at: at >= first)
 
-check_times(waves)
+limit_time()
+run_all(waves)

@@ -1,38 +1,13 @@
 #!/usr/bin/env python3
 """Runs the built program on waves of awkward shapes, each of which has to take seconds and not minutes."""
 import itertools
-import json
-import os
-import resource
-import subprocess
-from concurrent.futures import ThreadPoolExecutor
 
-# Each run inherits this limit. It counts processor time, so a busy machine doesn't matter.
-MAX_SECONDS = 40
-resource.setrlimit(resource.RLIMIT_CPU, (MAX_SECONDS, MAX_SECONDS))
-
-
-def product(sku, category, stock):
-    return dict(sku=sku, category=category, size=1, unit="each", price=1, stock=stock, contains=[])
-
-
-def rolls(kinds, stock):
-    """Any of these can stand in for any other."""
-    return [product(f"roll{n}", "rolls", stock // kinds) for n in range(kinds)]
+from program import limit_time, run_all
+from waves import product, rolls, rolls_and_milk, sugar
 
 
 def one_line(kinds, **line):
     return dict(products=rolls(kinds, 10 * kinds), orders=[dict(id="caterer", lines=[dict(sku="roll0") | line])])
-
-
-def rolls_and_milk(kinds, quantity, tied, stock):
-    """Orders for 60,000 rolls in all. Each also wants milk, which 1,000 shoppers are waiting for."""
-    tie = dict(tie="all") if tied else {}
-    milk, gone = dict(sku="milk"), dict(sku="gone")
-    baskets = [[milk]] * 10 + [[milk, gone]] * 1000
-    baskets += [[dict(sku="roll0", quantity=quantity) | tie, milk]] * (60000 // quantity)
-    return dict(products=rolls(kinds, stock) + [product("milk", "milk", 10), product("gone", "gone", 0)],
-                orders=[dict(id=f"o{n}", lines=lines) for n, lines in enumerate(baskets)])
 
 
 def many_exclusions():
@@ -41,24 +16,13 @@ def many_exclusions():
         return [f"additive {n}" for n in range(first, first + count)]
 
     return dict(
-        products=[product(f"p{n}", f"c{n // 10}", n % 3) | dict(contains=additives(20 * n, 20)) for n in range(5000)],
+        products=[product(f"p{n}", f"c{n // 10}", 1, n % 3, contains=additives(20 * n, 20)) for n in range(5000)],
         orders=[dict(id=f"o{n}", exclude=additives(10 * n, 10), lines=[dict(sku=f"p{n}")]) for n in range(5000)])
-
-
-def sugar(kinds, stock, bag_size, shoppers, quantity):
-    """The bags and half bags run out. The best-rated substitutes are sachets, which can't make up the rest."""
-    def pack(sku, size, stock):
-        return product(sku, "sugar", stock) | dict(size=size, price=size)
-
-    return dict(
-        products=[pack("bag", bag_size, 100), pack("half", bag_size // 2, 3000) | dict(variety="brown")]
-        + [pack(f"sachet{n}", 2 + n % 2, stock) for n in range(kinds)],
-        orders=[dict(id=f"o{n}", lines=[dict(sku="bag", quantity=quantity)]) for n in range(shoppers)])
 
 
 def set_of_substitutes(kinds):
     """A tied set that's supplied, but only just, so that most moves to upgrade it leave it out."""
-    products = [product(f"roll{n}", "rolls", 6 * (n % 2)) | dict(brand="abc"[n % 3]) for n in range(kinds)]
+    products = [product(f"roll{n}", "rolls", 1, 6 * (n % 2), brand="abc"[n % 3]) for n in range(kinds)]
     lines = [dict(sku=f"roll{n}", quantity=3, tie="all", substitutes=n % 10 != 1) for n in range(kinds)]
     return dict(products=products, orders=[dict(id="caterer", lines=lines)])
 
@@ -70,18 +34,6 @@ def partly_picked(wave, packs, share):
             if line["sku"] == "roll0":
                 line["picked"] = [packs] * round(line["quantity"] * share)
     return wave
-
-
-def finishes(wave):
-    run = subprocess.run([os.environ["PROGRAM"], "-"], input=json.dumps(wave), text=True, stdout=subprocess.PIPE)
-    return run.returncode == 0 and "Complete baskets" in run.stdout
-
-
-def check_times(waves):
-    with ThreadPoolExecutor(os.cpu_count()) as pool:
-        failed = [name for name, finished in zip(waves, pool.map(finishes, waves.values())) if not finished]
-
-    assert not failed, f"these failed, or took over {MAX_SECONDS} s: {failed}"
 
 
 waves = {
@@ -105,5 +57,5 @@ for kinds, quantity, tied in itertools.product([1, 1000], [3, 60000], [False, Tr
 waves["the longest line, all picked wrongly"] = partly_picked(one_line(2000, quantity=65535), ["roll1"] * 7, 1)
 waves["one item of a million packs"] = partly_picked(one_line(2000, quantity=1), ["roll1", "roll2"] * 500000, 1)
 
-if __name__ == "__main__":
-    check_times(waves)
+limit_time()
+run_all(waves)
