@@ -29,6 +29,7 @@ def rolls_and_milk(kinds, quantity, tied, stock):
 def sugar(kinds, stock, bag_size, shoppers, quantity):
     """The bags and half bags run out. The best-rated substitutes are sachets, which can't make up the rest."""
     return dict(
-        products=[product("bag", "sugar", bag_size, 100), product("half", "sugar", bag_size // 2, 3000, variety="brown")]
+        products=[product("bag", "sugar", bag_size, 100),
+                  product("half", "sugar", bag_size // 2, 3000, variety="brown")]
         + [product(f"sachet{n}", "sugar", 2 + n % 2, stock) for n in range(kinds)],
         orders=[dict(id=f"o{n}", lines=[dict(sku="bag", quantity=quantity)]) for n in range(shoppers)])
