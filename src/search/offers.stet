@@ -86,13 +86,16 @@ pub fn size_to_beat(wanted: Int, offers: [Offer], left: [Int]) -> Int {
 // Goes through the packs in order, keeping as many of the largest as a bundle can have, until those
 // are enough or there are no more. Returns them largest first.
 fn largest_packs(wanted: Int, offers: [Offer], left: [Int]) -> List<Offer> {
-  var largest = List<Offer>()
+  var largest = List<Offer>(), too_small = 0
   for offer in offers {
+    // There may be thousands of offers, and most are turned away here.
+    if offer.size <= too_small or left[offer.product] == 0 { continue }
     for _ in 0..left[offer.product] {
-      if largest.size == max_packs and offer.size <= largest[max_packs - 1].size { break }
       largest.truncate(max_packs - 1)
       largest.insert(largest.partition_point(pack => pack.size >= offer.size), offer)
       if largest.sum(pack => pack.size) >= wanted { return largest }
+      if largest.size == max_packs { too_small = largest[max_packs - 1].size }
+      if offer.size <= too_small { break }
     }
   }
 
