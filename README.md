@@ -1,11 +1,20 @@
 # Sharing out the substitutes
 
-Allocates replacement groceries across a whole wave of orders. The old Go module in legacy/ rates
-possible substitutes and serves orders in arrival order, so the first shopper can get the last tub
-that a later one could accept. This command keeps those ratings and reallocates across the wave,
-combining smaller packs and respecting items that are wanted only together.
+This command tells a grocery store's pickers what to give each shopper when products run short. It
+plans a whole *wave* at once, which is a batch of orders that are picked from the same shelves.
 
-Building needs Go 1.23 or later and a C compiler. The program needs the folder main.foreign beside it.
+The store's old Go module, in legacy/, rates possible substitutes and serves orders as they arrived.
+Its answer is called the *old allocation*. There, the first shopper can get the last tub of yogurt
+that a later one could accept. This command keeps the module's ratings, but shares the stock out
+across the wave. It combines smaller packs, and respects things that are wanted only together.
+
+Each pack that a shopper orders is an *item*, so a line for two tubs is two items. An item is either
+supplied, as ordered or with substitutes, or else it's missing. A shopper's *basket* is complete if
+none of their items is missing.
+
+## Planning a wave
+Building needs Stet, Go 1.23 or later and a C compiler. The program needs the folder main.foreign,
+which is built with it, to stay beside it.
 
     stet build
     tmp/main examples/yogurt.json
@@ -24,25 +33,39 @@ Complete baskets    1    3
 Missing items       4    2
 ```
 
-It looks for the fewest items missing from priority orders, then the most complete baskets, then the
-fewest missing items, then the fewest items put back, then the best-rated substitutes, and then the
-fewest changes from the old allocation. The same wave always gets the same answer. A wave of 1,000
-orders takes about 5 seconds, and one of 5,000 about 10, however many have priority, or less when
-much of it is picked. A very large category takes longer, as "Limits" below says.
+Each row is one product in one order. "Pick" says what to put in that shopper's *tote*, the crate
+for their order, and "Old allocation" says what the old module would have given, for comparison. A
+product has no row if both supply it as ordered. The totals at the end compare the two over the
+whole wave.
 
-An order that's alone in its wave is completed whenever the shelves can supply all that's still due
-at one pack an item, however large its lines or tied sets.
+Here the large Greek yogurt has run out, and bo excludes nuts. So ann gets the hazelnut tub, which
+leaves the plain one for bo, and two small tubs make up bo's second item. Then cy wants taco shells
+only together with salsa, which has run out too, so the last shells go to di.
 
-It exits with 1 for an invalid wave, 2 for a wrong argument or an unreadable file, 3 if output was
-lost, and 4 if the old module's own allocation overdraws the stock or doesn't suit a shopper.
+If a shopper loses a basket that the old allocation would have completed, the report names them
+below the totals, after `No longer complete:`.
+
+The plan has six aims, and each one matters more than all those after it:
+- the fewest items missing from orders that have priority
+- the most complete baskets
+- the fewest missing items
+- the fewest picked items put back, when it's run again during picking
+- the best-rated substitutes
+- the fewest changes from the old allocation
+
+The search doesn't always find the best plan, but the same wave always gets the same answer.
+
+The command exits with 1 for an invalid wave, 2 for a wrong argument or an unreadable file, 3 if
+output was lost, and 4 if the old allocation itself overdraws the stock or doesn't suit a shopper.
 
 ## The wave
-A JSON file, or `-` for standard input, with `products` and `orders`. Unknown fields are refused.
+Give the command a JSON file, or `-` for standard input. The file has a list of `products` and a
+list of `orders`, as examples/yogurt.json shows. Unknown fields are refused.
 
 | A product's | |
 |-|-|
 | `sku` | Its unique name |
-| `category`, `unit` | A substitute has to match both |
+| `category`, `unit` | A substitute has to match both. Units aren't converted |
 | `size`, `price`, `stock` | Whole numbers below 2³²: units in a pack, cents for a pack, and packs still on the shelves |
 | `contains` | Entries such as allergens. Required, even if it's `[]` |
 | `brand`, `variety` | Optional. A difference lowers a substitute's rating |
@@ -54,7 +77,7 @@ A JSON file, or `-` for standard input, with `products` and `orders`. Unknown fi
 | `exclude` | Optional exclusions, which no substitute may match |
 | `lines` | Each has a `sku`, and may have a `quantity` (1 to 65,535), `"substitutes": false`, a `tie` and `picked` |
 
-Each pack ordered is one item. An order's items with the same `tie` are wanted only together.
+An order's items with the same `tie` are a *tied set*, and are all supplied or all left out.
 
 An item is made up of six packs at most, of any mix of products, so a line for two may get twelve.
 If the best-rated substitutes would take more, others are used. An item that can't be made up within
@@ -120,7 +143,10 @@ Complete baskets    1    2
 Missing items       4    3
 ```
 
-A picked item is wrong, and is put back whole, for the first of these reasons that applies:
+"Put back" lists what has to leave a tote, and "Still due" counts the items that don't stay in one.
+A product that has an item put back always gets a row.
+
+A picked item is *wrong*, and is put back whole, for the first of these reasons that applies:
 
 | Why | |
 |-|-|
@@ -129,12 +155,28 @@ A picked item is wrong, and is put back whole, for the first of these reasons th
 | `too little` | It's less than the amount ordered |
 | `too many packs` | It has more than six, or one to spare |
 
-Both allocations treat a wrong item as not yet picked. Any other is sound, and stays as picked, even
-if the ordered product has turned up. The one exception is a tied set that's left out, whose sound
-items are put back and count as missing. The old allocation knows nothing of ties, so it keeps them.
+Both allocations treat a wrong item as not yet picked. Any other is *sound*, and stays as picked,
+even if the ordered product has turned up. The one exception is a tied set that's left out, whose
+sound items are put back and count as missing. The old allocation knows nothing of ties, so it keeps
+them.
 
 Packs that are put back aren't on the shelves yet, so nobody gets them in this run. The picking
 changes leave out what stays in the totes, but the totals cover whole orders.
+
+## How long it takes
+These times were measured on one machine, and varied by about a quarter between runs. The waves are
+like `busy_day` in test/large_wave.py, with 2,400 products in categories of 12. In a category that
+runs short, each product has between 20% and 160% of what's ordered in stock.
+
+| Orders | Lines in an order | A fifth of the categories run short | All of them do |
+|-|-|-|-|
+| 1,000 | 1 to 10 | 2 seconds | 5 seconds |
+| 1,000 | 1 to 50 | 5 seconds | 11 seconds |
+| 5,000 | 1 to 10 | 6 seconds | 13 seconds |
+| 5,000 | 1 to 50 | 13 seconds | 20 seconds |
+
+With up to 50 lines, giving half of the orders priority changed these times by 3 seconds at most. A
+very large category takes longer, as the last of the limits says.
 
 ## Limits
 - **Plurals and look-alike letters are different spellings.** "egg" doesn't rule out "eggs", and
@@ -150,9 +192,10 @@ changes leave out what stays in the totes, but the totals cover whole orders.
   25 seconds and 2.6 GB with 1,000 orders. With 5,000 orders it can take over a minute and twice the
   memory, if many of them have exclusions.
 
-## What's proved, checked and tested
-**Checked on every run.** The search isn't proved, so its answer is checked before it's printed, and
-the program panics if it breaks one of these rules:
+## What's proved, and what's only tested
+### Checked on every run
+The search isn't proved. So its answer is checked before it's printed, and the program stops with no
+report if it breaks one of these rules. They're the first seven in NOTES.md.
 1. No product is promised beyond its stock. Sound items take nothing from it, and what's put back
    adds nothing.
 2. Nobody gets a substitute that they excluded, or for a line that allows none.
@@ -167,7 +210,7 @@ the program panics if it breaks one of these rules:
 The check doesn't ask whether a better plan was possible. So the aims, including priority, are
 neither checked nor proved.
 
-**Proved.**
+### Proved
 - The check accepts exactly the allocations that keep those seven rules.
 - Apart from `--help`, the only thing on standard output is one report. It's made from an allocation
   that passed the check, for the wave that was read.
@@ -196,32 +239,27 @@ the rules are checked for the plan, but it's only tested that the printed rows a
 plan. The proofs don't cover the Go code, splitting text into words, ignoring its case, or taking
 out the characters that don't show.
 
-**Only tested.**
-- The file's field names, defaults and ranges, and that words match whatever their case and whatever
-  separates them. Also that just the characters that don't show are taken out.
-- The Go code, and so that a substitute is in the same category. Its allocation is compared with a
-  plain model on generated waves, and tried on stocks of up to 70,000 that run out.
-- The report's text, which is read back and compared with the plan. That includes each row's count
-  of missing items, its ties and its reason for putting an item back. Also the exit codes.
-- That the search passes the check, gives the same answer each time, gives no pack that an item
-  could spare, and leaves nothing on the shelves that would supply an untied item or replace a
-  substitute with the product that was ordered. That covers every way within six packs, but for one
-  item at a time. Another mix of the same packs may supply more items.
-- That no basket stays incomplete while the products that it's missing are on the shelves or in
-  other incomplete baskets without priority, and that no untied priority item is missing while those
-  packs could supply it. Also that no shoppers could all get what they ordered by passing their
-  substitutes around. These promises, and those about the shelves, cover only what's still due.
-- That an order that's alone in its wave is completed whenever the shelves can supply all that's
-  still due at one pack an item, and that such a tied set is supplied even if the rest of its order
-  can't be. Those are tried on generated orders, on lines of 65,535 and on a set of 1,000 lines.
-- That every item is supplied in 600 waves with just enough packs of mixed sizes, and that single
-  items keep no tied set out in 400 waves with just enough for the sets. Each is also tried at 65,535.
-- That the old allocation is the same whichever orders have priority.
-- That it takes seconds, even with huge orders, huge tied sets or a thousand substitutes for an item,
-  whether or not it's partly picked or has priority orders.
-- That the search finds good answers. It isn't always the best answer, though it's the best possible
-  by all six aims on 1,400 small waves that are also solved exhaustively. Of those, 500 are partly
-  picked and about 600 have priority orders. In the tested queues of up to 5,500 shoppers who each
-  want the same, nobody loses a basket to a later shopper for no gain, and no priority shopper goes
-  without for one who has no priority. In one of 5,000 for the rest of a tied set, nothing is put
-  back that needn't be.
+### Only tested
+- **The search's promises.** The tests try generated waves, and expect each plan to pass the check,
+  to give no pack that an item could spare, and to keep the promises under "Leftovers" in NOTES.md.
+  One of those is that an order that's alone in its wave is completed whenever the shelves can
+  supply all that's still due at one pack an item, however large it is. A large wave is run twice,
+  to see that it gets the same answer.
+- **How good the plans are.** On small waves, the tests compare the plan with the best of every
+  possible allocation, by all six aims. Larger waves are built so that the right answer is known.
+  Where the shelves have just enough, everything has to be supplied. In a long queue of shoppers who
+  all want the same, nobody may lose a basket to a later shopper for no gain, and no priority
+  shopper may go without for one who has no priority. The search passes these tests, but it can miss
+  the best plan for other waves, as "Limits" says.
+- **Reading the file.** Examples test the fields' names, defaults and ranges. Generated spellings
+  test that words match whatever their case and whatever separates them, and that just the
+  characters that don't show are taken out.
+- **The old module.** Its allocation is compared with a plain model on generated waves, and is the
+  same whichever orders have priority. Its ratings are tested by examples, so it's only tested that
+  a substitute is in the same category.
+- **The report.** The tests read its text back and compare it with the plan, including each row's
+  missing items, its ties and its reason for putting an item back. They also try each exit code.
+- **Speed.** Waves with huge orders, huge tied sets or a thousand substitutes for an item each have
+  to finish within 40 seconds of processor time, even if they're partly picked or have priority.
+
+To run the proofs and the tests, use `stet prove` and `stet test --scripts`.
